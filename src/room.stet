@@ -1,0 +1,88 @@
+// A room in which every open cell leads to the doorway.
+import ./grid { Cell, Heading }
+
+// How far a cell is from the doorway, and which way the first of those steps goes.
+data Route { steps: Size, way: Heading }
+
+// A cell that has no route is solid, so a room can't have a place that's shut in.
+pub type Room { routes: Map<Cell, Route>, doorway: Set<Cell> }
+  claim leads_to(@routes, @doorway)
+
+// Every route starts in the doorway, or else has a first step that gets one nearer to it.
+spec fn leads_to(routes: Map<Cell, Route>, doorway: Set<Cell>) -> Bool {
+  every cell, route in routes {
+    if route.steps == 0 {
+      doorway.has(cell)
+    } else {
+      any next, onward in routes {
+        is_step(cell, route.way, next) and onward.steps == route.steps - 1
+      }
+    }
+  }
+}
+
+spec fn is_step(from: Cell, way: Heading, to: Cell) -> Bool {
+  to.x == from.x + way.dx and to.y == from.y + way.dy
+}
+
+// Searches outward from the doorway. Any floor that the search doesn't reach is filled in.
+pub fn Room.new(floor: Set<Cell>, take doorway: Set<Cell>) -> Room {
+  var routes = Map<Cell, Route>(), queue = Deque<Cell>()
+  for cell in doorway {
+    invariant every known, route in routes { route.steps == 0 and doorway.has(known) }
+
+    routes[cell] = Route { steps: 0, way: :north }
+    queue.push_back(cell)
+  }
+
+  while queue.pop_front() is some(cell) {
+    invariant leads_to(routes, doorway)
+
+    route = routes.get(cell) else panic("a cell is queued only once it has a route")
+    steps = route.steps + 1
+    for heading in Heading.all {
+      invariant leads_to(routes, doorway)
+      invariant routes.get(cell) is some(known) and known.steps == steps - 1
+
+      neighbor = cell.next(heading)
+      if floor.has(neighbor) and not routes.has(neighbor) {
+        routes[neighbor] = Route { steps, way: heading.opposite() }
+        queue.push_back(neighbor)
+      }
+    }
+  }
+
+  Room { routes, doorway }
+}
+
+pub fn Room.is_open(self, cell: Cell) -> Bool { @routes.has(cell) }
+
+pub fn Room.is_doorway(self, cell: Cell) -> Bool { @doorway.has(cell) }
+
+// Lists the doorway first, and then the floor from the nearest cell to the furthest.
+pub fn Room.open_cells(self) -> List<Cell> { @routes.keys() }
+
+// Returns a shortest walk from an open cell to the doorway, including both of its ends.
+pub fn Room.way_out(self, start: Cell) -> List<Cell> {
+  proved require @is_open(start)
+  claim terminates
+  claim never panics
+  claim result.size > 0 and result[0] == start and @is_doorway(result[result.size - 1])
+  claim every cell in result { @is_open(cell) }
+  claim every i in 1..result.size { is_neighbor(result[i - 1], result[i]) }
+
+  var walk: List<Cell> = [start], cell = start
+  while @routes.get(cell) is some(route) and route.steps > 0 {
+    invariant @is_open(cell) and walk.size > 0 and walk[0] == start and walk[walk.size - 1] == cell
+    invariant every passed in walk { @is_open(passed) }
+    invariant every i in 1..walk.size { is_neighbor(walk[i - 1], walk[i]) }
+    decreases @routes.get(cell)?.steps else 0
+
+    cell = cell.next(route.way)
+    walk.push(cell)
+  }
+
+  walk
+}
+
+spec fn is_neighbor(a: Cell, b: Cell) -> Bool { (a.x - b.x).abs() <= 1 and (a.y - b.y).abs() <= 1 }

@@ -1,0 +1,19 @@
+import ./drawn
+
+const divided = """
+  #D#####
+  #.#.#.#
+  #.#.###
+  #...###
+  #######
+  """
+
+test "the way out goes around a wall, and cuts its corners" {
+  walk = drawn.room(divided).way_out(Cell { x: 3, y: 1 })
+  expect walk.map(cell => (cell.x, cell.y)) == [(3, 1), (3, 2), (2, 3), (1, 2), (1, 1), (1, 0)]
+}
+
+test "floor that's shut in becomes solid" {
+  expect not drawn.room(divided).is_open(Cell { x: 5, y: 1 })
+  expect drawn.room(divided).open_cells().size == 8
+}
