@@ -62,6 +62,18 @@ pub fn Room.is_doorway(self, cell: Cell) -> Bool { @doorway.has(cell) }
 // Lists the doorway first, and then the floor from the nearest cell to the furthest.
 pub fn Room.open_cells(self) -> List<Cell> { @routes.keys() }
 
+// Returns the northwest and southeast corners of a rectangle that holds the room and its walls.
+pub fn Room.bounds(self) -> (Cell, Cell) {
+  floor = @open_cells().filter(cell => not @is_doorway(cell))
+  var first = floor[0], last = floor[0]
+  for cell in floor {
+    first = Cell { x: min(first.x, cell.x), y: min(first.y, cell.y) }
+    last = Cell { x: max(last.x, cell.x), y: max(last.y, cell.y) }
+  }
+
+  (first.next(:northwest), last.next(:southeast))
+}
+
 // Returns a shortest walk from an open cell to the doorway, including both of its ends.
 pub fn Room.way_out(self, start: Cell) -> List<Cell> {
   proved require @is_open(start)

@@ -1,0 +1,87 @@
+// Follows straight lines through a room until they meet a wall or leave by the doorway.
+import ./grid { Cell }
+import ./room { Room }
+
+// A point or a direction, in metres.
+pub data Vector { x: F64, y: F64 }
+
+// `normal` points out of the wall, and `cell` is the open one in front of it.
+pub data Hit { point: Vector, cell: Cell, normal: Vector, distance: F64 }
+
+type Tile = wall | floor | doorway
+
+// The room as a flat table, which is quicker than a Map for the many lookups of each click.
+pub type Walls { origin: Cell, width: Size, tiles: List<Tile> }
+
+pub fn center(cell: Cell) -> Vector { Vector { x: F64(cell.x) + 0.5, y: F64(cell.y) + 0.5 } }
+
+pub fn Vector.dot(self, other: Vector) -> F64 { @x * other.x + @y * other.y }
+
+pub fn Vector.times(self, factor: F64) -> Vector { Vector { x: @x * factor, y: @y * factor } }
+
+pub fn Vector.plus(self, other: Vector) -> Vector { Vector { x: @x + other.x, y: @y + other.y } }
+
+pub fn Vector.length(self) -> F64 { @dot(self).sqrt() }
+
+// Turns a quarter of a circle clockwise.
+pub fn Vector.to_right(self) -> Vector { Vector { x: -@y, y: @x } }
+
+pub fn Walls.new(room: Room) -> Walls {
+  (first, last) = room.bounds()
+  var tiles = List<Tile>()
+  for y in first.y..=last.y {
+    for x in first.x..=last.x {
+      cell = Cell { x, y }
+      tiles.push(
+        if room.is_doorway(cell) { :doorway } else if room.is_open(cell) { :floor } else { :wall }
+      )
+    }
+  }
+
+  Walls { origin: first, width: last.x - first.x + 1, tiles }
+}
+
+fn Walls.tile(self, cell: Cell) -> Tile {
+  @tiles[(cell.y - @origin.y) * @width + cell.x - @origin.x]
+}
+
+// Returns none if the ray leaves by the doorway. The direction has length 1, and `start` is the
+// cell that `from` is in, which rounding would leave in doubt for a point on a wall.
+pub fn Walls.cast(self, from: Vector, start: Cell, direction: Vector) -> Hit? {
+  var across = Crossings.new(from.x - F64(start.x), direction.x)
+  var down = Crossings.new(from.y - F64(start.y), direction.y)
+  var cell = start
+  loop {
+    is_across = across.next < down.next
+    (dx, dy) = if is_across { (across.step, 0) } else { (0, down.step) }
+    ahead = Cell { x: cell.x + dx, y: cell.y + dy }
+    match @tile(ahead) {
+      :floor => cell = ahead
+      :doorway => return none
+      :wall => {
+        distance = if is_across { across.next } else { down.next }
+        normal = Vector { x: F64(-dx), y: F64(-dy) }
+        return Hit { point: from.plus(direction.times(distance)), cell, normal, distance }
+      }
+    }
+
+    if is_across { across.next += across.spacing } else { down.next += down.spacing }
+  }
+}
+
+// The distances along a ray at which it crosses one set of grid lines.
+data Crossings { next: F64, spacing: F64, step: Int }
+
+// `offset` is how far into its cell the ray starts, and `rate` how fast it moves along this axis.
+fn Crossings.new(offset: F64, rate: F64) -> Crossings {
+  if rate == 0.0 {
+    return Crossings { next: F64.infinity(), spacing: 0.0, step: 0 }
+  }
+
+  spacing = 1.0 / rate.abs()
+  if rate > 0.0 {
+    Crossings { next: (1.0 - offset) * spacing, spacing, step: 1 }
+  } else {
+    Crossings { next: offset * spacing, spacing, step: -1 }
+  }
+}
