@@ -14,6 +14,8 @@ pub table Heading | dx: Int | dy: Int {
   northwest       | -1      | -1
 }
 
+pub const sides: List<Heading> = [:north, :east, :south, :west]
+
 // Turns clockwise by this many eighths of a circle.
 pub fn Heading.turned(self, eighths: Int) -> Heading {
   Heading.all[(Int(self) + eighths).floor_mod(8)]

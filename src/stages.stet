@@ -12,8 +12,6 @@ pub table Stage | shortest: Size | longest: Size | door_width: Size | has_bend: 
   vault   | 10 | 13 | 1 | true  | 2 | "a vault with a bend, pillars and a narrow door"
 }
 
-const sides: List<Heading> = [:north, :east, :south, :west]
-
 pub fn invent_room(edit rng: Rng, stage: Stage) -> Room {
   width = rng.between(stage.shortest, stage.longest)
   depth = rng.between(stage.shortest, stage.longest)
@@ -56,7 +54,7 @@ fn corner(edit rng: Rng, width: Size, depth: Size) -> Set<Cell> {
 fn choose_doorway(edit rng: Rng, floor: Set<Cell>, outline: Set<Cell>, width: Size) -> Set<Cell> {
   var choices = List<List<Cell>>()
   for first in floor {
-    for outward in sides {
+    for outward in grid.sides {
       if outline.has(first.next(outward)) { continue }
       along = outward.turned(2)
       sill =

@@ -10,7 +10,7 @@ test "a room has its doorway in an outer wall, and a start that's a real walk fr
   expect doorway.size == stage.door_width
   expect 4 * floor.size >= 3 * stage.shortest * stage.shortest - 4 * stage.pillars
   for door in doorway {
-    expect sides.any(side => floor.all(cell => {
+    expect grid.sides.any(side => floor.all(cell => {
       (door.x - cell.x) * side.dx + (door.y - cell.y) * side.dy > 0
     }))
   }
