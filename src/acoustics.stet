@@ -5,7 +5,7 @@
 // goes through the doorway is lost. Energies are fractions of the click as it's heard directly.
 import math { tau }
 import random { Rng }
-import ./grid { Cell, Heading }
+import ./grid { Cell, Heading, Position }
 import ./levels { Response }
 import ./rays { Hit, Vector, Walls }
 import ./room { Room }
@@ -28,8 +28,6 @@ const head_shadow = 0.8   // How much louder it is there, and how much quieter a
 
 // The direct sound's size while the echoes are being added up.
 const unit = 1 << 24
-
-pub data Position { cell: Cell, heading: Heading }
 
 // How many times longer echoes take than in real air, which helps a beginner to tell them apart.
 pub type Slowdown = Int where 1 <= it <= 4

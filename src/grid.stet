@@ -14,6 +14,8 @@ pub table Heading | dx: Int | dy: Int {
   northwest       | -1      | -1
 }
 
+pub data Position { cell: Cell, heading: Heading }
+
 pub const sides: List<Heading> = [:north, :east, :south, :west]
 
 // Turns clockwise by this many eighths of a circle.

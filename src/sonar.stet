@@ -1,8 +1,9 @@
 // Turns a click in a room into the sound at each ear.
 import random { Rng }
-import ./acoustics { Position, Slowdown }
+import ./acoustics { Slowdown }
 import ./clicks
 import ./convolution { Filter, Source }
+import ./grid { Position }
 import ./modular { Signed }
 import ./ntt { Plan }
 import ./playback { Sound }
