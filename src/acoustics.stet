@@ -15,13 +15,14 @@ const response_length = 2 * sample_rate
 const speed_of_sound = 343.0
 
 const ray_count = 1440
-const beam_width = 11.0.to_radians()  // The standard deviation of the beam's bell curve.
-const beam_floor = 0.008  // What still goes sideways and backward.
+const beam_width = 8.0.to_radians()  // The standard deviation of the beam's bell curve.
+const beam_floor = 0.006  // What still goes sideways and backward.
 const mirrored = 0.25  // What a wall that's a metre straight ahead returns as a sharp echo.
-const scattered = 0.12  // What it scatters back besides.
-const reflected = 0.55  // What's left of a ray after each bounce.
+const scattered = 0.4  // What it scatters back besides.
+const reflected = 0.68  // What's left of a ray after each bounce.
 const roughness = 0.3  // The chance that a ray bounces in a random direction.
-const faintest = 1e-12
+const relief = 0.6  // The most that a rough wall adds to a scattered path, in metres.
+const faintest = 1e-10
 
 const ear_lead = 0.00033  // How many seconds early a sound from its own side reaches an ear.
 const head_shadow = 0.8   // How much louder it is there, and how much quieter at the other ear.
@@ -105,7 +106,7 @@ fn Listener.follow_ray(edit self, edit rng: Rng, walls: Walls, launch: Vector) {
   rays_in_beam = F64(ray_count) * beam_width / tau.sqrt()
   var energy = @beam(launch) / rays_in_beam, travelled = 0.0
   var point = @head, cell = @cell, direction = launch
-  while energy > faintest {
+  while energy > faintest and @delay_of(travelled) < F64(response_length) {
     hit = walls.cast(point, cell, direction) else return
     travelled += hit.distance
     @hear_scatter(edit rng, walls, hit, energy, travelled)
@@ -133,9 +134,11 @@ fn Listener.hear_scatter(
   seen = walls.cast(@head, @cell, bearing) else return
   if seen.distance < distance - 1e-6 { return }
 
-  // A rough wall returns each part of a sound with a phase of its own.
+  // A rough wall returns each part of a sound with its own phase, and a little late. So the scatter
+  // can't cancel a sharp echo and make a false gap.
   sign = if rng.chance(0.5) { 1.0 } else { -1.0 }
-  @hear(sign * (energy * scattered * squareness / distance).sqrt(), travelled + distance, bearing)
+  path = travelled + distance + relief * (0.1 + 0.9 * rng.float())
+  @hear(sign * (energy * scattered * squareness / distance).sqrt(), path, bearing)
 }
 
 fn bounce(edit rng: Rng, direction: Vector, normal: Vector) -> Vector {
@@ -147,12 +150,17 @@ fn bounce(edit rng: Rng, direction: Vector, normal: Vector) -> Vector {
   normal.times((1.0 - along * along).sqrt()).plus(normal.to_right().times(along))
 }
 
+fn Listener.delay_of(self, path: F64) -> F64 { path / 2.0 * @samples_per_metre }
+
 // Adds a sound that has come `path` metres in all, and arrives from `bearing`.
 fn Listener.hear(edit self, amplitude: F64, path: F64, bearing: Vector) {
-  delay = path / 2.0 * @samples_per_metre
+  delay = @delay_of(path)
   rightness = bearing.dot(@facing.to_right())
-  add_arrival(edit @left, amplitude, delay, -rightness)
-  add_arrival(edit @right, amplitude, delay, rightness)
+
+  // The air takes its share, so that the echoes fade out and aren't cut off.
+  faded = amplitude * (1.0 - (delay / F64(response_length)).powi(2))
+  add_arrival(edit @left, faded, delay, -rightness)
+  add_arrival(edit @right, faded, delay, rightness)
 }
 
 // `nearness` runs from 1, for a sound on this ear's side, to -1 for one on the other side.

@@ -73,3 +73,37 @@ test "every position in a room can be heard from" {
     expect sound.direct_gain > 1000
   }
 }
+
+test "in any room, the echo from straight ahead is sharp for a wall and faint for the doorway" (
+  seed: u64,
+  stage: stages.Stage,
+) {
+  set_time_limit(120s)
+  var rng = random.new(seed)
+  room = stages.invent_room(edit rng, stage)
+
+  // Back away from the doorway, facing it, for a few steps or until something is in the way.
+  door = rng.choice(room.open_cells().filter(cell => room.is_doorway(cell))) else panic("no door")
+  inward = grid.sides.first_where(side => {
+    room.is_open(door.next(side)) and not room.is_doorway(door.next(side))
+  }) else panic("a doorway has floor in front of it")
+
+  var cell = door.next(inward)
+  for _ in 0..rng.below(13) {
+    if room.is_open(cell.next(inward)) { cell = cell.next(inward) }
+  }
+
+  expect sharpness_ahead(room, Position { cell, heading: inward.opposite() }) < 0.3
+  expect sharpness_ahead(room, Position { cell, heading: inward }) > 0.7
+}
+
+// Measures the echo from where the floor ends straight ahead. A plain wall there would give 1.
+fn sharpness_ahead(room: Room, position: Position) -> F64 {
+  var metres = 0.5, cell = position.cell.next(position.heading)
+  while room.is_open(cell) and not room.is_doorway(cell) {
+    (metres, cell) = (metres + 1.0, cell.next(position.heading))
+  }
+
+  at = nearest(metres * samples_per_metre(4))
+  energy(echoes(room, position, 4).left, at - 10, at + 10) / (mirrored / metres)
+}

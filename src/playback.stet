@@ -20,7 +20,7 @@ fn full_scale(sound: Sound, usual: Signed) -> Signed {
   max(usual, max(peak(sound.left), peak(sound.right)))
 }
 
-simd fn peak(samples: [Signed]) -> Signed {
+pub simd fn peak(samples: [Signed]) -> Signed {
   claim every sample in samples { Int(sample).abs() <= result }
 
   var largest: Signed = 0
