@@ -1,0 +1,31 @@
+// Draws a room from above, once the player has left it or given up.
+import ./grid { Cell }
+import ./visit { Visit }
+
+const arrows: List<Text> = ["↑", "↗", "→", "↘", "↓", "↙", "←", "↖"]
+
+pub fn draw(visit: Visit) -> Text {
+  (first, last) = visit.room.bounds()
+  way_out = visit.way_out()
+  var text = ""
+  for y in first.y..=last.y {
+    var line = "  "
+    for x in first.x..=last.x { line.add(picture(visit, way_out, Cell { x, y })) }
+    text.add("{line.trim_end()}\n")
+  }
+
+  you = arrows[Int(visit.position.heading)]
+  text
+    + "  S start   o your steps   {you} you"
+    + if visit.has_escaped() { "\n" } else { "   * the way out\n" }
+}
+
+// A cell is two characters wide, which makes it about square.
+fn picture(visit: Visit, way_out: [Cell], cell: Cell) -> Text {
+  if not visit.room.is_open(cell) { return "██" }
+  if cell == visit.position.cell { return "{arrows[Int(visit.position.heading)]} " }
+  if way_out.has(cell) { return "* " }
+  if cell == visit.start { return "S " }
+  if visit.trail.has(cell) { return "o " }
+  if visit.room.is_doorway(cell) { "  " } else { "· " }
+}
