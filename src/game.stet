@@ -1,0 +1,109 @@
+// A whole game, one room after another. It turns each command into a reply, and does no I/O.
+import random
+import ./acoustics { Slowdown }
+import ./commands { Command }
+import ./floor_map
+import ./grid { Heading, Position }
+import ./sketch
+import ./sonar { Sonar }
+import ./stages { Stage }
+import ./visit { Visit }
+
+pub type Game {
+  seed: u64,
+  slowdown: Slowdown,
+  stage: Stage,
+  visit: Visit,
+  sonar: Sonar,
+  score: Int,
+}
+
+// After a surprise, such as a wall or a new room, the rest of the player's line no longer applies.
+pub type Outcome = as_expected | surprise | game_over
+
+// `wav` is a sound file to save.
+pub data Reply { text: Text, wav: List<u8>?, outcome: Outcome }
+
+fn say(take text: Text, outcome: Outcome = :as_expected) -> Reply {
+  Reply { text, wav: none, outcome }
+}
+
+pub fn Game.new(seed: u64, slowdown: Slowdown) -> Game { at_stage(seed, slowdown, Stage.all[0], 0) }
+
+// Each room has random numbers of its own, so a seed gives the same rooms however they're played.
+fn at_stage(seed: u64, slowdown: Slowdown, stage: Stage, score: Int) -> Game {
+  var rng = random.stream(seed, Int(stage))
+  room = stages.invent_room(edit rng, stage)
+  cell = stages.choose_start(edit rng, room)
+  heading = grid.sides[rng.below(grid.sides.size)]
+  Game {
+    seed,
+    slowdown,
+    stage,
+    visit: Visit.new(room, Position { cell, heading }),
+    sonar: Sonar.new(room, slowdown, rng),
+    score,
+  }
+}
+
+pub fn Game.introduce_room(self) -> Text {
+  "Room {Int(@stage) + 1} of {Stage.all.size} is {@stage.title}. It's pitch dark.\n"
+}
+
+pub fn Game.heading(self) -> Heading { @visit.position.heading }
+
+pub fn Game.obey(edit self, command: Command) -> Reply {
+  match command {
+    :click => @click()
+    :left => @turn(-1)
+    :right => @turn(1)
+    :forward => @step(@heading())
+    :back => @step(@heading().opposite())
+    :light => @leave_room("You switch on the light.")
+    :help => say(commands.help())
+    :quit => say(@farewell(), :game_over)
+  }
+}
+
+fn Game.click(edit self) -> Reply {
+  @visit.count_click()
+  recording = @sonar.click(@visit.position)
+  Reply {
+    text: "You click, facing {@heading().name}.\n{sketch.draw(recording, @slowdown)}",
+    wav: recording.wav(),
+    outcome: :as_expected,
+  }
+}
+
+fn Game.turn(edit self, eighths: Int) -> Reply {
+  @visit.turn(eighths)
+  say("")
+}
+
+fn Game.step(edit self, way: Heading) -> Reply {
+  match @visit.step(way) {
+    :bumped => say("Thud. There's a wall to the {way.name}.\n", :surprise)
+    :moved if @visit.has_escaped() => @leave_room("Fresh air! You've found the way out.")
+    :moved => say("You step {way.name}.\n")
+  }
+}
+
+fn Game.leave_room(edit self, news: Str) -> Reply {
+  @score += @visit.score()
+  report = "{news}\n{floor_map.draw(@visit)}{tally(@visit)}\n\n"
+  next = Stage.all.get(Int(@stage) + 1) else return say(report + @farewell(), :game_over)
+  self = at_stage(@seed, @slowdown, next, @score)
+  say(report + @introduce_room(), :surprise)
+}
+
+fn tally(visit: Visit) -> Text {
+  clicks = visit.clicks.with_noun("click", "clicks")
+  steps = visit.trail.size.with_noun("step", "steps")
+  bumps = visit.bumps.with_noun("bump", "bumps")
+  "{clicks}, {bumps} and {steps} where {visit.fewest_steps} would do: {visit.score()} points."
+}
+
+fn Game.farewell(self) -> Text {
+  most = Stage.all.size * visit.full_marks
+  "You scored {@score} of {most}. For the same rooms again, use --seed {@seed}.\n"
+}
