@@ -58,3 +58,21 @@ test "a filter and a source can each be used again" {
     }
   }
 }
+
+// The whole direct convolution would take ten billion steps, so this works out only some samples.
+test "at the game's size and with no silence, it's exact on each side of every block boundary" {
+  set_time_limit(120s)
+  var rng = random.new(6)
+  signal = List.filled_by(132_300, _ => i8(rng.below(256) - 128))
+  response = loudest(List.filled_by(88_200, _ => i32(rng.below(2001) - 1000)))
+  output = convolved(128, signal, response)
+  expect output.size == 220_499
+
+  var places: List<Int> = [0, output.size - 1]
+  for boundary in 8192..output.size by 8192 { places.extend([boundary - 1, boundary]) }
+  for at in places {
+    var sum = 0
+    for delay, tap in response.taps { sum += Int(tap) * Int(signal.get(at - delay) else 0) }
+    expect output[at] == sum
+  }
+}
