@@ -14,3 +14,15 @@
 5. The echoes tell the truth: a wall sounds as far off as it is and on the side where it is, and the
    doorway leaves a gap.
 6. A click's sound is ready almost at once, and it's the sound of where I stand now.
+
+## Other rules
+- A step goes to the next cell of a one-metre grid, even diagonally, and can slip past a corner. Only
+  a wall in that cell stops it.
+- A bump, or leaving a room, drops the rest of the line that was typed. A line with an unknown word
+  does nothing at all.
+- The end of the input ends the game as `quit` does. An unfinished room scores nothing.
+- A seed gives the same rooms however they're played. Each train of clicks differs a little from the
+  last, but the same seed and commands give the same sound.
+- The click plays equally loudly everywhere, unless an echo would clip. Then both ears are turned
+  down together.
+- If the sound can't be saved, the game says why and exits with 1. A bad option exits with 2.

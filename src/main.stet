@@ -62,8 +62,9 @@ fn welcome(sound_file: Str) -> Text {
   """
     FIND THE EXIT BY EAR
 
-    Walls answer your clicks, and the doorway doesn't. A wall straight ahead makes a
-    tall spike in both ears, so look for the place where that spike goes missing.
+    Walls answer your clicks, and the doorway doesn't. A wall straight ahead makes
+    a tall spike in both ears. Turn and listen for the quietest way, and for the
+    place where that spike goes missing.
     Each click is sketched here, and saved in {sound_file} for your headphones.
 
     {commands.help()}
