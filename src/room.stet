@@ -45,7 +45,12 @@ pub fn Room.new(floor: Set<Cell>, take doorway: Set<Cell>) -> Room {
       invariant routes.get(cell) is some(known) and known.steps == steps - 1
 
       neighbor = cell.next(heading)
-      if floor.has(neighbor) and not routes.has(neighbor) {
+      if routes.get(neighbor) is some(found) {
+        // Of two equally short routes, the one that starts straight looks less like a detour.
+        if found.steps == steps and grid.sides.has(heading) {
+          routes[neighbor] = Route { steps, way: heading.opposite() }
+        }
+      } else if floor.has(neighbor) {
         routes[neighbor] = Route { steps, way: heading.opposite() }
         queue.push_back(neighbor)
       }

@@ -17,3 +17,8 @@ test "floor that's shut in becomes solid" {
   expect not drawn.room(divided).is_open(Cell { x: 5, y: 1 })
   expect drawn.room(divided).open_cells().size == 8
 }
+
+test "the way out doesn't zigzag when a straight walk is as short" {
+  walk = drawn.room("##DD#\n#...#\n#...#\n#...#\n#####").way_out(Cell { x: 3, y: 3 })
+  expect walk.map(cell => cell.x) == [3, 3, 3, 3]
+}
