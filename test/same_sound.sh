@@ -1,0 +1,19 @@
+#!/bin/sh
+# A seed and its commands give the same text and sound in every version of the game. These sums
+# came from the first version, which was written plainly.
+set -eu
+
+# Prints a checksum of a game's text and its last sound. The lines lead up to walls, where an echo
+# is louder than the click, and back to earlier positions.
+play() {
+  {
+    for _ in $(seq "$3"); do echo light; done
+    printf '%s\n' c c rc lc lc fc bc rrc ffffffffffff c rc llllc fc rrrc ffffffffffff c
+  } | "$PROGRAM" --seed "$1" --slow "$2" > out
+  cat out echo.wav | cksum
+}
+
+for room in 0 1 2 3 4; do
+  for slow in 1 2 3 4; do play "$((room * 4 + slow))" "$slow" "$room"; done
+done | cksum > sum
+[ "$(cat sum)" = "1585468907 358" ]
