@@ -5,6 +5,7 @@ import printf
 import ./acoustics { Slowdown }
 import ./commands
 import ./game { Game, Outcome }
+import ./sound_file
 
 const name = "exit-by-ear"
 
@@ -24,7 +25,7 @@ fn main() -> u8 {
 }
 
 fn play(options: Options) {
-  sound_file: Path = if options.out is some(file) { file.path() } else { "echo.wav" }
+  sound_path: Path = if options.out is some(file) { file.path() } else { "echo.wav" }
   var game = Game.new(options.seed else u64(Random.below(1_000_000)), options.slow)
   io.write_stdout(welcome(options.out?.text() else "echo.wav") + game.introduce_room())
 
@@ -33,13 +34,13 @@ fn play(options: Options) {
     io.write_stdout("facing {game.heading().name}> ")
     line = input.read_line() else break
     if not Terminal.is_terminal(:input) { io.write_stdout("\n") }
-    if obey_line(edit game, line.utf8_lossy(), sound_file) == :game_over { return }
+    if obey_line(edit game, line.utf8_lossy(), sound_path) == :game_over { return }
   }
 
   io.write_stdout("\n{game.obey(:quit).text}")
 }
 
-fn obey_line(edit game: Game, line: Str, sound_file: Path) -> Outcome {
+fn obey_line(edit game: Game, line: Str, sound_path: Path) -> Outcome {
   typed = commands.parse(line) catch unknown {
     word = printf.replace_control_chars(unknown.word)
     io.write_stdout("I don't know \"{word}\", so you stay still. Type ? for the commands.\n")
@@ -50,7 +51,7 @@ fn obey_line(edit game: Game, line: Str, sound_file: Path) -> Outcome {
     reply = game.obey(command)
 
     // The sound is saved first, so that it's there to be played as soon as its sketch appears.
-    if reply.wav is some(wav) { io.save(sound_file, wav, durable: false) }
+    if reply.wav is some(wav) { sound_file.save(sound_path, wav) }
     io.write_stdout(reply.text)
     if reply.outcome != :as_expected { return reply.outcome }
   }
@@ -58,14 +59,14 @@ fn obey_line(edit game: Game, line: Str, sound_file: Path) -> Outcome {
   :as_expected
 }
 
-fn welcome(sound_file: Str) -> Text {
+fn welcome(sound_path: Str) -> Text {
   """
     FIND THE EXIT BY EAR
 
     Walls answer your clicks, and the doorway doesn't. A wall straight ahead makes
     a tall spike in both ears. Turn and listen for the quietest way, and for the
     place where that spike goes missing.
-    Each click is sketched here, and saved in {sound_file} for your headphones.
+    Each click is sketched here, and saved in {sound_path} for your headphones.
 
     {commands.help()}
 

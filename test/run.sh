@@ -12,6 +12,14 @@ grep -q 'You scored 0 of 500' out
 printf 'c\n' | "$PROGRAM" --seed 7 --out again.wav > out
 cmp echo.wav again.wav
 
+# A new sound keeps the file's permissions, and doesn't disturb a player that has the last one open.
+chmod 640 echo.wav
+exec 3< echo.wav
+printf 'rc\n' | "$PROGRAM" --seed 7 > out
+cmp again.wav - <&3
+if cmp -s again.wav echo.wav; then exit 1; fi
+[ -n "$(find echo.wav -perm 640)" ]
+
 # A hundred clicks in the largest room, each from a new position, take a second or two. The limit
 # leaves room for a slow machine.
 {
