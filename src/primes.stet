@@ -1,0 +1,85 @@
+// Arithmetic modulo the two primes that the transforms work in.
+//
+// A number is carried as a residue for each prime, so the modulus is their product. A residue is
+// any i16 with the right remainder, and nothing that works on one branches or divides. So a loop
+// over these functions runs in 16-bit vector lanes, where a product takes only four instructions.
+
+const radix = 1 << 16
+
+// The product of `inverse` and `value` is 1, modulo the radix.
+pub data Prime { value: PrimeValue, generator: Int, inverse: i16 }
+pub type PrimeValue = i16 where 12_289 <= it <= 13_313
+
+// Both have roots of unity for every size up to 1,024.
+pub const first = Prime { value: 12_289, generator: 11, inverse: -12_287 }
+pub const second = Prime { value: 13_313, generator: 3, inverse: -13_311 }
+
+pub const modulus = Int(first.value) * Int(second.value)
+
+// An integer can be recovered from its residues if it's no further from zero than this, which is a
+// little under half the modulus.
+pub const max_magnitude = 81_000_000
+
+// A residue that's fresh from a multiplication, and so has room to be added to others.
+pub type Small = i16 where -9985 <= it <= 9985
+
+// A constant to multiply by, with the part of that work that can be done ahead.
+pub data Factor { value: Least, quotient: i16 }
+pub type Least = i16 where -6656 <= it <= 6656
+
+pub fn Prime.factor(self, n: Int) -> Factor {
+  half = Int(@value) / 2
+  value = Least((n * radix + half).floor_mod(@value) - half)
+  Factor { value, quotient: value *% @inverse }
+}
+
+// Returns the factor that multiplies by n, and also cancels the division in `multiply`.
+pub fn Prime.factor_for_product(self, n: Int) -> Factor { @factor(n * radix) }
+
+// Multiplies by the number that the factor was made from.
+pub inline fn Prime.times(self, a: i16, factor: Factor) -> Small {
+  // This multiple of the prime has the same low half as the product, so only the high halves have
+  // to be subtracted.
+  high_half(a, factor.value) - high_half(a *% factor.quotient, @value)
+}
+
+// Montgomery's multiplication, which returns a * b / 2^16. Four of its results can be added up.
+pub inline fn Prime.multiply(self, a: Small, b: Small) -> i16 {
+  high_half(a, b) - high_half(a *% b *% @inverse, @value)
+}
+
+inline fn high_half(a: i16, b: i16) -> i16 { i16((i32(a) * i32(b)) >> 16) }
+
+// Returns the same residue, but nearer to zero than the prime is.
+pub inline fn Prime.shrink(self, a: i16) -> i16 { a - i16((i32(a) * 2 + 16_384) >> 15) * @value }
+
+// The factor has to be the prime's for 2^14.
+pub inline fn Prime.residue(self, n: i32, factor: Factor) -> i16 {
+  i16(n & 0x3fff) + @times(i16(n >> 14), factor)
+}
+
+// This divides by the first prime, modulo the second.
+const over_first = second.factor(13)
+
+// Returns the integer that has these two residues, if one is within `max_magnitude` of zero.
+pub inline fn combine(a: i16, b: i16) -> i32 {
+  low = first.shrink(a)
+  i32(low) + i32(second.times(second.shrink(b) - low, over_first)) * i32(first.value)
+}
+
+pub fn Prime.power(self, base: Int, exponent: Size) -> Int {
+  var product = 1
+  for bit in reverse 0..exponent.bit_width() {
+    product = product * product % @value
+    if ((exponent >> bit) & 1) == 1 { product = product * base % @value }
+  }
+
+  product
+}
+
+// Returns a power of a number whose powers first come back to 1 after `order` steps.
+pub fn Prime.root_of_unity(self, order: Size, exponent: Int) -> Int {
+  require order > 0 and (@value - 1) % order == 0
+
+  @power(@generator, (@value - 1) / order * exponent.floor_mod(order))
+}
