@@ -34,7 +34,7 @@ const unit = 1 << 24
 pub type Slowdown = Int where 1 <= it <= 4
 
 // `direct_gain` is the tap with which the click itself reaches each ear.
-pub data Echoes { left: Response, right: Response, direct_gain: Int }
+pub data Echoes { response: Response, direct_gain: Int }
 
 // Returns how many samples an echo is delayed by each metre that its wall is further away.
 pub fn samples_per_metre(slowdown: Slowdown) -> F64 {
@@ -55,13 +55,8 @@ pub fn echoes(room: Room, position: Position, slowdown: Slowdown) -> Echoes {
     listener.follow_ray(edit rng, walls, Vector { x: angle.cos(), y: angle.sin() })
   }
 
-  // Both ears get the same scale, which is the largest that can't make a sum wrap.
-  full_weight = max(unit, max(levels.weigh(listener.left), levels.weigh(listener.right)))
-  Echoes {
-    left: Response.scaled(listener.left, full_weight),
-    right: Response.scaled(listener.right, full_weight),
-    direct_gain: unit * levels.max_weight / full_weight,
-  }
+  response = Response.new(take listener.shape, unit)
+  Echoes { direct_gain: response.ratio.of(unit), response }
 }
 
 fn direction_of(heading: Heading) -> Vector {
@@ -69,25 +64,17 @@ fn direction_of(heading: Heading) -> Vector {
   step.times(1.0 / step.length())
 }
 
-type Listener {
-  cell: Cell,
-  head: Vector,
-  facing: Vector,
-  samples_per_metre: F64,
-  left: List<i32>,
-  right: List<i32>,
-}
+type Listener { cell: Cell, head: Vector, facing: Vector, samples_per_metre: F64, shape: List<i32> }
 
 fn Listener.new(position: Position, slowdown: Slowdown) -> Listener {
-  var direct = List.filled(response_length, i32(0))
-  direct[0] = unit
+  var shape = List.filled(2 * response_length, i32(0))
+  shape[..2].fill(unit)
   Listener {
     cell: position.cell,
     head: rays.center(position.cell),
     facing: direction_of(position.heading),
     samples_per_metre: samples_per_metre(slowdown),
-    left: direct,
-    right: direct,
+    shape,
   }
 }
 
@@ -159,15 +146,15 @@ fn Listener.hear(edit self, amplitude: F64, path: F64, bearing: Vector) {
 
   // The air takes its share, so that the echoes fade out and aren't cut off.
   faded = amplitude * (1.0 - (delay / F64(response_length)).powi(2))
-  add_arrival(edit @left, faded, delay, -rightness)
-  add_arrival(edit @right, faded, delay, rightness)
+  add_arrival(edit @shape, 0, faded, delay, -rightness)
+  add_arrival(edit @shape, 1, faded, delay, rightness)
 }
 
 // `nearness` runs from 1, for a sound on this ear's side, to -1 for one on the other side.
-fn add_arrival(edit ear: [i32], amplitude: F64, delay: F64, nearness: F64) {
+fn add_arrival(edit shape: [i32], side: Size, amplitude: F64, delay: F64, nearness: F64) {
   at = nearest(delay - nearness * ear_lead * F64(sample_rate))
-  if at < ear.size {
-    ear[at] += i32(nearest(amplitude * (1.0 + head_shadow * nearness) * F64(unit)))
+  if at < response_length {
+    shape[2 * at + side] += i32(nearest(amplitude * (1.0 + head_shadow * nearness) * F64(unit)))
   }
 }
 

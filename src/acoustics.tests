@@ -1,4 +1,5 @@
 import ./drawn
+import ./plain
 import ./stages
 
 const hall = """
@@ -13,23 +14,31 @@ const hall = """
   ###########
   """
 
-fn heard(x: Int, y: Int, heading: Heading, slowdown: Slowdown = 4) -> Echoes {
-  echoes(drawn.room(hall), Position { cell: Cell { x, y }, heading }, slowdown)
+data Ears { left: List<i32>, right: List<i32>, direct_gain: Int }
+
+fn ears(room: Room, position: Position, slowdown: Slowdown) -> Ears {
+  sound = echoes(room, position, slowdown)
+  (left, right) = plain.taps(sound.response)
+  Ears { left, right, direct_gain: sound.direct_gain }
+}
+
+fn heard(x: Int, y: Int, heading: Heading, slowdown: Slowdown = 4) -> Ears {
+  ears(drawn.room(hall), Position { cell: Cell { x, y }, heading }, slowdown)
 }
 
 // Returns the position of the largest tap in a range.
-fn strongest(ear: Response, from: Size, to: Size) -> Int {
-  from + (ear.taps[from..to].find_max_by(tap => tap.abs()) else panic("the range isn't empty"))
+fn strongest(ear: [i32], from: Size, to: Size) -> Int {
+  from + (ear[from..to].find_max_by(tap => tap.abs()) else panic("the range isn't empty"))
 }
 
 // Returns the energy in a range of taps, as a fraction of the direct sound's.
-fn energy(ear: Response, from: Size, to: Size) -> F64 {
-  ear.taps[from..to].sum(tap => (F64(tap) / F64(ear.taps[0])).powi(2))
+fn energy(ear: [i32], from: Size, to: Size) -> F64 {
+  ear[from..to].sum(tap => (F64(tap) / F64(ear[0])).powi(2))
 }
 
 test "the click itself reaches both ears at once, with the gain that's reported" {
   sound = heard(1, 7, :west)
-  expect sound.left.taps[0] == sound.direct_gain and sound.right.taps[0] == sound.direct_gain
+  expect sound.left[0] == sound.direct_gain and sound.right[0] == sound.direct_gain
 }
 
 test "the wall ahead answers after the time that sound takes there and back" {
@@ -105,5 +114,5 @@ fn sharpness_ahead(room: Room, position: Position) -> F64 {
   }
 
   at = nearest(metres * samples_per_metre(4))
-  energy(echoes(room, position, 4).left, at - 10, at + 10) / (mirrored / metres)
+  energy(ears(room, position, 4).left, at - 10, at + 10) / (mirrored / metres)
 }

@@ -2,6 +2,7 @@
 import math { tau }
 import random { Rng }
 import ./acoustics { sample_rate }
+import ./convolution { Burst, Signal }
 import ./levels { Sample }
 
 pub const train_length = 3 * sample_rate
@@ -14,17 +15,15 @@ const click_length = 4 * sample_rate / 1000
 const decay_seconds = 0.0007
 
 // The first click is at the very start, so the sound's first echoes can be timed from there.
-pub fn train(edit rng: Rng) -> List<Sample> {
-  var samples = List.filled(train_length, Sample(0))
-  for click in 0..click_count {
+pub fn train(edit rng: Rng) -> Signal {
+  bursts = List.filled_by(click_count, click => {
     start = if click == 0 { 0 } else { click * spacing + rng.below(max_lateness) }
     pitch = 2900.0 + 400.0 * rng.float()
-    for i in 0..click_length {
-      samples[start + i] = click_sample(F64(i) / F64(sample_rate), pitch)
-    }
-  }
+    samples = List.filled_by(click_length, i => click_sample(F64(i) / F64(sample_rate), pitch))
+    Burst { start, samples }
+  })
 
-  samples
+  Signal { length: train_length, bursts }
 }
 
 // A click is the mouth ringing for an instant, at about 3 kHz and more faintly at about 10.

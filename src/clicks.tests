@@ -1,6 +1,8 @@
+import ./plain
+
 test "a train is four short clicks with silence between them" (seed: u64) {
   var rng = random.new(seed)
-  samples = train(edit rng)
+  samples = plain.samples(train(edit rng))
   expect samples.size == 132_300
   expect samples[..click_length].any(sample => sample > 64)
   for quarter in samples.chunks(33_075) {

@@ -1,84 +1,97 @@
-// Exact convolution by uniform partitions and overlap-add.
+// Exact convolution of one signal with both ears' responses, by partitions and overlap-save.
 //
-// The signal and the response are both cut into blocks of half a transform, so that the product of
-// two blocks has room for its tail. Each block is transformed once. Output block k is then the sum
-// of the products of signal block k - j and response block j, and takes one inverse transform.
+// A train of clicks is nearly all silence, so only its bursts are transformed, in pieces as long as
+// a click. The response is cut into partitions, and each is transformed once, along with enough of
+// the taps before it to reach through a piece. A piece and a partition then give one block of
+// output, for one product and one inverse transform.
 import ./levels { Response, Sample }
-import ./modular { Residue, Signed }
-import ./ntt { Plan, Spectrum }
+import ./transform { Residues, Spectrum }
 
-// A signal's transformed blocks, which can be convolved with any number of filters.
-pub type Source { blocks: Blocks }
+// The first rows of a cyclic convolution are spoiled by what wraps around, and are thrown away.
+const spoiled_rows = 11
+const overlap = spoiled_rows * transform.lanes / 2
+const max_piece = overlap + 1
 
-// A response's transformed partitions, which can be applied to any number of sources.
-pub type Filter { blocks: Blocks }
+// The frames in a partition, and in a block of output.
+pub const block_size = transform.frames - overlap
 
-// A silent block has no spectrum, and costs nothing. Most of a train of clicks is silence.
-type Blocks { length: Size, plan_size: Size, spectra: List<Spectrum?> }
+// A signal is silent except for its bursts.
+pub data Signal { length: Size, bursts: List<Burst> }
+  where every burst in bursts { burst.start + burst.samples.size <= length }
 
-pub fn Source.new(plan: Plan, signal: [Sample]) -> Source {
-  Source { blocks: Blocks.new(plan, signal.map(sample => Signed(sample))) }
-}
+pub data Burst { start: Size, samples: List<Sample> }
 
-pub fn Filter.new(plan: Plan, response: Response) -> Filter {
-  Filter { blocks: Blocks.new(plan, response.taps) }
-}
+// A signal's transformed pieces, which can be convolved with any number of filters.
+pub type Source { length: Size, pieces: List<Piece> }
+type Piece { start: Size, spectrum: Spectrum }
 
-fn Blocks.new(plan: Plan, samples: [Signed]) -> Blocks {
-  var spectra = List<Spectrum?>()
-  for block in samples.chunks(plan.size() / 2) {
-    if block.all(sample => sample == 0) {
-      spectra.push(none)
-    } else {
-      spectra.push(plan.transform(padded_residues(block, plan.size())))
+// A response's transformed partitions, which can be applied to any number of sources. A partition
+// has a spectrum for each of its layers, so a silent one costs nothing.
+pub type Filter { length: Size, partitions: List<List<Spectrum>> }
+
+pub fn Source.new(signal: Signal) -> Source {
+  var pieces = List<Piece>()
+  for burst in signal.bursts {
+    for at in 0..burst.samples.size by max_piece {
+      var frames = [i32(0); 2 * transform.frames]
+      for i, sample in burst.samples[at..].first_items(max_piece) {
+        (frames[2 * i], frames[2 * i + 1]) = (sample, sample)
+      }
+
+      var piece = Piece { start: burst.start + at, spectrum: Spectrum.silent() }
+      piece.spectrum.set(frames, :divided)
+      pieces.push(piece)
     }
   }
 
-  Blocks { length: samples.size, plan_size: plan.size(), spectra }
+  Source { length: signal.length, pieces }
 }
 
-simd fn padded_residues(block: [Signed], size: Size) -> List<Residue> {
-  require block.size <= size
+pub fn Filter.empty() -> Filter { Filter { length: 0, partitions: [] } }
 
-  var residues = List.filled(size, Residue(0))
-  for i, sample in block { residues[i] = modular.from_signed(sample) }
-  residues
+// Becomes the filter for this response, in the memory that it already has.
+pub fn Filter.set(edit self, response: Response) {
+  @length = response.frames()
+  count = (@length + overlap).ceil_div(block_size)
+  @partitions.truncate(count)
+  @partitions.grow_to(count, [])
+  @partitions.parallel_each((number, edit layers) => {
+    var taps = [i32(0); 2 * transform.frames], used = 0
+    response.read(number * block_size - overlap, edit taps)
+    levels.each_layer(taps, layer => {
+      if used == layers.size { layers.push(Spectrum.silent()) }
+      layers[used].set(layer, :plain)
+      used += 1
+    })
+
+    layers.truncate(used)
+  })
 }
 
-// Returns the whole convolution, to the last sample of its tail.
-pub fn convolve(plan: Plan, source: Source, filter: Filter) -> List<Signed> {
-  require source.blocks.plan_size == plan.size(), filter.blocks.plan_size == plan.size()
-
-  if source.blocks.length == 0 or filter.blocks.length == 0 { return [] }
-  length = source.blocks.length + filter.blocks.length - 1
-  block_size = plan.size() / 2
-
-  var output = List.filled(length, Signed(0)), previous = List.filled(plan.size(), Residue(0))
-  for index in 0..length.ceil_div(block_size) {
-    current = plan.invert(sum_of_products(plan, source.blocks, filter.blocks, index))
-    start = index * block_size
-    overlap(current, previous[block_size..], edit output[start..min(start + block_size, length)])
-    previous = current
-  }
-
-  output
+// Returns the number of frames in the whole convolution, to the last one of its tail.
+pub fn output_length(source: Source, filter: Filter) -> Size {
+  if source.length == 0 or filter.length == 0 { 0 } else { source.length + filter.length - 1 }
 }
 
-// Adds up the products of the pairs of blocks whose positions add up to `index`.
-fn sum_of_products(plan: Plan, signal: Blocks, response: Blocks, index: Size) -> Spectrum {
-  var sum = plan.silence()
-  for j in max(0, index + 1 - signal.spectra.size)..min(index + 1, response.spectra.size) {
-    if signal.spectra[index - j] is some(block) and response.spectra[j] is some(partition) {
-      sum.add_product(block, partition)
+// Works out the frames from `from` up to `to`, and passes them on a block at a time, with the
+// number of the block's first frame.
+pub fn convolve(source: Source, filter: Filter, from: Size, to: Size, use: fn(Size, edit [i32])) {
+  var residues = Residues.silent(), sums = [i32(0); 4 * block_size]
+
+  // A product that starts in one block runs on into the next, so this begins a block early.
+  for start in from - block_size..to by block_size {
+    for piece in source.pieces {
+      number = (start - piece.start).ceil_div(block_size)
+      offset = piece.start + number * block_size - start
+      layers = filter.partitions.get(number) else continue
+      for layer in layers {
+        residues.convolve(layer, piece.spectrum)
+        residues.add_to(spoiled_rows, edit sums[2 * offset..2 * (offset + block_size)])
+      }
     }
+
+    if start >= from { use(start, edit sums[..2 * min(block_size, to - start)]) }
+    sums.copy_items(2 * block_size, 0, 2 * block_size)
+    sums[2 * block_size..].fill(0)
   }
-
-  sum
-}
-
-// Each residue here stands for a complete sum, which is what `levels.no_sum_wraps` is about.
-simd fn overlap(head: [Residue], tail: [Residue], edit output: [Signed]) {
-  require output.size <= head.size, output.size <= tail.size
-
-  for i in 0..output.size { output[i] = modular.to_signed(modular.add(head[i], tail[i])) }
 }

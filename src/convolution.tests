@@ -1,78 +1,157 @@
-import random
+import random { Rng }
 import ./plain
 
+type Ears = (List<Int>, List<Int>)
+
 // Returns a response of this shape that's as loud as one may be.
-fn loudest(shape: [i32]) -> Response { Response.scaled(shape, max(levels.weigh(shape), 1)) }
+fn loudest(take shape: List<i32>) -> Response { Response.new(shape, 1) }
 
-fn convolved(side: ntt.Side, signal: [Sample], response: Response) -> List<Int> {
-  plan = Plan.new(side)
-  convolve(plan, Source.new(plan, signal), Filter.new(plan, response)).map(sample => Int(sample))
+fn noisy_response(edit rng: Rng, frames: Size) -> Response {
+  loudest(List.filled_by(2 * frames, _ => i32(rng.below(2001) - 1000)))
 }
 
-expect convolved(2, [1, 2, 3], Response.scaled([1, 0, -1], levels.max_weight)) == [1, 2, 2, -2, -3]
-
-test "equals direct convolution" (signal: List<Sample>, shape: List<i32>, is_wide: Bool) {
-  response = loudest(shape)
-  expect convolved(if is_wide { 4 } else { 2 }, signal, response)
-    == plain.convolve(signal, response.taps)
+fn noise(edit rng: Rng, size: Size) -> List<Sample> {
+  List.filled_by(size, _ => i8(rng.below(256) - 128))
 }
 
-test "equals it for every pair of lengths around three block boundaries" {
-  var rng = random.new(2)
-  for signal_size in 0..=26 {
-    for response_size in 0..=26 {
-      signal = List.filled_by(signal_size, _ => i8(rng.below(256) - 128))
-      response = loudest(List.filled_by(response_size, _ => i32(rng.below(2001) - 1000)))
-      expect convolved(4, signal, response) == plain.convolve(signal, response.taps)
+fn unbroken(take samples: List<Sample>) -> Signal {
+  Signal { length: samples.size, bursts: [Burst { start: 0, samples }] }
+}
+
+fn filter_for(response: Response) -> Filter {
+  var filter = Filter.empty()
+  filter.set(response)
+  filter
+}
+
+fn frames_between(source: Source, filter: Filter, from: Size, to: Size) -> Ears {
+  var frames = List<i32>()
+  convolve(source, filter, from, to, (start, edit block) => {
+    expect start == from + frames.size / 2
+    frames.extend(block)
+  })
+
+  (plain.ear(frames, 0).map(n => Int(n)), plain.ear(frames, 1).map(n => Int(n)))
+}
+
+fn whole(source: Source, filter: Filter) -> Ears {
+  frames_between(source, filter, 0, output_length(source, filter))
+}
+
+fn convolved(signal: Signal, response: Response) -> Ears {
+  whole(Source.new(signal), filter_for(response))
+}
+
+fn direct(signal: Signal, response: Response) -> Ears {
+  (left, right) = plain.taps(response)
+  (plain.convolve(plain.samples(signal), left), plain.convolve(plain.samples(signal), right))
+}
+
+expect convolved(unbroken([1, 2, 3]), Response.new([1, 0, 0, 1, -1, 0], levels.max_weight))
+  == ([1, 2, 2, -2, -3], [0, 1, 2, 3, 0])
+
+test "equals direct convolution" (samples: List<Sample>, shape: List<(i32, i32)>) {
+  response = loudest(shape.flat_map(((left, right)) => [left, right]))
+  expect convolved(unbroken(samples), response) == direct(unbroken(samples), response)
+}
+
+test "equals it for bursts at any time, and in any stretch of the output" (seed: u64) {
+  var rng = random.new(seed), bursts = List<Burst>(), length = 0
+  for _ in 0..1 + rng.below(4) {
+    burst = Burst { start: length + rng.below(1500), samples: noise(edit rng, rng.below(200)) }
+    length = burst.start + burst.samples.size
+    bursts.push(burst)
+  }
+
+  signal = Signal { length: length + rng.below(1000), bursts }
+  response = noisy_response(edit rng, 1 + rng.below(3000))
+  (left, right) = direct(signal, response)
+  expect convolved(signal, response) == (left, right)
+
+  from = rng.between(0, left.size)
+  to = rng.between(from, left.size)
+  expect frames_between(Source.new(signal), filter_for(response), from, to)
+    == (left[from..to].list(), right[from..to].list())
+}
+
+test "equals it for every pair of lengths around the boundaries of pieces and partitions" {
+  set_time_limit(120s)
+  var rng = random.new(2), signal_sizes: List<Size> = [0, 1], response_sizes: List<Size> = [0, 1]
+  for count in 1..=3 {
+    for miss in -1..=1 {
+      signal_sizes.push(count * max_piece + miss)
+      response_sizes.extend([count * block_size - overlap + miss, count * block_size + miss])
+    }
+  }
+
+  for signal_size in signal_sizes {
+    for response_size in response_sizes {
+      signal = unbroken(noise(edit rng, signal_size))
+      response = noisy_response(edit rng, response_size)
+      expect convolved(signal, response) == direct(signal, response)
     }
   }
 }
 
 test "silent blocks keep their place in time" {
-  var signal = List.filled(40, i8(0)), shape = List.filled(33, i32(0))
-  signal[each(0, 7, 8, 23, 39)] = -128
-  shape[each(0, 7, 8, 31, 32)] = 1
-  response = loudest(shape)
-  expect convolved(4, signal, response) == plain.convolve(signal, response.taps)
+  burst = Burst { start: each(0, 847, 848, 2543, 4239), samples: [-128] }
+  signal = Signal { length: 4240, bursts: [burst] }
+  var shape = List.filled(2 * 3393, i32(0))
+  shape[2 * each(0, 847, 848, 3391, 3392)] = 1
+  expect convolved(signal, loudest(shape)) == direct(signal, loudest(shape))
 }
 
 test "the loudest possible sum comes back with the right sign" {
   sign = each(1, -1)
-  signal = List.filled(50, i8(-128))
-  response = loudest(List.filled(32, i32(sign)))
-  output = convolved(4, signal, response)
-  expect output[40] == -sign * modular.max_magnitude
-  expect output == plain.convolve(signal, response.taps)
+  signal = unbroken(List.filled(50, i8(-128)))
+  response = loudest(List.filled(2 * 32, i32(sign)))
+  output = convolved(signal, response)
+  expect output.0[40] == -sign * 128 * levels.max_weight
+  expect output == direct(signal, response)
 }
 
-test "a filter and a source can each be used again" {
-  plan = Plan.new(4)
-  signals: List<List<Sample>> = [List.filled(20, i8(5)), List.filled_by(9, i => i8(i - 4))]
-  responses = [loudest(List.filled(19, i32(-1))), loudest([4, 0, 9])]
-  filters = responses.map(response => Filter.new(plan, response))
-  for signal in signals {
-    source = Source.new(plan, signal)
-    for i, filter in filters {
-      expect convolve(plan, source, filter).map(sample => Int(sample))
-        == plain.convolve(signal, responses[i].taps)
+test "so does the loudest sum that one layer can have, and one that just needs two" {
+  tap = i32(levels.max_layer_weight + each(0, 1))
+  signal = unbroken([-128, 127])
+  response = Response.new([tap, -tap], levels.max_weight)
+  expect convolved(signal, response) == direct(signal, response)
+}
+
+test "a filter and a source can each be used again, and a filter forgets its last response" {
+  signals = [unbroken(List.filled(200, i8(5))), unbroken(List.filled_by(9, i => i8(i - 4)))]
+  sources = signals.map(signal => Source.new(signal))
+  var filter = Filter.empty()
+  for shape in [List.filled(3800, i32(-1)), [4, 0, 9, 1], List.filled(3800, i32(0)) + [1, 1]] {
+    filter.set(loudest(shape))
+    for i, source in sources {
+      expect whole(source, filter) == direct(signals[i], loudest(shape))
     }
   }
 }
 
 // The whole direct convolution would take ten billion steps, so this works out only some samples.
-test "at the game's size and with no silence, it's exact on each side of every block boundary" {
+test "at the game's size and with no silence, it's exact on each side of block boundaries" {
   set_time_limit(120s)
   var rng = random.new(6)
-  signal = List.filled_by(132_300, _ => i8(rng.below(256) - 128))
-  response = loudest(List.filled_by(88_200, _ => i32(rng.below(2001) - 1000)))
-  output = convolved(128, signal, response)
-  expect output.size == 220_499
+  signal = noise(edit rng, 132_300)
+  response = noisy_response(edit rng, 88_200)
+  (left, right) = convolved(unbroken(signal), response)
+  expect left.size == 220_499
 
-  var places: List<Int> = [0, output.size - 1]
-  for boundary in 8192..output.size by 8192 { places.extend([boundary - 1, boundary]) }
-  for at in places {
-    var sum = 0
-    for delay, tap in response.taps { sum += Int(tap) * Int(signal.get(at - delay) else 0) }
-    expect output[at] == sum
+  (left_taps, right_taps) = plain.taps(response)
+  var places: List<Int> = [0, left.size - 1]
+  for boundary in block_size..left.size by 9 * block_size {
+    places.extend([boundary - 1, boundary])
   }
+
+  for at in places {
+    expect left[at] == direct_sample(signal, left_taps, at)
+    expect right[at] == direct_sample(signal, right_taps, at)
+  }
+}
+
+fn direct_sample(signal: [Sample], taps: [i32], at: Int) -> Int {
+  var sum = 0
+  for delay, tap in taps { sum += Int(tap) * Int(signal.get(at - delay) else 0) }
+  sum
 }

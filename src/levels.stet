@@ -1,48 +1,100 @@
 // The bounds on levels that keep a convolution's sums from wrapping around the modulus.
 //
-// No output sample can be larger than the loudest input sample times the response's weight, which
-// is the sum of its taps' magnitudes. A type limits each of those, so the signal can be of any
-// length.
-import ./modular { Signed }
+// No output sample can be larger than the loudest input sample times the weight of the taps, which
+// is the sum of their magnitudes. A response's weight is limited so that its sums fit an i32, and
+// it goes through the transforms in layers that are each light enough for the modulus. So the
+// signal can be of any length.
+//
+// Taps and samples come in frames of two, with the left ear's first.
+import ./primes
+import ./ratio { Ratio }
 
 pub type Sample = i8
 
 const loudest_sample = 128
-pub const max_weight = modular.max_magnitude / loudest_sample
+pub const max_weight = 15 << 19
+pub const max_layer_weight = primes.max_magnitude / loudest_sample
 
-// What one ear hears, sample by sample, after a single impulse.
-pub type Response { pub readonly taps: List<Signed> }
-  claim weight(@taps) <= max_weight
+// What the ears hear after a single impulse. Its taps are its shape, scaled by the ratio.
+pub type Response { shape: List<i32>, pub readonly ratio: Ratio }
+  claim @ratio.numerator == max_weight
+  tested claim weight(ear(@shape, 0)) <= @ratio.divisor and weight(ear(@shape, 1)) <= @ratio.divisor
 
 pub spec fn weight(taps: [i32]) -> Int { taps.sum(tap => Int(tap).abs()) }
 
-pub fn weigh(taps: [i32]) -> Int {
-  claim result == weight(taps)
-
-  var total = 0
-  for tap in taps { total += Int(tap).abs() }
-  total
+pub spec fn ear(frames: [i32], side: Size) -> [i32] {
+  range_list(0, frames.size / 2).map(frame => frames[2 * frame + side])
 }
 
-// Returns the response whose taps are in proportion to `shape`, where a shape that weighs
-// `full_weight` would be as loud as a response may be.
-pub fn Response.scaled(shape: [i32], full_weight: Int) -> Response {
-  proved require full_weight > 0, weight(shape) <= full_weight
-  claim result.taps.size == shape.size
-  claim every i, tap in result.taps { tap == shape[i] * max_weight / full_weight }
+// Returns the weight of each ear's taps.
+pub simd fn weigh(taps: [i32]) -> (Int, Int) {
+  require taps.size % 2 == 0
+  tested claim result == (weight(ear(taps, 0)), weight(ear(taps, 1)))
 
-  var taps = List<Signed>()
-  for i, level in shape {
-    invariant weight(taps) * full_weight <= weight(shape[..i]) * max_weight
-
-    // Division rounds toward zero, so rounding can't add any weight.
-    taps.push(i32(Int(level) * max_weight / full_weight))
+  var totals = [0; 16], at: Size = 0
+  while at + 16 <= taps.size {
+    for k in 0..16 { totals[k] += Int(taps[at + k].abs()) }
+    at += 16
   }
 
-  Response { taps }
+  var ears = [0, 0]
+  for k in 0..16 { ears[k % 2] += totals[k] }
+  for i in at..taps.size { ears[i % 2] += Int(taps[i].abs()) }
+  (ears[0], ears[1])
 }
 
-// Sample `at` of the direct convolution, in unlimited integers.
+// Both ears get the same scale, which makes the heavier as loud as a response may be. A shape
+// that's lighter than `least_weight` stays that much quieter.
+pub fn Response.new(take shape: List<i32>, least_weight: Int) -> Response {
+  require least_weight > 0
+
+  (left, right) = weigh(shape)
+  Response {
+    shape,
+    ratio: Ratio { numerator: max_weight, divisor: max(least_weight, max(left, right)) },
+  }
+}
+
+pub fn Response.frames(self) -> Size { @shape.size / 2 }
+
+// Reads the taps from a frame on. It's silent before the response starts, and after it ends.
+pub fn Response.read(self, first_frame: Int, edit taps: [i32]) {
+  before = (-2 * first_frame).clamp(0, taps.size)
+  shape = @shape[(2 * first_frame).clamp(0, @shape.size)..].first_items(taps.size - before)
+  taps[..before].fill(0)
+  taps[before..before + shape.size].copy_from(shape)
+  taps[before + shape.size..].fill(0)
+  @ratio.scale(edit taps)
+}
+
+// Passes on layers that add up to these taps, and that each weigh at most `max_layer_weight`. There
+// are none for silence, and usually there's just one.
+pub fn each_layer(taps: [i32], use: fn([i32])) {
+  require taps.size <= max_layer_weight
+
+  (left, right) = weigh(taps)
+  if max(left, right) <= max_layer_weight {
+    if max(left, right) > 0 { use(taps) }
+    return
+  }
+
+  // Rounding adds less than 1 to each frame of a layer.
+  shift = (max(left, right) / (max_layer_weight - taps.size / 2)).bit_width()
+  var layer = List.filled(taps.size, i32(0))
+  for number in 0..1 << shift {
+    take_share(taps, i32(number), shift, edit layer)
+    use(layer)
+  }
+}
+
+// A tap's shares add up to it, as `number` goes through all 2^shift values.
+simd fn take_share(taps: [i32], number: i32, shift: Int, edit layer: [i32]) {
+  require layer.size == taps.size, 0 <= shift < 32
+
+  for i, tap in taps { layer[i] = (tap + number) >> shift }
+}
+
+// Sample `at` of the direct convolution for one ear, in unlimited integers.
 spec fn direct_sum(signal: [Sample], taps: [i32], at: Int) -> Int {
   tap = taps.last() else return 0
   delay = taps.size - 1
@@ -55,9 +107,14 @@ proof fn weight_limits_sum(signal: [Sample], taps: [i32], at: Int) {
   if taps.size > 0 { weight_limits_sum(signal, taps[..taps.size - 1], at) }
 }
 
-// Every sample of every convolution is small enough to be recovered from its residue.
-pub proof fn no_sum_wraps(signal: [Sample], response: Response, at: Int) {
-  claim 2 * direct_sum(signal, response.taps, at).abs() < modular.modulus
+// Every sample of a layer's convolution is small enough to be recovered from its residues, and
+// every sample of a whole response's fits an i32.
+pub proof fn no_sum_wraps(signal: [Sample], taps: [i32], at: Int) {
+  claim if weight(taps) <= max_layer_weight {
+    direct_sum(signal, taps, at).abs() <= primes.max_magnitude
+  }
 
-  weight_limits_sum(signal, response.taps, at)
+  claim if weight(taps) <= max_weight { direct_sum(signal, taps, at).abs() < 1 << 31 }
+
+  weight_limits_sum(signal, taps, at)
 }

@@ -1,4 +1,7 @@
 // The slow and obvious convolution that the tests compare with. It has no modulus and no blocks.
+import ./convolution { Signal }
+import ./levels { Response }
+
 pub fn convolve(signal: [i8], taps: [i32]) -> List<Int> {
   if signal.is_empty() or taps.is_empty() { return [] }
 
@@ -10,3 +13,26 @@ pub fn convolve(signal: [i8], taps: [i32]) -> List<Int> {
 
   output
 }
+
+// Returns every sample of a signal, including the silent ones.
+pub fn samples(signal: Signal) -> List<i8> {
+  var all = List.filled(signal.length, i8(0))
+  for burst in signal.bursts {
+    for i, sample in burst.samples { all[burst.start + i] += sample }
+  }
+
+  all
+}
+
+// Returns the left ear's taps and the right ear's.
+pub fn taps(response: Response) -> (List<i32>, List<i32>) {
+  var frames = List.filled(2 * response.frames(), i32(0))
+  response.read(0, edit frames)
+  (ear(frames, 0), ear(frames, 1))
+}
+
+pub fn ear(frames: [i32], side: Size) -> List<i32> {
+  List.filled_by(frames.size / 2, frame => frames[2 * frame + side])
+}
+
+pub fn weight(levels: [i32]) -> Int { levels.sum(level => Int(level).abs()) }

@@ -1,5 +1,6 @@
 // Scales a finished convolution down to 16 bits, and writes it as a WAV file.
-import ./modular { Signed }
+
+pub type Signed = i32 where it > i32.min_value()
 
 const loudest = 32_767
 const bytes_per_frame = 4

@@ -1,7 +1,6 @@
 // Draws a recording as text: the first click's echoes by distance, and then the whole sound.
 import ./acoustics { Slowdown }
-import ./modular { Signed }
-import ./playback
+import ./playback { Signed }
 import ./sonar { Recording }
 
 const columns_per_metre = 4

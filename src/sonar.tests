@@ -14,11 +14,11 @@ test "each click is the direct convolution for where the player is now, at full 
   var sonar = Sonar.new(room, 4, random.new(5)), tongue = random.new(5)
   for position in [start, start, turned, moved] {
     sound = sonar.click(position).sound
-    signal = clicks.train(edit tongue)
-    echoes = acoustics.echoes(room, position, 4)
+    signal = plain.samples(clicks.train(edit tongue))
+    (left, right) = plain.taps(acoustics.echoes(room, position, 4).response)
     expect sound.left.size == 132_300 + 88_200 - 1
-    expect sound.left.map(sample => Int(sample)) == plain.convolve(signal, echoes.left.taps)
-    expect sound.right.map(sample => Int(sample)) == plain.convolve(signal, echoes.right.taps)
+    expect sound.left.map(sample => Int(sample)) == plain.convolve(signal, left)
+    expect sound.right.map(sample => Int(sample)) == plain.convolve(signal, right)
   }
 }
 
@@ -29,6 +29,6 @@ test "a second click from the same position doesn't transform the responses agai
   var sonar = Sonar.new(room, 4, rng)
 
   // This mark would be lost if the filters were made again.
-  sonar.kept = Filters { ..sonar.filters_for(position), direct_gain: 1 }
+  sonar.tuned = Tuning { position, direct_gain: 1 }
   expect sonar.click(position).direct_level == clicks.loudest
 }

@@ -86,6 +86,8 @@ pub fn Spectrum.silent() -> Spectrum {
 
 // Becomes the spectrum of these samples, which are in frames of two.
 pub fn Spectrum.set(edit self, samples: [i32], kind: Kind) {
+  require samples.size == 2 * frames
+
   forward(first_tables, samples, kind, edit @first)
   forward(second_tables, samples, kind, edit @second)
 }
