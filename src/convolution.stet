@@ -73,6 +73,35 @@ pub fn output_length(source: Source, filter: Filter) -> Size {
   if source.length == 0 or filter.length == 0 { 0 } else { source.length + filter.length - 1 }
 }
 
+// Cuts the output into stretches that are about equally much work, and returns the frames at which
+// they start and end. It's silent after the last.
+pub fn share_out(source: Source, filter: Filter, count: Size) -> List<Size> {
+  require count > 0
+
+  // The unit is what it costs to pass on a block, and a product is about two of those.
+  length = output_length(source, filter)
+  var costs = List.filled(length.ceil_div(block_size) + 1, 1), end = 0
+  for piece in source.pieces {
+    for number, layers in filter.partitions {
+      if layers.is_empty() { continue }
+      costs[piece.start / block_size + number] += 2 * layers.size
+      end = max(end, piece.start + (number + 1) * block_size)
+    }
+  }
+
+  end = min(end, length)
+  blocks = costs[..end.ceil_div(block_size)]
+  total = blocks.sum()
+  var bounds = List<Size>(), done = 0
+  for number, cost in blocks {
+    if done * count >= total * bounds.size { bounds.push(number * block_size) }
+    done += cost
+  }
+
+  bounds.grow_to(count + 1, end)
+  bounds
+}
+
 // Works out the frames from `from` up to `to`, and passes them on a block at a time, with the
 // number of the block's first frame.
 pub fn convolve(source: Source, filter: Filter, from: Size, to: Size, use: fn(Size, edit [i32])) {

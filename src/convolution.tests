@@ -34,8 +34,19 @@ fn frames_between(source: Source, filter: Filter, from: Size, to: Size) -> Ears 
   (plain.ear(frames, 0).map(n => Int(n)), plain.ear(frames, 1).map(n => Int(n)))
 }
 
+// Works it out in stretches, as the game does.
 fn whole(source: Source, filter: Filter) -> Ears {
-  frames_between(source, filter, 0, output_length(source, filter))
+  var left = List<Int>(), right = List<Int>()
+  bounds = share_out(source, filter, 3)
+  for number in 0..3 {
+    ears = frames_between(source, filter, bounds[number], bounds[number + 1])
+    left.extend(ears.0)
+    right.extend(ears.1)
+  }
+
+  left.grow_to(output_length(source, filter), 0)
+  right.grow_to(output_length(source, filter), 0)
+  (left, right)
 }
 
 fn convolved(signal: Signal, response: Response) -> Ears {

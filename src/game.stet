@@ -4,7 +4,7 @@ import ./acoustics { Slowdown }
 import ./commands { Command }
 import ./floor_map
 import ./grid { Heading, Position }
-import ./sketch
+import ./recording { Wav }
 import ./sonar { Sonar }
 import ./stages { Stage }
 import ./visit { Visit }
@@ -12,6 +12,7 @@ import ./visit { Visit }
 pub type Game {
   seed: u64,
   slowdown: Slowdown,
+  cores: Size,
   stage: Stage,
   visit: Visit,
   sonar: Sonar,
@@ -21,17 +22,19 @@ pub type Game {
 // After a surprise, such as a wall or a new room, the rest of the player's line no longer applies.
 pub type Outcome = as_expected | surprise | game_over
 
-// `wav` is a sound file to save.
-pub data Reply { text: Text, wav: List<u8>?, outcome: Outcome }
+// If it has a sound, that's the game's `sound`, which is to be saved.
+pub data Reply { text: Text, has_sound: Bool, outcome: Outcome }
 
 fn say(take text: Text, outcome: Outcome = :as_expected) -> Reply {
-  Reply { text, wav: none, outcome }
+  Reply { text, has_sound: false, outcome }
 }
 
-pub fn Game.new(seed: u64, slowdown: Slowdown) -> Game { at_stage(seed, slowdown, Stage.all[0], 0) }
+pub fn Game.new(seed: u64, slowdown: Slowdown, cores: Size = 1) -> Game {
+  at_stage(seed, slowdown, cores, Stage.all[0], 0)
+}
 
 // Each room has random numbers of its own, so a seed gives the same rooms however they're played.
-fn at_stage(seed: u64, slowdown: Slowdown, stage: Stage, score: Int) -> Game {
+fn at_stage(seed: u64, slowdown: Slowdown, cores: Size, stage: Stage, score: Int) -> Game {
   var rng = random.stream(seed, Int(stage))
   room = stages.invent_room(edit rng, stage)
   cell = stages.choose_start(edit rng, room)
@@ -39,9 +42,10 @@ fn at_stage(seed: u64, slowdown: Slowdown, stage: Stage, score: Int) -> Game {
   Game {
     seed,
     slowdown,
+    cores,
     stage,
     visit: Visit.new(room, Position { cell, heading }),
-    sonar: Sonar.new(room, slowdown, rng),
+    sonar: Sonar.new(room, slowdown, cores, rng),
     score,
   }
 }
@@ -51,6 +55,8 @@ pub fn Game.introduce_room(self) -> Text {
 }
 
 pub fn Game.heading(self) -> Heading { @visit.position.heading }
+
+pub fn Game.sound(self) -> read Wav { @sonar.wav }
 
 pub fn Game.obey(edit self, command: Command) -> Reply {
   match command {
@@ -67,10 +73,10 @@ pub fn Game.obey(edit self, command: Command) -> Reply {
 
 fn Game.click(edit self) -> Reply {
   @visit.count_click()
-  recording = @sonar.click(@visit.position)
+  sketch = @sonar.click(@visit.position)
   Reply {
-    text: "You click, facing {@heading().name}.\n{sketch.draw(recording, @slowdown)}",
-    wav: recording.wav(),
+    text: "You click, facing {@heading().name}.\n{sketch}",
+    has_sound: true,
     outcome: :as_expected,
   }
 }
@@ -92,7 +98,7 @@ fn Game.leave_room(edit self, news: Str) -> Reply {
   @score += @visit.score()
   report = "{news}\n{floor_map.draw(@visit)}{tally(@visit)}\n\n"
   next = Stage.all.get(Int(@stage) + 1) else return say(report + @farewell(), :game_over)
-  self = at_stage(@seed, @slowdown, next, @score)
+  self = at_stage(@seed, @slowdown, @cores, next, @score)
   say(report + @introduce_room(), :surprise)
 }
 

@@ -1,5 +1,6 @@
 // The command itself. It reads lines, passes their commands to the game, and delivers the replies.
 import cli
+import cores
 import io
 import printf
 import ./acoustics { Slowdown }
@@ -26,7 +27,7 @@ fn main() -> u8 {
 
 fn play(options: Options) {
   sound_path: Path = if options.out is some(file) { file.path() } else { "echo.wav" }
-  var game = Game.new(options.seed else u64(Random.below(1_000_000)), options.slow)
+  var game = Game.new(options.seed else u64(Random.below(1_000_000)), options.slow, cores.count())
   io.write_stdout(welcome(options.out?.text() else "echo.wav") + game.introduce_room())
 
   var input = io.stdin()
@@ -51,7 +52,10 @@ fn obey_line(edit game: Game, line: Str, sound_path: Path) -> Outcome {
     reply = game.obey(command)
 
     // The sound is saved first, so that it's there to be played as soon as its sketch appears.
-    if reply.wav is some(wav) { sound_file.save(sound_path, wav) }
+    if reply.has_sound {
+      sound_file.save(sound_path, game.sound().bytes, game.sound().size)
+    }
+
     io.write_stdout(reply.text)
     if reply.outcome != :as_expected { return reply.outcome }
   }

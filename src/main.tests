@@ -1,5 +1,6 @@
 // These tests run the real main on a simulated machine.
 import server/scenarios { read_file_bytes, run_command }
+import ./plain
 
 fn with_tool(scene: fn()) { scenarios.run(main, autostart: false, scene) }
 
@@ -15,7 +16,8 @@ test "a click saves five seconds of stereo sound, and sketches it" with scenario
 test "the file holds the sound of the latest click" with scenarios {
   var game = Game.new(7, 2)
   for command in [commands.Command.click, :right, :back] { _ = game.obey(command) }
-  expected = game.obey(:click).wav
+  expect game.obey(:click).has_sound
+  expected = plain.file(game.sound())
   with_tool(() => {
     expect run_command("--seed 7 --slow 2 --out mine.wav", input: "crbc\n").exit_code == 0
     expect read_file_bytes("mine.wav") == expected

@@ -1,6 +1,8 @@
 // The slow and obvious convolution that the tests compare with. It has no modulus and no blocks.
 import ./convolution { Signal }
 import ./levels { Response }
+import ./playback
+import ./recording { Wav }
 
 pub fn convolve(signal: [i8], taps: [i32]) -> List<Int> {
   if signal.is_empty() or taps.is_empty() { return [] }
@@ -36,3 +38,22 @@ pub fn ear(frames: [i32], side: Size) -> List<i32> {
 }
 
 pub fn weight(levels: [i32]) -> Int { levels.sum(level => Int(level).abs()) }
+
+// Returns the whole file, with its silent end.
+pub fn file(sound: Wav) -> List<u8> {
+  sound.bytes + List.filled(sound.size - sound.bytes.size, u8(0))
+}
+
+// Returns the file for these sums, where `usual` is full volume unless that would clip.
+pub fn wav(left: [Int], right: [Int], usual: Int) -> List<u8> {
+  var full_scale = usual, bytes = playback.header(left.size, 44_100)
+  for i in 0..left.size {
+    full_scale = max(full_scale, max(left[i].abs(), right[i].abs()))
+  }
+
+  for i in 0..left.size {
+    for sum in [left[i], right[i]] { bytes.put_le16(u16.wrap(i16(sum * 32_767 / full_scale))) }
+  }
+
+  bytes
+}

@@ -1,11 +1,13 @@
-import ./playback { Sound }
+import random
+import ./plain
 
 test "an echo is drawn at its distance, in its own ear, as tall as it is loud" {
-  var left = List.filled(220_500, Signed(0)), right = List.filled(220_500, Signed(0))
-  (left[0], right[0]) = (1000, 1000)
-  left[2100] = -100  // This is 20 dB down, from 2 m away.
-  right[6200] = 30   // This is 30 dB down, from 6 m away.
-  expect draw(Recording { sound: Sound { left, right }, direct_level: 1000 }, 4) == """
+  var sums = List.filled(2 * 220_500, i32(0)), sketch = Sketch.new(220_500, 4)
+  (sums[0], sums[1]) = (1000, 1000)
+  sums[2 * 2100] = -100    // This is 20 dB down, from 2 m away.
+  sums[2 * 6200 + 1] = 30  // This is 30 dB down, from 6 m away.
+  sketch.add(0, sums)
+  expect sketch.draw(1000) == """
            │█
            │█       ▁
            │█       █
@@ -18,4 +20,28 @@ test "an echo is drawn at its distance, in its own ear, as tall as it is loud" {
     all 5s │█
 
     """
+}
+
+test "a column has the peak of its own frames, however the sound is cut up" (seed: u64) {
+  var rng = random.new(seed)
+  (frames, slowdown) = (rng.between(1, 20_000), rng.between(1, 4))
+  sums = List.filled_by(2 * frames, _ => i32.wrap(rng.next()))
+  var sketch = Sketch.new(frames, slowdown), start = 0
+  while start < frames {
+    end = min(start + rng.between(1, 300), frames)
+    var part = Sketch.new(frames, slowdown)
+    part.add(start, sums[2 * start..2 * end])
+    sketch.merge(part)
+    start = end
+  }
+
+  for meter in [sketch.echoes, sketch.whole] {
+    for side in 0..2 {
+      ear = plain.ear(sums, side)
+      for column in 0..columns {
+        own = ear[min(meter.edge(column), frames)..min(meter.edge(column + 1), frames)]
+        expect meter.peaks[side][column] == (own.map(sum => sum.abs()).max() else 0)
+      }
+    }
+  }
 }

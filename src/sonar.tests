@@ -1,4 +1,5 @@
 import ./grid { Cell }
+import ./levels { Response }
 import ./plain
 import ./stages
 
@@ -11,14 +12,25 @@ test "each click is the direct convolution for where the player is now, at full 
   moved = Position { ..turned, cell: room.way_out(start.cell)[1] }
 
   // The second click uses the kept filters, and the others mustn't.
-  var sonar = Sonar.new(room, 4, random.new(5)), tongue = random.new(5)
+  var sonar = Sonar.new(room, 4, 3, random.new(5)), tongue = random.new(5)
   for position in [start, start, turned, moved] {
-    sound = sonar.click(position).sound
-    signal = plain.samples(clicks.train(edit tongue))
-    (left, right) = plain.taps(acoustics.echoes(room, position, 4).response)
-    expect sound.left.size == 132_300 + 88_200 - 1
-    expect sound.left.map(sample => Int(sample)) == plain.convolve(signal, left)
-    expect sound.right.map(sample => Int(sample)) == plain.convolve(signal, right)
+    _ = sonar.click(position)
+    signal = clicks.train(edit tongue)
+    echoes = acoustics.echoes(room, position, 4)
+    (left_taps, right_taps) = plain.taps(echoes.response)
+    left = plain.convolve(plain.samples(signal), left_taps)
+    right = plain.convolve(plain.samples(signal), right_taps)
+    expect left.size == 132_300 + 88_200 - 1
+    expect plain.file(sonar.wav) == plain.wav(left, right, echoes.direct_gain * 127)
+
+    // Scaling hides small errors, so the sums are compared too.
+    var sums = List<i32>()
+    convolution.convolve(Source.new(signal), sonar.filter, 0, left.size, (_, edit block) => {
+      sums.extend(block)
+    })
+
+    expect plain.ear(sums, 0).map(sum => Int(sum)) == left
+    expect plain.ear(sums, 1).map(sum => Int(sum)) == right
   }
 }
 
@@ -26,9 +38,11 @@ test "a second click from the same position doesn't transform the responses agai
   var rng = random.new(4)
   room = stages.invent_room(edit rng, :cellar)
   position = Position { cell: stages.choose_start(edit rng, room), heading: :north }
-  var sonar = Sonar.new(room, 4, rng)
+  var sonar = Sonar.new(room, 4, 3, rng)
 
-  // This mark would be lost if the filters were made again.
-  sonar.tuned = Tuning { position, direct_gain: 1 }
-  expect sonar.click(position).direct_level == clicks.loudest
+  // This mark would be lost if the filter were made again.
+  _ = sonar.click(position)
+  sonar.filter.set(Response.new(List.filled(2 * 88_200, i32(0)), 1))
+  _ = sonar.click(position)
+  expect plain.file(sonar.wav)[44..].all(byte => byte == 0)
 }
