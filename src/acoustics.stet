@@ -4,59 +4,71 @@
 // echo, and every spot that a ray reaches scatters a little back, bounce after bounce. Whatever
 // goes through the doorway is lost. Energies are fractions of the click as it's heard directly.
 import math { tau }
-import random { Rng }
+import random
 import ./grid { Cell, Heading, Position }
+import ./hearing { Listener, Spot, Spots, response_length, sample_rate, unit }
 import ./levels { Response }
-import ./rays { Hit, Vector, Walls }
+import ./rays { Vector, Walls }
 import ./room { Room }
+import ./shape { Shape }
 
-pub const sample_rate = 44_100
-const response_length = 2 * sample_rate
 const speed_of_sound = 343.0
 
 const ray_count = 1440
 const beam_width = 8.0.to_radians()  // The standard deviation of the beam's bell curve.
 const beam_floor = 0.006  // What still goes sideways and backward.
 const mirrored = 0.25  // What a wall that's a metre straight ahead returns as a sharp echo.
-const scattered = 0.4  // What it scatters back besides.
 const reflected = 0.68  // What's left of a ray after each bounce.
 const roughness = 0.3  // The chance that a ray bounces in a random direction.
-const relief = 0.6  // The most that a rough wall adds to a scattered path, in metres.
 const faintest = 1e-10
 
-const ear_lead = 0.00033  // How many seconds early a sound from its own side reaches an ear.
-const head_shadow = 0.8   // How much louder it is there, and how much quieter at the other ear.
+// Each ray's direction, and for each heading, each ray's energy.
+const launches = List.filled_by(ray_count, ray => launch_direction(ray))
+const energies = Heading.all.map(heading => launch_energies(heading))
 
-// The direct sound's size while the echoes are being added up.
-const unit = 1 << 24
+// The random numbers are always the same, so that a position always sounds the same. A bounce takes
+// up to four, and there are enough for every ray to last as long as it can.
+const draws = random_numbers()
 
 // How many times longer echoes take than in real air, which helps a beginner to tell them apart.
 pub type Slowdown = Int where 1 <= it <= 4
-
-// `direct_gain` is the tap with which the click itself reaches each ear.
-pub data Echoes { response: Response, direct_gain: Int }
 
 // Returns how many samples an echo is delayed by each metre that its wall is further away.
 pub fn samples_per_metre(slowdown: Slowdown) -> F64 {
   2.0 * F64(slowdown * sample_rate) / speed_of_sound
 }
 
-pub fn echoes(room: Room, position: Position, slowdown: Slowdown) -> Echoes {
+// Returns the tap with which the click itself reaches each ear.
+pub fn direct_gain(response: Response) -> Int { response.ratio.of(unit) }
+
+// `shape` is only for its memory.
+pub fn echoes(
+  room: Room,
+  position: Position,
+  slowdown: Slowdown,
+  take shape: Shape = Shape.silent(0),
+) -> Response {
   require room.is_open(position.cell), not room.is_doorway(position.cell)
 
-  walls = Walls.new(room)
-  var listener = Listener.new(position, slowdown)
-  for side in grid.sides { listener.hear_sharp_echo(walls, direction_of(side)) }
+  shape.clear(response_length)
+  for side in 0..2 { shape.add(side, unit) }
 
-  // The seed is fixed so that a position always sounds the same.
-  var rng = random.new(0)
-  for ray in 0..ray_count {
-    angle = tau * (F64(ray) + 0.5) / F64(ray_count)
-    listener.follow_ray(edit rng, walls, Vector { x: angle.cos(), y: angle.sin() })
+  walls = Walls.new(room)
+  listener = Listener {
+    head: rays.center(position.cell),
+    facing: direction_of(position.heading),
+    samples_per_metre: samples_per_metre(slowdown),
   }
 
-  response = Response.new(take listener.shape, unit)
-  Echoes { direct_gain: response.ratio.of(unit), response }
+  for side in grid.sides {
+    direction = direction_of(side)
+    hit = walls.cast(listener.head, position.cell, direction) else continue
+    amplitude = (beam(listener.facing, direction) * mirrored / hit.distance).sqrt()
+    listener.hear(amplitude, 2.0 * hit.distance, direction, edit shape)
+  }
+
+  follow_rays(walls, position, listener, edit shape)
+  Response.new(shape, unit)
 }
 
 fn direction_of(heading: Heading) -> Vector {
@@ -64,100 +76,68 @@ fn direction_of(heading: Heading) -> Vector {
   step.times(1.0 / step.length())
 }
 
-type Listener { cell: Cell, head: Vector, facing: Vector, samples_per_metre: F64, shape: List<i32> }
-
-fn Listener.new(position: Position, slowdown: Slowdown) -> Listener {
-  var shape = List.filled(2 * response_length, i32(0))
-  shape[..2].fill(unit)
-  Listener {
-    cell: position.cell,
-    head: rays.center(position.cell),
-    facing: direction_of(position.heading),
-    samples_per_metre: samples_per_metre(slowdown),
-    shape,
-  }
-}
-
 // Returns the energy that the mouth sends in a direction, which is 1 straight ahead.
-fn Listener.beam(self, direction: Vector) -> F64 {
-  off_axis = direction.dot(@facing.to_right()).atan2(direction.dot(@facing)) / beam_width
+fn beam(facing: Vector, direction: Vector) -> F64 {
+  off_axis = direction.dot(facing.to_right()).atan2(direction.dot(facing)) / beam_width
   beam_floor + (1.0 - beam_floor) * (-0.5 * off_axis * off_axis).exp()
 }
 
-fn Listener.hear_sharp_echo(edit self, walls: Walls, direction: Vector) {
-  hit = walls.cast(@head, @cell, direction) else return
-  @hear((@beam(direction) * mirrored / hit.distance).sqrt(), 2.0 * hit.distance, direction)
+fn launch_direction(ray: Size) -> Vector {
+  angle = tau * (F64(ray) + 0.5) / F64(ray_count)
+  Vector { x: angle.cos(), y: angle.sin() }
 }
 
-fn Listener.follow_ray(edit self, edit rng: Rng, walls: Walls, launch: Vector) {
+fn launch_energies(heading: Heading) -> List<F64> {
   rays_in_beam = F64(ray_count) * beam_width / tau.sqrt()
-  var energy = @beam(launch) / rays_in_beam, travelled = 0.0
-  var point = @head, cell = @cell, direction = launch
-  while energy > faintest and @delay_of(travelled) < F64(response_length) {
-    hit = walls.cast(point, cell, direction) else return
-    travelled += hit.distance
-    @hear_scatter(edit rng, walls, hit, energy, travelled)
+  launches.map(launch => beam(direction_of(heading), launch) / rays_in_beam)
+}
 
-    energy *= reflected
-    (point, cell, direction) = (hit.point, hit.cell, bounce(edit rng, direction, hit.normal))
+const longest_life = energies.flatten().map(energy => most_bounces(energy)).max() else 0
+
+fn most_bounces(launch_energy: F64) -> Int {
+  var energy = launch_energy, bounces = 0
+  while energy > faintest { (energy, bounces) = (energy * reflected, bounces + 1) }
+  bounces
+}
+
+fn random_numbers() -> List<F64> {
+  bounces = energies.map(beam => beam.sum(energy => most_bounces(energy))).max() else 0
+  var rng = random.new(0)
+  List.filled_by(4 * bounces, _ => rng.float())
+}
+
+// Where a ray's random numbers start depends on how many the earlier rays took. So the rays have to
+// be followed in order, and can't be shared among cores or vector lanes.
+fn follow_rays(walls: Walls, position: Position, listener: Listener, edit shape: Shape) {
+  var spots = Spots.new(), drawn: Size = 0
+  for ray, launch in launches {
+    if spots.room() < longest_life { listener.hear_spots(edit spots, edit shape) }
+
+    var energy = energies[Int(position.heading)][ray], travelled = 0.0
+    var point = listener.head, cell = position.cell, direction = launch
+    while energy > faintest and listener.delay_of(travelled) < F64(response_length) {
+      hit = walls.cast(point, cell, direction) else break
+      travelled += hit.distance
+      if walls.can_see(position.cell, hit.point, hit.normal) {
+        (phase, depth) = (draws[drawn], draws[drawn + 1])
+        across = Int(hit.normal.x != 0.0)
+        spots.push(Spot { point: hit.point, across, energy, travelled, phase, depth })
+        drawn += 2
+      }
+
+      energy *= reflected
+      (point, cell) = (hit.point, hit.cell)
+      if draws[drawn] < roughness {
+        along = 2.0 * draws[drawn + 1] - 1.0
+        direction =
+          hit.normal.times((1.0 - along * along).sqrt()).plus(hit.normal.to_right().times(along))
+        drawn += 2
+      } else {
+        direction = direction.plus(hit.normal.times(-2.0 * direction.dot(hit.normal)))
+        drawn += 1
+      }
+    }
   }
-}
 
-fn Listener.hear_scatter(
-  edit self,
-  edit rng: Rng,
-  walls: Walls,
-  hit: Hit,
-  energy: F64,
-  travelled: F64,
-) {
-  offset = hit.point.plus(@head.times(-1.0))
-  distance = offset.length()
-  bearing = offset.times(1.0 / distance)
-  squareness = -bearing.dot(hit.normal)
-  if squareness <= 0.0 { return }
-
-  // The spot is only heard if there's nothing in front of it.
-  seen = walls.cast(@head, @cell, bearing) else return
-  if seen.distance < distance - 1e-6 { return }
-
-  // A rough wall returns each part of a sound with its own phase, and a little late. So the scatter
-  // can't cancel a sharp echo and make a false gap.
-  sign = if rng.chance(0.5) { 1.0 } else { -1.0 }
-  path = travelled + distance + relief * (0.1 + 0.9 * rng.float())
-  @hear(sign * (energy * scattered * squareness / distance).sqrt(), path, bearing)
-}
-
-fn bounce(edit rng: Rng, direction: Vector, normal: Vector) -> Vector {
-  if not rng.chance(roughness) {
-    return direction.plus(normal.times(-2.0 * direction.dot(normal)))
-  }
-
-  along = 2.0 * rng.float() - 1.0
-  normal.times((1.0 - along * along).sqrt()).plus(normal.to_right().times(along))
-}
-
-fn Listener.delay_of(self, path: F64) -> F64 { path / 2.0 * @samples_per_metre }
-
-// Adds a sound that has come `path` metres in all, and arrives from `bearing`.
-fn Listener.hear(edit self, amplitude: F64, path: F64, bearing: Vector) {
-  delay = @delay_of(path)
-  rightness = bearing.dot(@facing.to_right())
-
-  // The air takes its share, so that the echoes fade out and aren't cut off.
-  faded = amplitude * (1.0 - (delay / F64(response_length)).powi(2))
-  add_arrival(edit @shape, 0, faded, delay, -rightness)
-  add_arrival(edit @shape, 1, faded, delay, rightness)
-}
-
-// `nearness` runs from 1, for a sound on this ear's side, to -1 for one on the other side.
-fn add_arrival(edit shape: [i32], side: Size, amplitude: F64, delay: F64, nearness: F64) {
-  at = nearest(delay - nearness * ear_lead * F64(sample_rate))
-  if at < response_length {
-    shape[2 * at + side] += i32(nearest(amplitude * (1.0 + head_shadow * nearness) * F64(unit)))
-  }
-}
-
-fn nearest(x: F64) -> Int {
-  x.round().to_int() else panic("delays and amplitudes are finite")
+  listener.hear_spots(edit spots, edit shape)
 }

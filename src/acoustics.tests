@@ -1,5 +1,6 @@
 import ./drawn
 import ./plain
+import ./plain_acoustics { Echoes }
 import ./stages
 
 const hall = """
@@ -14,15 +15,13 @@ const hall = """
   ###########
   """
 
-data Ears { left: List<i32>, right: List<i32>, direct_gain: Int }
-
-fn ears(room: Room, position: Position, slowdown: Slowdown) -> Ears {
-  sound = echoes(room, position, slowdown)
-  (left, right) = plain.taps(sound.response)
-  Ears { left, right, direct_gain: sound.direct_gain }
+fn ears(room: Room, position: Position, slowdown: Slowdown) -> Echoes {
+  response = echoes(room, position, slowdown)
+  (left, right) = plain.taps(response)
+  Echoes { left, right, direct_gain: direct_gain(response) }
 }
 
-fn heard(x: Int, y: Int, heading: Heading, slowdown: Slowdown = 4) -> Ears {
+fn heard(x: Int, y: Int, heading: Heading, slowdown: Slowdown = 4) -> Echoes {
   ears(drawn.room(hall), Position { cell: Cell { x, y }, heading }, slowdown)
 }
 
@@ -79,7 +78,7 @@ test "every position in a room can be heard from" {
   for i, cell in room.open_cells() {
     if room.is_doorway(cell) { continue }
     sound = echoes(room, Position { cell, heading: Heading.north.turned(i) }, 1 + i % 4)
-    expect sound.direct_gain > 1000
+    expect direct_gain(sound) > 1000
   }
 }
 
@@ -106,6 +105,21 @@ test "in any room, the echo from straight ahead is sharp for a wall and faint fo
   expect sharpness_ahead(room, Position { cell, heading: inward }) > 0.7
 }
 
+test "every tap is the same as the plain version's" (
+  seed: u64,
+  stage: stages.Stage,
+  heading: Heading,
+  slowdown: Slowdown,
+) {
+  set_time_limit(120s)
+  var rng = random.new(seed)
+  room = stages.invent_room(edit rng, stage)
+  cell =
+    rng.choice(room.open_cells().filter(open => not room.is_doorway(open))) else panic("no floor")
+  position = Position { cell, heading }
+  expect ears(room, position, slowdown) == plain_acoustics.echoes(room, position, slowdown)
+}
+
 // Measures the echo from where the floor ends straight ahead. A plain wall there would give 1.
 fn sharpness_ahead(room: Room, position: Position) -> F64 {
   var metres = 0.5, cell = position.cell.next(position.heading)
@@ -113,6 +127,6 @@ fn sharpness_ahead(room: Room, position: Position) -> F64 {
     (metres, cell) = (metres + 1.0, cell.next(position.heading))
   }
 
-  at = nearest(metres * samples_per_metre(4))
+  at = (metres * samples_per_metre(4)).round().to_int() else panic("the room is finite")
   energy(ears(room, position, 4).left, at - 10, at + 10) / (mirrored / metres)
 }

@@ -1,7 +1,7 @@
 // Synthesizes a train of tongue clicks. Like real ones, no two are quite the same.
 import math { tau }
 import random { Rng }
-import ./acoustics { sample_rate }
+import ./hearing { sample_rate }
 import ./convolution { Burst, Signal }
 import ./levels { Sample }
 

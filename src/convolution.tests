@@ -4,7 +4,7 @@ import ./plain
 type Ears = (List<Int>, List<Int>)
 
 // Returns a response of this shape that's as loud as one may be.
-fn loudest(take shape: List<i32>) -> Response { Response.new(shape, 1) }
+fn loudest(shape: [i32]) -> Response { plain.response(shape, 1) }
 
 fn noisy_response(edit rng: Rng, frames: Size) -> Response {
   loudest(List.filled_by(2 * frames, _ => i32(rng.below(2001) - 1000)))
@@ -58,7 +58,7 @@ fn direct(signal: Signal, response: Response) -> Ears {
   (plain.convolve(plain.samples(signal), left), plain.convolve(plain.samples(signal), right))
 }
 
-expect convolved(unbroken([1, 2, 3]), Response.new([1, 0, 0, 1, -1, 0], levels.max_weight))
+expect convolved(unbroken([1, 2, 3]), plain.response([1, 0, 0, 1, -1, 0], levels.max_weight))
   == ([1, 2, 2, -2, -3], [0, 1, 2, 3, 0])
 
 test "equals direct convolution" (samples: List<Sample>, shape: List<(i32, i32)>) {
@@ -124,7 +124,7 @@ test "the loudest possible sum comes back with the right sign" {
 test "so does the loudest sum that one layer can have, and one that just needs two" {
   tap = i32(levels.max_layer_weight + each(0, 1))
   signal = unbroken([-128, 127])
-  response = Response.new([tap, -tap], levels.max_weight)
+  response = plain.response([tap, -tap], levels.max_weight)
   expect convolved(signal, response) == direct(signal, response)
 }
 

@@ -8,6 +8,7 @@
 // Taps and samples come in frames of two, with the left ear's first.
 import ./primes
 import ./ratio { Ratio }
+import ./shape { Shape }
 
 pub type Sample = i8
 
@@ -16,9 +17,8 @@ pub const max_weight = 15 << 19
 pub const max_layer_weight = primes.max_magnitude / loudest_sample
 
 // What the ears hear after a single impulse. Its taps are its shape, scaled by the ratio.
-pub type Response { shape: List<i32>, pub readonly ratio: Ratio }
+pub type Response { pub readonly shape: Shape, pub readonly ratio: Ratio }
   claim @ratio.numerator == max_weight
-  tested claim weight(ear(@shape, 0)) <= @ratio.divisor and weight(ear(@shape, 1)) <= @ratio.divisor
 
 pub spec fn weight(taps: [i32]) -> Int { taps.sum(tap => Int(tap).abs()) }
 
@@ -45,25 +45,26 @@ pub simd fn weigh(taps: [i32]) -> (Int, Int) {
 
 // Both ears get the same scale, which makes the heavier as loud as a response may be. A shape
 // that's lighter than `least_weight` stays that much quieter.
-pub fn Response.new(take shape: List<i32>, least_weight: Int) -> Response {
+pub fn Response.new(take shape: Shape, least_weight: Int) -> Response {
   require least_weight > 0
 
-  (left, right) = weigh(shape)
+  var left = 0, right = 0
+  shape.each_bin(levels => {
+    weights = weigh(levels)
+    (left, right) = (left + weights.0, right + weights.1)
+  })
+
   Response {
     shape,
     ratio: Ratio { numerator: max_weight, divisor: max(least_weight, max(left, right)) },
   }
 }
 
-pub fn Response.frames(self) -> Size { @shape.size / 2 }
+pub fn Response.frames(self) -> Size { @shape.frames }
 
 // Reads the taps from a frame on. It's silent before the response starts, and after it ends.
 pub fn Response.read(self, first_frame: Int, edit taps: [i32]) {
-  before = (-2 * first_frame).clamp(0, taps.size)
-  shape = @shape[(2 * first_frame).clamp(0, @shape.size)..].first_items(taps.size - before)
-  taps[..before].fill(0)
-  taps[before..before + shape.size].copy_from(shape)
-  taps[before + shape.size..].fill(0)
+  @shape.read(2 * first_frame, edit taps)
   @ratio.scale(edit taps)
 }
 

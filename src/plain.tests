@@ -3,6 +3,7 @@ import ./convolution { Signal }
 import ./levels { Response }
 import ./playback
 import ./recording { Wav }
+import ./shape { Shape }
 
 pub fn convolve(signal: [i8], taps: [i32]) -> List<Int> {
   if signal.is_empty() or taps.is_empty() { return [] }
@@ -26,10 +27,17 @@ pub fn samples(signal: Signal) -> List<i8> {
   all
 }
 
+// Returns the response with these levels in its slots.
+pub fn response(slots: [i32], least_weight: Int) -> Response {
+  var shape = Shape.silent(slots.size / 2)
+  for slot, level in slots { shape.add(slot, level) }
+  Response.new(shape, least_weight)
+}
+
 // Returns the left ear's taps and the right ear's.
-pub fn taps(response: Response) -> (List<i32>, List<i32>) {
-  var frames = List.filled(2 * response.frames(), i32(0))
-  response.read(0, edit frames)
+pub fn taps(heard: Response) -> (List<i32>, List<i32>) {
+  var frames = List.filled(2 * heard.frames(), i32(0))
+  heard.read(0, edit frames)
   (ear(frames, 0), ear(frames, 1))
 }
 

@@ -69,6 +69,17 @@ pub fn Walls.cast(self, from: Vector, start: Cell, direction: Vector) -> Hit? {
   }
 }
 
+// Returns whether a point on a wall faces the center of a cell, with nothing in front of it.
+pub fn Walls.can_see(self, from: Cell, point: Vector, normal: Vector) -> Bool {
+  offset = point.plus(center(from).times(-1.0))
+  distance = offset.length()
+  bearing = offset.times(1.0 / distance)
+  if bearing.dot(normal) >= 0.0 { return false }
+
+  seen = @cast(center(from), from, bearing) else return false
+  seen.distance >= distance - 1e-6
+}
+
 // The distances along a ray at which it crosses one set of grid lines.
 data Crossings { next: F64, spacing: F64, step: Int }
 

@@ -2,6 +2,7 @@
 // several cores, so the exact sums are never all in memory.
 import parallel
 import ./acoustics { Slowdown }
+import ./hearing
 import ./convolution { Filter, Source }
 import ./playback { bytes_per_frame, header_bytes }
 import ./sketch { Sketch }
@@ -24,7 +25,7 @@ pub fn Wav.record(edit self, source: Source, filter: Filter, settings: Settings)
   @bytes.reserve(@size - min(@bytes.size, @size))
   @bytes.truncate(used)
   @bytes.grow_to(used, 0)
-  @bytes[..header_bytes].copy_from(playback.header(frames, acoustics.sample_rate))
+  @bytes[..header_bytes].copy_from(playback.header(frames, hearing.sample_rate))
 
   // The click plays equally loudly everywhere, unless the echo of a close wall would clip. Then
   // it's all done again, with that peak as the full scale.

@@ -6,7 +6,7 @@ import ./plain
 fn Wav.record_echo(edit self, delay: Size, echo: i32, cores: Size) {
   var shape = List.filled(2 * 9000, i32(0)), filter = Filter.empty()
   (shape[0], shape[1], shape[2 * delay + 1]) = (1000, 1000, 1000 * echo)
-  filter.set(Response.new(shape, levels.max_weight))
+  filter.set(plain.response(shape, levels.max_weight))
   source = Source.new(Signal { length: 2, bursts: [Burst { start: 0, samples: [100, -50] }] })
   _ = @record(source, filter, Settings { direct_level: 200_000, slowdown: 1, cores })
 }

@@ -1,5 +1,6 @@
 // Draws a sound as text: the first click's echoes by distance, and then the whole sound.
 import ./acoustics { Slowdown }
+import ./hearing
 
 const columns_per_metre = 4
 const columns = 16 * columns_per_metre
@@ -77,7 +78,7 @@ simd fn peaks(sums: [i32]) -> [u32; 2] {
 
 // `reference` is the level that counts as 0 decibels.
 pub fn Sketch.draw(self, reference: Int) -> Text {
-  seconds = F64(@frames) / F64(acoustics.sample_rate)
+  seconds = F64(@frames) / F64(hearing.sample_rate)
   var text = ""
   add_chart(edit text, "left", @echoes.peaks[0], reference, echo_scale)
   add_chart(edit text, "right", @echoes.peaks[1], reference, echo_scale)

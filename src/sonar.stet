@@ -38,6 +38,6 @@ pub fn Sonar.click(edit self, position: Position) -> Text {
 
 fn Sonar.tune(edit self, position: Position) {
   echoes = acoustics.echoes(@room, position, @slowdown)
-  @filter.set(echoes.response)
-  @tuned = Tuning { position, direct_gain: echoes.direct_gain }
+  @filter.set(echoes)
+  @tuned = Tuning { position, direct_gain: acoustics.direct_gain(echoes) }
 }

@@ -1,6 +1,6 @@
 import ./grid { Cell }
-import ./levels { Response }
 import ./plain
+import ./plain_acoustics
 import ./stages
 
 test "each click is the direct convolution for where the player is now, at full size" {
@@ -16,10 +16,9 @@ test "each click is the direct convolution for where the player is now, at full 
   for position in [start, start, turned, moved] {
     _ = sonar.click(position)
     signal = clicks.train(edit tongue)
-    echoes = acoustics.echoes(room, position, 4)
-    (left_taps, right_taps) = plain.taps(echoes.response)
-    left = plain.convolve(plain.samples(signal), left_taps)
-    right = plain.convolve(plain.samples(signal), right_taps)
+    echoes = plain_acoustics.echoes(room, position, 4)
+    left = plain.convolve(plain.samples(signal), echoes.left)
+    right = plain.convolve(plain.samples(signal), echoes.right)
     expect left.size == 132_300 + 88_200 - 1
     expect plain.file(sonar.wav) == plain.wav(left, right, echoes.direct_gain * 127)
 
@@ -42,7 +41,7 @@ test "a second click from the same position doesn't transform the responses agai
 
   // This mark would be lost if the filter were made again.
   _ = sonar.click(position)
-  sonar.filter.set(Response.new(List.filled(2 * 88_200, i32(0)), 1))
+  sonar.filter.set(plain.response(List.filled(2 * 88_200, i32(0)), 1))
   _ = sonar.click(position)
   expect plain.file(sonar.wav)[44..].all(byte => byte == 0)
 }

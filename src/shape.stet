@@ -1,0 +1,100 @@
+// The sounds that arrive at the ears, before they're scaled. Most frames have none, so only the
+// arrivals are kept, sorted roughly by time as they come.
+//
+// A slot is one ear in one frame: twice the frame, plus 1 for the right ear.
+
+const slot_bits = 10
+const bin_slots = 1 << slot_bits
+const chunk_size = 32
+
+// An entry has a level in its high bits, and a slot of its bin in the low ones.
+const max_level = (1 << (31 - slot_bits)) - 1
+
+// Each bin has a chain of chunks, which all come from one list, so no bin needs spare room of its
+// own. Chunk 0 is never used, and ends every chain.
+pub type Shape {
+  pub readonly frames: Size = 0,
+  entries: List<i32> = [],
+  earlier: List<u32> = [],  // For each chunk, the one before it in its chain.
+  ends: List<u32> = [],     // For each bin, the place after its last entry.
+}
+
+pub fn Shape.silent(frames: Size) -> Shape {
+  var shape = Shape {}
+  shape.clear(frames)
+  shape
+}
+
+// Becomes silent, and keeps its memory.
+pub fn Shape.clear(edit self, frames: Size) {
+  @frames = frames
+  @entries.clear()
+  @entries.grow_by(chunk_size, 0)
+  @earlier.clear()
+  @earlier.push(0)
+  @ends.clear()
+  @ends.grow_by((2 * frames).ceil_div(bin_slots), chunk_size)
+}
+
+// Adds to a slot's level, unless the slot is past the end.
+pub inline fn Shape.add(edit self, slot: Size, level: i32) {
+  if slot >= 2 * @frames { return }
+
+  // A level that's too large for one entry takes several.
+  var rest = level
+  while rest.abs() > max_level {
+    @add_entry(slot, rest.sign() * max_level)
+    rest -= rest.sign() * max_level
+  }
+
+  @add_entry(slot, rest)
+}
+
+inline fn Shape.add_entry(edit self, slot: Size, level: i32) {
+  bin = slot / bin_slots
+  var end = @ends[bin]
+  if end % chunk_size == 0 {
+    @earlier.push((end - 1) / chunk_size)
+    end = u32(@entries.size)
+    @entries.grow_by(chunk_size, 0)
+  }
+
+  @entries[end] = level * bin_slots + i32(slot % bin_slots)
+  @ends[bin] = end + 1
+}
+
+// Passes on the levels of every slot in order, a bin at a time. The last bin may end in silence.
+pub fn Shape.each_bin(self, use: fn([i32])) {
+  for bin in 0..@ends.size {
+    var levels = [i32(0); bin_slots]
+    @add_up(bin, edit levels)
+    use(levels)
+  }
+}
+
+// Reads the levels from a slot on. It's silent before the shape starts, and after it ends.
+pub fn Shape.read(self, first_slot: Int, edit levels: [i32]) {
+  var done: Size = 0
+  while done < levels.size {
+    (bin, from) =
+      ((first_slot + done).floor_div(bin_slots), (first_slot + done).floor_mod(bin_slots))
+    var sums = [i32(0); bin_slots]
+    if 0 <= bin < @ends.size { @add_up(bin, edit sums) }
+
+    part = sums[from..].first_items(levels.size - done)
+    levels[done..done + part.size].copy_from(part)
+    done += part.size
+  }
+}
+
+fn Shape.add_up(self, bin: Size, edit sums: [i32; bin_slots]) {
+  var end = Int(@ends[bin])
+  while end > chunk_size {
+    chunk = (end - 1) / chunk_size
+    for entry in @entries[chunk * chunk_size..end] {
+      sums[entry & (bin_slots - 1)] += entry >> slot_bits
+    }
+
+    end = (Int(@earlier[chunk]) + 1) * chunk_size
+  }
+}
