@@ -5,12 +5,13 @@
 // goes through the doorway is lost. Energies are fractions of the click as it's heard directly.
 import math { tau }
 import random
-import ./grid { Cell, Heading, Position }
+import ./flight { Crossings, Ray, Scene }
+import ./grid { Heading, Position }
 import ./hearing { Listener, Spot, Spots, response_length, sample_rate, unit }
 import ./levels { Response }
-import ./rays { Vector, Walls }
-import ./room { Room }
+import ./rays { Vector }
 import ./shape { Shape }
+import ./view { View }
 
 const speed_of_sound = 343.0
 
@@ -43,17 +44,16 @@ pub fn direct_gain(response: Response) -> Int { response.ratio.of(unit) }
 
 // `shape` is only for its memory.
 pub fn echoes(
-  room: Room,
+  scene: Scene,
   position: Position,
   slowdown: Slowdown,
   take shape: Shape = Shape.silent(0),
 ) -> Response {
-  require room.is_open(position.cell), not room.is_doorway(position.cell)
+  require scene.walls.is_floor(position.cell)
 
   shape.clear(response_length)
   for side in 0..2 { shape.add(side, unit) }
 
-  walls = Walls.new(room)
   listener = Listener {
     head: rays.center(position.cell),
     facing: direction_of(position.heading),
@@ -62,12 +62,12 @@ pub fn echoes(
 
   for side in grid.sides {
     direction = direction_of(side)
-    hit = walls.cast(listener.head, position.cell, direction) else continue
+    hit = scene.walls.cast(listener.head, position.cell, direction) else continue
     amplitude = (beam(listener.facing, direction) * mirrored / hit.distance).sqrt()
     listener.hear(amplitude, 2.0 * hit.distance, direction, edit shape)
   }
 
-  follow_rays(walls, position, listener, edit shape)
+  follow_rays(scene, position, listener, edit shape)
   Response.new(shape, unit)
 }
 
@@ -108,32 +108,39 @@ fn random_numbers() -> List<F64> {
 
 // Where a ray's random numbers start depends on how many the earlier rays took. So the rays have to
 // be followed in order, and can't be shared among cores or vector lanes.
-fn follow_rays(walls: Walls, position: Position, listener: Listener, edit shape: Shape) {
-  var spots = Spots.new(), drawn: Size = 0
-  for ray, launch in launches {
+simd fn follow_rays(scene: Scene, position: Position, listener: Listener, edit shape: Shape) {
+  sights = View.new(scene.walls, position.cell)
+  var crossings = Crossings.new(), spots = Spots.new(), drawn: Size = 0
+  for number, launch in launches {
     if spots.room() < longest_life { listener.hear_spots(edit spots, edit shape) }
 
-    var energy = energies[Int(position.heading)][ray], travelled = 0.0
-    var point = listener.head, cell = position.cell, direction = launch
+    var ray = Ray.new(position.cell, launch)
+    var energy = energies[Int(position.heading)][number], travelled = 0.0
     while energy > faintest and listener.delay_of(travelled) < F64(response_length) {
-      hit = walls.cast(point, cell, direction) else break
-      travelled += hit.distance
-      if walls.can_see(position.cell, hit.point, hit.normal) {
+      landing = ray.fly(scene, sights, position.cell, edit crossings)
+      if landing.sight == :doorway { break }
+
+      travelled += landing.distance
+      if landing.sight == :seen {
         (phase, depth) = (draws[drawn], draws[drawn + 1])
-        across = Int(hit.normal.x != 0.0)
-        spots.push(Spot { point: hit.point, across, energy, travelled, phase, depth })
+        spots.push(Spot {
+          point: ray.point(),
+          across: landing.across,
+          energy,
+          travelled,
+          phase,
+          depth,
+        })
+
         drawn += 2
       }
 
       energy *= reflected
-      (point, cell) = (hit.point, hit.cell)
       if draws[drawn] < roughness {
-        along = 2.0 * draws[drawn + 1] - 1.0
-        direction =
-          hit.normal.times((1.0 - along * along).sqrt()).plus(hit.normal.to_right().times(along))
+        ray.scatter(landing, 2.0 * draws[drawn + 1] - 1.0)
         drawn += 2
       } else {
-        direction = direction.plus(hit.normal.times(-2.0 * direction.dot(hit.normal)))
+        ray.reflect(landing)
         drawn += 1
       }
     }

@@ -1,6 +1,9 @@
 import ./drawn
+import ./grid { Cell }
 import ./plain
 import ./plain_acoustics { Echoes }
+import ./rays { Walls }
+import ./room { Room }
 import ./stages
 
 const hall = """
@@ -16,7 +19,7 @@ const hall = """
   """
 
 fn ears(room: Room, position: Position, slowdown: Slowdown) -> Echoes {
-  response = echoes(room, position, slowdown)
+  response = echoes(Scene.new(Walls.new(room)), position, slowdown)
   (left, right) = plain.taps(response)
   Echoes { left, right, direct_gain: direct_gain(response) }
 }
@@ -77,7 +80,11 @@ test "every position in a room can be heard from" {
   room = stages.invent_room(edit rng, :vault)
   for i, cell in room.open_cells() {
     if room.is_doorway(cell) { continue }
-    sound = echoes(room, Position { cell, heading: Heading.north.turned(i) }, 1 + i % 4)
+    sound = echoes(
+      Scene.new(Walls.new(room)),
+      Position { cell, heading: Heading.north.turned(i) },
+      1 + i % 4,
+    )
     expect direct_gain(sound) > 1000
   }
 }
@@ -118,6 +125,11 @@ test "every tap is the same as the plain version's" (
     rng.choice(room.open_cells().filter(open => not room.is_doorway(open))) else panic("no floor")
   position = Position { cell, heading }
   expect ears(room, position, slowdown) == plain_acoustics.echoes(room, position, slowdown)
+}
+
+test "no ray ever runs along a grid line" {
+  expect launches.all(launch => launch.x != 0.0 and launch.y != 0.0)
+  expect draws.all(draw => (draw - 0.5).abs() > 1e-9 and (draw - 0.5).abs() < 0.5 - 1e-9)
 }
 
 // Measures the echo from where the floor ends straight ahead. A plain wall there would give 1.

@@ -1,5 +1,5 @@
 // Follows straight lines through a room until they meet a wall or leave by the doorway.
-import ./grid { Cell }
+import ./grid { Cell, Heading }
 import ./room { Room }
 
 // A point or a direction, in metres.
@@ -43,6 +43,63 @@ pub fn Walls.new(room: Room) -> Walls {
 
 fn Walls.tile(self, cell: Cell) -> Tile {
   @tiles[(cell.y - @origin.y) * @width + cell.x - @origin.x]
+}
+
+pub fn Walls.is_floor(self, cell: Cell) -> Bool { @tile(cell) == :floor }
+
+pub fn Walls.is_doorway(self, cell: Cell) -> Bool { @tile(cell) == :doorway }
+
+// Returns the northwest and southeast cells of the smallest rectangle that holds the floor.
+pub fn Walls.floor_bounds(self) -> (Cell, Cell) {
+  last = Cell { x: @origin.x + @width - 2, y: @origin.y + @tiles.size / @width - 2 }
+  (@origin.next(:southeast), last)
+}
+
+fn cells_between(first: Cell, last: Cell) -> List<Cell> {
+  width = last.x - first.x + 1
+  List.filled_by(width * (last.y - first.y + 1), i => {
+    Cell { x: first.x + i % width, y: first.y + i / width }
+  })
+}
+
+pub fn Walls.floor(self) -> List<Cell> {
+  (first, last) = @floor_bounds()
+  cells_between(first, last).filter(cell => @is_floor(cell))
+}
+
+// Covers all that isn't floor within the floor's bounds. Each rectangle is its first and last
+// cells.
+pub fn Walls.solid_rectangles(self) -> List<(Cell, Cell)> {
+  (first, last) = @floor_bounds()
+  var rectangles = List<(Cell, Cell)>(), covered = Set<Cell>()
+  for start in cells_between(first, last) {
+    if @is_floor(start) or covered.has(start) { continue }
+
+    var end = start
+    for way in [Heading.east, :south] {
+      while end.next(way).x <= last.x
+          and end.next(way).y <= last.y
+          and not cells_between(start, end.next(way)).any(cell => @is_floor(cell)) {
+        end = end.next(way)
+      }
+    }
+
+    covered.extend(cells_between(start, end))
+    rectangles.push((start, end))
+  }
+
+  rectangles
+}
+
+// Returns the grid points at which the edge of the floor isn't straight.
+pub fn Walls.corners(self) -> List<Vector> {
+  (first, last) = @floor_bounds()
+  cells_between(first, last.next(:southeast)).filter_map(cell => {
+    (here, west) = (@is_floor(cell), @is_floor(cell.next(:west)))
+    (north, northwest) = (@is_floor(cell.next(:north)), @is_floor(cell.next(:northwest)))
+    is_straight = (here == west and north == northwest) or (here == north and west == northwest)
+    if is_straight { none } else { Vector { x: F64(cell.x), y: F64(cell.y) } }
+  })
 }
 
 // Returns none if the ray leaves by the doorway. The direction has length 1, and `start` is the

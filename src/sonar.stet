@@ -3,13 +3,15 @@ import random { Rng }
 import ./acoustics { Slowdown }
 import ./clicks
 import ./convolution { Filter, Source }
+import ./flight { Scene }
 import ./grid { Position }
+import ./rays { Walls }
 import ./recording { Settings, Wav }
 import ./room { Room }
 
 // A Sonar belongs to one room, so that what it has kept can't be heard in another.
 pub type Sonar {
-  room: Room,
+  scene: Scene,
   slowdown: Slowdown,
   cores: Size,
   rng: Rng,
@@ -22,8 +24,8 @@ pub type Sonar {
 type Tuning { position: Position, direct_gain: Int }
 
 // The number of cores changes only how soon a sound is ready.
-pub fn Sonar.new(take room: Room, slowdown: Slowdown, cores: Size, rng: Rng) -> Sonar {
-  Sonar { room, slowdown, cores, rng }
+pub fn Sonar.new(room: Room, slowdown: Slowdown, cores: Size, rng: Rng) -> Sonar {
+  Sonar { scene: Scene.new(Walls.new(room)), slowdown, cores, rng }
 }
 
 // Records a click's sound, and returns its sketch.
@@ -37,7 +39,7 @@ pub fn Sonar.click(edit self, position: Position) -> Text {
 }
 
 fn Sonar.tune(edit self, position: Position) {
-  echoes = acoustics.echoes(@room, position, @slowdown)
+  echoes = acoustics.echoes(@scene, position, @slowdown)
   @filter.set(echoes)
   @tuned = Tuning { position, direct_gain: acoustics.direct_gain(echoes) }
 }
