@@ -42,17 +42,9 @@ pub fn samples_per_metre(slowdown: Slowdown) -> F64 {
 // Returns the tap with which the click itself reaches each ear.
 pub fn direct_gain(response: Response) -> Int { response.ratio.of(unit) }
 
-// `shape` is only for its memory.
-pub fn echoes(
-  scene: Scene,
-  position: Position,
-  slowdown: Slowdown,
-  take shape: Shape = Shape.silent(0),
-) -> Response {
+// Sets the response to what's heard from a position.
+pub fn listen(scene: Scene, position: Position, slowdown: Slowdown, edit response: Response) {
   require scene.walls.is_floor(position.cell)
-
-  shape.clear(response_length)
-  for side in 0..2 { shape.add(side, unit) }
 
   listener = Listener {
     head: rays.center(position.cell),
@@ -60,15 +52,20 @@ pub fn echoes(
     samples_per_metre: samples_per_metre(slowdown),
   }
 
+  response.set(response_length, unit, (edit shape) => {
+    for side in 0..2 { shape.add(side, unit) }
+    hear_sharp_echoes(scene, position, listener, edit shape)
+    follow_rays(scene, position, listener, edit shape)
+  })
+}
+
+fn hear_sharp_echoes(scene: Scene, position: Position, listener: Listener, edit shape: Shape) {
   for side in grid.sides {
     direction = direction_of(side)
     hit = scene.walls.cast(listener.head, position.cell, direction) else continue
     amplitude = (beam(listener.facing, direction) * mirrored / hit.distance).sqrt()
     listener.hear(amplitude, 2.0 * hit.distance, direction, edit shape)
   }
-
-  follow_rays(scene, position, listener, edit shape)
-  Response.new(shape, unit)
 }
 
 fn direction_of(heading: Heading) -> Vector {

@@ -18,8 +18,14 @@ const hall = """
   ###########
   """
 
+fn echoes(room: Room, position: Position, slowdown: Slowdown) -> Response {
+  var response = Response.silent()
+  listen(Scene.new(Walls.new(room)), position, slowdown, edit response)
+  response
+}
+
 fn ears(room: Room, position: Position, slowdown: Slowdown) -> Echoes {
-  response = echoes(Scene.new(Walls.new(room)), position, slowdown)
+  response = echoes(room, position, slowdown)
   (left, right) = plain.taps(response)
   Echoes { left, right, direct_gain: direct_gain(response) }
 }
@@ -80,11 +86,7 @@ test "every position in a room can be heard from" {
   room = stages.invent_room(edit rng, :vault)
   for i, cell in room.open_cells() {
     if room.is_doorway(cell) { continue }
-    sound = echoes(
-      Scene.new(Walls.new(room)),
-      Position { cell, heading: Heading.north.turned(i) },
-      1 + i % 4,
-    )
+    sound = echoes(room, Position { cell, heading: Heading.north.turned(i) }, 1 + i % 4)
     expect direct_gain(sound) > 1000
   }
 }

@@ -9,15 +9,7 @@ import ./sonar { Sonar }
 import ./stages { Stage }
 import ./visit { Visit }
 
-pub type Game {
-  seed: u64,
-  slowdown: Slowdown,
-  cores: Size,
-  stage: Stage,
-  visit: Visit,
-  sonar: Sonar,
-  score: Int,
-}
+pub type Game { seed: u64, stage: Stage, visit: Visit, sonar: Sonar, score: Int }
 
 // After a surprise, such as a wall or a new room, the rest of the player's line no longer applies.
 pub type Outcome = as_expected | surprise | game_over
@@ -30,24 +22,19 @@ fn say(take text: Text, outcome: Outcome = :as_expected) -> Reply {
 }
 
 pub fn Game.new(seed: u64, slowdown: Slowdown, cores: Size = 1) -> Game {
-  at_stage(seed, slowdown, cores, Stage.all[0], 0)
+  stage = Stage.all[0]
+  (first, rng) = start_visit(seed, stage)
+  Game { seed, stage, sonar: Sonar.new(first.room, slowdown, cores, rng), visit: first, score: 0 }
 }
 
 // Each room has random numbers of its own, so a seed gives the same rooms however they're played.
-fn at_stage(seed: u64, slowdown: Slowdown, cores: Size, stage: Stage, score: Int) -> Game {
+// The rest of them are for its clicks.
+fn start_visit(seed: u64, stage: Stage) -> (Visit, random.Rng) {
   var rng = random.stream(seed, Int(stage))
   room = stages.invent_room(edit rng, stage)
   cell = stages.choose_start(edit rng, room)
   heading = grid.sides[rng.below(grid.sides.size)]
-  Game {
-    seed,
-    slowdown,
-    cores,
-    stage,
-    visit: Visit.new(room, Position { cell, heading }),
-    sonar: Sonar.new(room, slowdown, cores, rng),
-    score,
-  }
+  (Visit.new(room, Position { cell, heading }), rng)
 }
 
 pub fn Game.introduce_room(self) -> Text {
@@ -98,7 +85,9 @@ fn Game.leave_room(edit self, news: Str) -> Reply {
   @score += @visit.score()
   report = "{news}\n{floor_map.draw(@visit)}{tally(@visit)}\n\n"
   next = Stage.all.get(Int(@stage) + 1) else return say(report + @farewell(), :game_over)
-  self = at_stage(@seed, @slowdown, @cores, next, @score)
+  (started, rng) = start_visit(@seed, next)
+  @sonar.enter(started.room, rng)
+  (@stage, @visit) = (next, started)
   say(report + @introduce_room(), :surprise)
 }
 

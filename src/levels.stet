@@ -17,7 +17,7 @@ pub const max_weight = 15 << 19
 pub const max_layer_weight = primes.max_magnitude / loudest_sample
 
 // What the ears hear after a single impulse. Its taps are its shape, scaled by the ratio.
-pub type Response { pub readonly shape: Shape, pub readonly ratio: Ratio }
+pub type Response { shape: Shape, pub readonly ratio: Ratio }
   claim @ratio.numerator == max_weight
 
 pub spec fn weight(taps: [i32]) -> Int { taps.sum(tap => Int(tap).abs()) }
@@ -43,21 +43,26 @@ pub simd fn weigh(taps: [i32]) -> (Int, Int) {
   (ears[0], ears[1])
 }
 
-// Both ears get the same scale, which makes the heavier as loud as a response may be. A shape
-// that's lighter than `least_weight` stays that much quieter.
-pub fn Response.new(take shape: Shape, least_weight: Int) -> Response {
+pub fn Response.silent() -> Response {
+  Response { shape: Shape.silent(0), ratio: Ratio { numerator: max_weight, divisor: 1 } }
+}
+
+// Becomes the shape that `fill` adds to silence, in the memory that it already has. Both ears get
+// the same scale, which makes the heavier as loud as a response may be. A shape that's lighter than
+// `least_weight` stays that much quieter.
+pub fn Response.set(edit self, frames: Size, least_weight: Int, fill: fn(edit Shape)) {
   require least_weight > 0
 
+  @shape.clear(frames)
+  fill(edit @shape)
+
   var left = 0, right = 0
-  shape.each_bin(levels => {
+  @shape.each_bin(levels => {
     weights = weigh(levels)
     (left, right) = (left + weights.0, right + weights.1)
   })
 
-  Response {
-    shape,
-    ratio: Ratio { numerator: max_weight, divisor: max(least_weight, max(left, right)) },
-  }
+  @ratio = Ratio { numerator: max_weight, divisor: max(least_weight, max(left, right)) }
 }
 
 pub fn Response.frames(self) -> Size { @shape.frames }

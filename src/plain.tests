@@ -3,7 +3,6 @@ import ./convolution { Signal }
 import ./levels { Response }
 import ./playback
 import ./recording { Wav }
-import ./shape { Shape }
 
 pub fn convolve(signal: [i8], taps: [i32]) -> List<Int> {
   if signal.is_empty() or taps.is_empty() { return [] }
@@ -29,9 +28,12 @@ pub fn samples(signal: Signal) -> List<i8> {
 
 // Returns the response with these levels in its slots.
 pub fn response(slots: [i32], least_weight: Int) -> Response {
-  var shape = Shape.silent(slots.size / 2)
-  for slot, level in slots { shape.add(slot, level) }
-  Response.new(shape, least_weight)
+  var made = Response.silent()
+  made.set(slots.size / 2, least_weight, (edit shape) => {
+    for slot, level in slots { shape.add(slot, level) }
+  })
+
+  made
 }
 
 // Returns the left ear's taps and the right ear's.

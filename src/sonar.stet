@@ -3,15 +3,13 @@ import random { Rng }
 import ./acoustics { Slowdown }
 import ./clicks
 import ./convolution { Filter, Source }
-import ./flight { Scene }
+import ./echo_cache { EchoCache }
 import ./grid { Position }
-import ./rays { Walls }
 import ./recording { Settings, Wav }
 import ./room { Room }
 
-// A Sonar belongs to one room, so that what it has kept can't be heard in another.
 pub type Sonar {
-  scene: Scene,
+  echoes: EchoCache,
   slowdown: Slowdown,
   cores: Size,
   rng: Rng,
@@ -25,7 +23,13 @@ type Tuning { position: Position, direct_gain: Int }
 
 // The number of cores changes only how soon a sound is ready.
 pub fn Sonar.new(room: Room, slowdown: Slowdown, cores: Size, rng: Rng) -> Sonar {
-  Sonar { scene: Scene.new(Walls.new(room)), slowdown, cores, rng }
+  Sonar { echoes: EchoCache.new(room, slowdown, cores), slowdown, cores, rng }
+}
+
+// Keeps its memory for the new room, but nothing that could be heard there.
+pub fn Sonar.enter(edit self, room: Room, rng: Rng) {
+  @echoes.enter(room)
+  (@rng, @tuned) = (rng, none)
 }
 
 // Records a click's sound, and returns its sketch.
@@ -39,7 +43,7 @@ pub fn Sonar.click(edit self, position: Position) -> Text {
 }
 
 fn Sonar.tune(edit self, position: Position) {
-  echoes = acoustics.echoes(@scene, position, @slowdown)
+  echoes = @echoes.response(position)
   @filter.set(echoes)
   @tuned = Tuning { position, direct_gain: acoustics.direct_gain(echoes) }
 }

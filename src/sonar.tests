@@ -45,3 +45,14 @@ test "a second click from the same position doesn't transform the responses agai
   _ = sonar.click(position)
   expect plain.file(sonar.wav)[44..].all(byte => byte == 0)
 }
+
+test "the same position in the next room has that room's sound" {
+  var rng = random.new(4)
+  rooms = List.filled_by(2, _ => stages.invent_room(edit rng, :cellar))
+  position = Position { cell: Cell { x: 2, y: 2 }, heading: :north }
+  var used = Sonar.new(rooms[0], 1, 4, rng), fresh = Sonar.new(rooms[1], 1, 1, rng)
+  _ = used.click(position)
+  used.enter(rooms[1], rng)
+  expect used.click(position) == fresh.click(position)
+  expect plain.file(used.wav) == plain.file(fresh.wav)
+}
