@@ -53,7 +53,7 @@ pub fn listen(scene: Scene, position: Position, slowdown: Slowdown, edit respons
   }
 
   response.set(response_length, unit, (edit shape) => {
-    for side in 0..2 { shape.add(side, unit) }
+    shape.add([0, 1], [unit, unit])
     hear_sharp_echoes(scene, position, listener, edit shape)
     follow_rays(scene, position, listener, edit shape)
   })

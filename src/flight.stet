@@ -6,8 +6,8 @@
 import arrays
 import hint
 import ./grid { Cell }
-import ./rays { Vector, Walls }
-import ./view { Sight, View }
+import ./rays { Hit, Vector, Walls }
+import ./view { Axis, Patch, Sight, View }
 
 // The floor of every room is within this many cells of the origin.
 const max_size = 13
@@ -77,9 +77,8 @@ pub type Ray {
   first: Pair,    // How far it goes to the next ones.
 }
 
-// `across` is 1 if the wall faces east or west, and otherwise 0. `lines` are the far sides of the
-// cell that the ray stopped in.
-pub data Landing { distance: F64, across: Int, sight: Sight, lines: Pair }
+// `lines` are the far sides of the cell that the ray stopped in.
+pub data Landing { distance: F64, across: Axis, sight: Sight, lines: Pair }
 
 // Starts from the center of a cell.
 pub inline fn Ray.new(cell: Cell, direction: Vector) -> Ray {
@@ -125,32 +124,56 @@ pub inline fn Ray.fly(
   (x, y) = (Int(fixed[0].bits() % (32 * metre)), Int(fixed[1].bits() % (32 * metre)))
 
   // The wall is on the axis where the ray is nearer the end of its cell. If it's near a grid line
-  // on the other axis too, only the plain walk can say how the rounding falls.
-  across = Int(x % metre > y % metre)
-  along = x ^ ((x ^ y) & -across)
-  if (along + 16) % metre < 32 {
+  // on the other axis too, only the plain walk can say how the rounding falls. `is_across` is a
+  // mask, so that nothing branches on it.
+  is_across = (y % metre - x % metre) >> 63
+  if ((x ^ ((x ^ y) & is_across)) + 16) & (metre - 1) < 32 {
     hint.cold_path()
-    (landing, x_cell, y_cell) =
-      walk(scene.walls, viewpoint, @at, @rate, @cell_x, @cell_y, @quadrant)
-    (@cell_x, @cell_y) = (x_cell, y_cell)
-    for k in 0..2 { @at[k] += @rate[k] * landing.distance }
-    return landing
+    cell = @cell()
+    hit = walk(scene.walls, @point(), cell, unmirrored(@rate, @quadrant))
+      else return Landing { distance, across: 0, sight: :doorway, lines }
+    return @land_at(hit, scene.walls, viewpoint)
   }
 
   (@cell_x, @cell_y) = (x / metre, y / metre)
   for k in 0..2 { @at[k] += @rate[k] * distance }
 
-  real_x = (x ^ -(@quadrant & 1)) & (16 * metre - 1)
-  real_y = (y ^ -(@quadrant >> 1)) & (16 * metre - 1)
-  swap = (real_x ^ real_y) & -across
-  line = ((real_y ^ swap) + metre / 2) / metre % 16
-  var sight = sights.sight(across, line, (real_x ^ swap) >> (point_bits - view.patch_bits))
+  (real_x, real_y) = (x ^ -(@quadrant & 1), y ^ -(@quadrant >> 1))
+  (on_x, on_y) = (patch_at(1, real_x, real_y), patch_at(0, real_y, real_x))
+  var sight = sights.sight(on_y ^ ((on_x ^ on_y) & is_across))
+  across = is_across & 1
   if sight == :unsure {
     hint.cold_path()
     sight = look(scene.walls, viewpoint, @point(), across, @quadrant)
   }
 
   Landing { distance, across, sight, lines }
+}
+
+// The coordinates are in fixed point, and the first is nearly a whole number.
+inline fn patch_at(across: Axis, line: Int, along: Int) -> Patch {
+  view.patch(
+    across,
+    ((line + metre / 2) >> point_bits) & 15,
+    (along >> (point_bits - view.patch_bits)) & 255,
+  )
+}
+
+inline fn Ray.cell(self) -> Cell {
+  (x, y) = flipped(@cell_x, @cell_y, @quadrant)
+  Cell { x: x - 16, y: y - 16 }
+}
+
+inline fn Ray.land_at(edit self, hit: Hit, walls: Walls, viewpoint: Cell) -> Landing {
+  (@cell_x, @cell_y) = mirrored(hit.cell, @quadrant)
+  for k in 0..2 { @at[k] += @rate[k] * hit.distance }
+  across = Int(hit.normal.x != 0.0)
+  Landing {
+    distance: hit.distance,
+    across,
+    sight: look(walls, viewpoint, hit.point, across, @quadrant),
+    lines: [F64(@cell_x - 15), F64(@cell_y - 15)],
+  }
 }
 
 // The plain walk finds each crossing by adding the spacing to the last, so this has to as well.
@@ -183,27 +206,11 @@ inline fn greater(a: F64, b: F64) -> F64 {
   if a > b { a } else { b }
 }
 
-// Finds the landing by the plain walk, and returns its mirrored cell too.
-fn walk(
-  walls: Walls,
-  viewpoint: Cell,
-  at: Pair,
-  rate: Pair,
-  cell_x: Line,
-  cell_y: Line,
-  quadrant: Quadrant,
-) -> (Landing, Line, Line) {
+// This and `look` are rare, and would crowd the loop that they're called from.
+fn walk(walls: Walls, point: Vector, cell: Cell, direction: Vector) -> Hit? {
   hint.no_inline()
 
-  start = flipped(cell_x, cell_y, quadrant)
-  cell = Cell { x: start.0 - 16, y: start.1 - 16 }
-  hit = walls.cast(unmirrored(at, quadrant), cell, unmirrored(rate, quadrant))
-    else return (Landing { distance: 0.0, across: 0, sight: :doorway, lines: at }, cell_x, cell_y)
-
-  (x, y) = mirrored(hit.cell, quadrant)
-  across = Int(hit.normal.x != 0.0)
-  sight = look(walls, viewpoint, hit.point, across, quadrant)
-  (Landing { distance: hit.distance, across, sight, lines: [F64(x - 15), F64(y - 15)] }, x, y)
+  walls.cast(point, cell, direction)
 }
 
 fn look(walls: Walls, viewpoint: Cell, point: Vector, across: Int, quadrant: Quadrant) -> Sight {

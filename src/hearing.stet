@@ -33,20 +33,21 @@ pub type Spots {
   depth: [F64; batch] = [0.0; batch],
 }
 
-const lanes = 8
-const batch = 24 * lanes
+const batch = 256
 type Count = Int where 0 <= it <= batch
 
-// A frame and a level, as whole numbers.
 data Arrival { frame: F64, level: F64 }
+
+// No frame or level comes near this.
+const most = 1 << 30
 
 pub inline fn Listener.delay_of(self, path: F64) -> F64 { path / 2.0 * @samples_per_metre }
 
 // Adds a sound that has come `path` metres in all, and arrives from `bearing`.
 pub fn Listener.hear(self, amplitude: F64, path: F64, bearing: Vector, edit shape: Shape) {
   (left, right) = @arrivals(amplitude, path, bearing)
-  shape.add(2 * whole(left.frame), whole(left.level))
-  shape.add(2 * whole(right.frame) + 1, whole(right.level))
+  add_to_ear(0, [left.frame], [left.level], edit shape)
+  add_to_ear(1, [right.frame], [right.level], edit shape)
 }
 
 inline fn Listener.arrivals(
@@ -66,13 +67,26 @@ inline fn Listener.arrivals(
 // `nearness` runs from 1, for a sound on this ear's side, to -1 for one on the other side.
 inline fn arrival(amplitude: F64, delay: F64, nearness: F64) -> Arrival {
   Arrival {
-    frame: (delay - nearness * ear_lead * F64(sample_rate)).round(),
-    level: (amplitude * (1.0 + head_shadow * nearness) * F64(unit)).round(),
+    frame: delay - nearness * ear_lead * F64(sample_rate),
+    level: amplitude * (1.0 + head_shadow * nearness) * F64(unit),
   }
 }
 
-inline fn whole(x: F64) -> i32 {
-  i32(x.to_int(-1 << 30, 1 << 30) else panic("delays and amplitudes are finite"))
+// Rounds each arrival to a whole frame and level.
+simd fn add_to_ear(side: u32, frames: [F64], levels: [F64], edit shape: Shape) {
+  require side < 2, frames.size <= batch, levels.size == frames.size
+
+  var slots = [u32(0); batch], whole_levels = [i32(0); batch], strays = 0
+  for i in 0..frames.size {
+    strays += Int(
+      not ((frames[i] >= 0.0) & (frames[i] < F64(most)) & (levels[i].abs() < F64(most)))
+    )
+    slots[i] = 2 * u32(i32(frames[i].round().to_int_clamped(0, most))) + side
+    whole_levels[i] = i32(levels[i].round().to_int_clamped(-most, most))
+  }
+
+  if strays > 0 { panic("no echo is that early, late or loud") }
+  shape.add(slots[..frames.size], whole_levels[..frames.size])
 }
 
 pub fn Spots.new() -> Spots { Spots {} }
@@ -102,29 +116,17 @@ inline fn Spots.get(self, at: Size) -> Spot {
 pub simd fn Listener.hear_spots(self, edit spots: Spots, edit shape: Shape) {
   hint.no_inline()
 
-  // The last row may have some old spots too, which are worked out and ignored.
-  var frames = [[[i32(0); lanes]; 2]; batch / lanes], levels = [[[i32(0); lanes]; 2]; batch / lanes]
-  for row in 0..spots.count.ceil_div(lanes) {
-    var numbers = [[0.0; lanes]; 4]
-    for k in 0..lanes {
-      (left, right) = @scatter_from(spots.get(row * lanes + k))
-      (numbers[0][k], numbers[1][k]) = (left.frame, right.frame)
-      (numbers[2][k], numbers[3][k]) = (left.level, right.level)
-    }
-
-    for side in 0..2 {
-      for k in 0..lanes { frames[row][side][k] = whole(numbers[side][k]) }
-      for k in 0..lanes { levels[row][side][k] = whole(numbers[2 + side][k]) }
-    }
+  var left_frames = [0.0; batch], left_levels = [0.0; batch]
+  var right_frames = [0.0; batch], right_levels = [0.0; batch]
+  count = spots.count
+  for i in 0..count {
+    (left, right) = @scatter_from(spots.get(i))
+    (left_frames[i], left_levels[i]) = (left.frame, left.level)
+    (right_frames[i], right_levels[i]) = (right.frame, right.level)
   }
 
-  for i in 0..spots.count {
-    (row, k) = (i / lanes, i % lanes)
-    for side in 0..2 {
-      shape.add(2 * Int(frames[row][side][k]) + side, levels[row][side][k])
-    }
-  }
-
+  add_to_ear(0, left_frames[..count], left_levels[..count], edit shape)
+  add_to_ear(1, right_frames[..count], right_levels[..count], edit shape)
   spots.count = 0
 }
 

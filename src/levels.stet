@@ -28,19 +28,16 @@ pub spec fn ear(frames: [i32], side: Size) -> [i32] {
 
 // Returns the weight of each ear's taps.
 pub simd fn weigh(taps: [i32]) -> (Int, Int) {
-  require taps.size % 2 == 0
+  require taps.size % 2 == 0, taps.size <= max_layer_weight
   tested claim result == (weight(ear(taps, 0)), weight(ear(taps, 1)))
 
-  var totals = [0; 16], at: Size = 0
-  while at + 16 <= taps.size {
-    for k in 0..16 { totals[k] += Int(taps[at + k].abs()) }
-    at += 16
+  var left = 0, right = 0
+  for frame in 0..taps.size / 2 {
+    left += taps[2 * frame].abs()
+    right += taps[2 * frame + 1].abs()
   }
 
-  var ears = [0, 0]
-  for k in 0..16 { ears[k % 2] += totals[k] }
-  for i in at..taps.size { ears[i % 2] += Int(taps[i].abs()) }
-  (ears[0], ears[1])
+  (left, right)
 }
 
 pub fn Response.silent() -> Response {

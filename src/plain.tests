@@ -30,7 +30,7 @@ pub fn samples(signal: Signal) -> List<i8> {
 pub fn response(slots: [i32], least_weight: Int) -> Response {
   var made = Response.silent()
   made.set(slots.size / 2, least_weight, (edit shape) => {
-    for slot, level in slots { shape.add(slot, level) }
+    shape.add(List.filled_by(slots.size, slot => u32(slot)), slots)
   })
 
   made

@@ -38,7 +38,15 @@ pub fn write(edit sums: [i32], full_scale: Int, edit samples: [u8]) -> u32 {
 simd fn narrow(levels: [i32], edit samples: [u8]) {
   require samples.size == 2 * levels.size
 
-  for i, level in levels { samples.store_le16(2 * i, u16.wrap(i16(level))) }
+  var at: Size = 0
+  while at + 32 <= levels.size {
+    var row = [i16(0); 32]
+    for k in 0..32 { row[k] = i16(levels[at + k]) }
+    for k in 0..32 { samples.store_le16(2 * (at + k), u16.wrap(row[k])) }
+    at += 32
+  }
+
+  for i in at..levels.size { samples.store_le16(2 * i, u16.wrap(i16(levels[i]))) }
 }
 
 pub fn header(frames: Size, sample_rate: u32) -> List<u8> {

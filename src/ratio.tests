@@ -10,6 +10,7 @@ test "scaling agrees with division, on each side of a whole quotient" (
     samples.extend([i32(edge - 1), i32(edge), i32(edge + 1)])
   }
 
+  samples.grow_by(lanes, 0)  // So that the others all go through the vector lanes.
   expected = samples.map(n => i32(Int(n) * ratio.numerator / ratio.divisor))
   ratio.scale(edit samples)
   expect samples == expected

@@ -36,31 +36,59 @@ pub fn Shape.clear(edit self, frames: Size) {
   @ends.grow_by((2 * frames).ceil_div(bin_slots), chunk_size)
 }
 
-// Adds to a slot's level, unless the slot is past the end.
-pub inline fn Shape.add(edit self, slot: Size, level: i32) {
+// Adds each level to its slot, unless the slot is past the end.
+pub fn Shape.add(edit self, slots: [u32], levels: [i32]) {
+  require levels.size == slots.size
+
+  var done: Size = 0
+  while done < slots.size {
+    done += add_usual(edit @entries, edit @ends, 2 * @frames, slots[done..], levels[done..])
+    if done < slots.size {
+      @add_any(slots[done], levels[done])
+      done += 1
+    }
+  }
+}
+
+// Stops at the first level that's too large for an entry or needs a new chunk, and returns its
+// index.
+inline fn add_usual(
+  edit entries: [i32],
+  edit ends: [u32],
+  limit: Size,
+  slots: [u32],
+  levels: [i32],
+) -> Size {
+  require levels.size == slots.size
+
+  for i, slot in slots {
+    if slot >= limit or not (-max_level <= levels[i] <= max_level) { return i }
+    end = ends[slot / bin_slots]
+    if end % chunk_size == 0 { return i }
+    entries[end] = levels[i] * bin_slots + i32(slot % bin_slots)
+    ends[slot / bin_slots] = end + 1
+  }
+
+  slots.size
+}
+
+fn Shape.add_any(edit self, slot: u32, level: i32) {
   if slot >= 2 * @frames { return }
 
   // A level that's too large for one entry takes several.
   var rest = level
-  while rest.abs() > max_level {
-    @add_entry(slot, rest.sign() * max_level)
-    rest -= rest.sign() * max_level
+  while rest != 0 {
+    edit end = @ends[slot / bin_slots]
+    if end % chunk_size == 0 {
+      @earlier.push((end - 1) / chunk_size)
+      end = u32(@entries.size)
+      @entries.grow_by(chunk_size, 0)
+    }
+
+    part = rest.clamp(-max_level, max_level)
+    @entries[end] = part * bin_slots + i32(slot % bin_slots)
+    (end, rest) = (end + 1, rest - part)
   }
-
-  @add_entry(slot, rest)
-}
-
-inline fn Shape.add_entry(edit self, slot: Size, level: i32) {
-  bin = slot / bin_slots
-  var end = @ends[bin]
-  if end % chunk_size == 0 {
-    @earlier.push((end - 1) / chunk_size)
-    end = u32(@entries.size)
-    @entries.grow_by(chunk_size, 0)
-  }
-
-  @entries[end] = level * bin_slots + i32(slot % bin_slots)
-  @ends[bin] = end + 1
 }
 
 // Passes on the levels of every slot in order, a bin at a time. The last bin may end in silence.

@@ -2,7 +2,7 @@ import random
 
 test "each slot has the sum of what was added to it, and nothing from before" (seed: u64) {
   var rng = random.new(seed), shape = Shape.silent(900)
-  for slot in 0..1800 { shape.add(slot, 7) }
+  for slot in 0..1800 { shape.add([u32(slot)], [7]) }
 
   frames = rng.below(2000)
   shape.clear(frames)
@@ -10,7 +10,7 @@ test "each slot has the sum of what was added to it, and nothing from before" (s
   for _ in 0..rng.below(400) {
     (slot, level) =
       (rng.below(2 * frames + 10), i32(rng.between(-1 << 24, 1 << 24) >> rng.below(8)))
-    shape.add(slot, level)
+    shape.add([u32(slot)], [level])
     if slot < expected.size { expected[slot] += level }
   }
 
@@ -27,7 +27,7 @@ test "each slot has the sum of what was added to it, and nothing from before" (s
 test "a level of any size comes back" {
   level = i32(each(max_level, max_level + 1, -max_level - 1, i32.max_value(), i32.min_value()))
   var shape = Shape.silent(512), levels = [i32(0)]
-  shape.add(1023, level)
+  shape.add([1023], [level])
   shape.read(1023, edit levels)
   expect levels == [level]
 }

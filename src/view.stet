@@ -15,7 +15,10 @@ const per_line = lines * per_metre
 // This is far more than the error in any point, so a point can't be in a sure patch by mistake.
 const margin = 1e-4
 
-// The lines that run from north to south come after those that run from west to east.
+// This is 1 for a wall that faces east or west, and 0 for one that faces north or south.
+pub type Axis = Int where 0 <= it <= 1
+pub type Patch = Int where 0 <= it < 2 * lines * per_line
+
 pub type View { patches: [Sight; 2 * lines * per_line] }
 
 pub fn View.new(walls: Walls, from: Cell) -> View {
@@ -30,10 +33,11 @@ pub fn View.new(walls: Walls, from: Cell) -> View {
   view
 }
 
-// `across` is 1 for a line that runs from north to south, and otherwise 0.
-pub inline fn View.sight(self, across: Int, line: Int, patch: Int) -> Sight {
-  @patches[(across * lines + line) * per_line + patch]
+pub inline fn patch(across: Axis, line: Int, number: Int) -> Patch {
+  (across * lines + line) * per_line + number
 }
+
+pub inline fn View.sight(self, at: Patch) -> Sight { @patches[at] }
 
 // Fills in the metre of wall that's on one side of a cell.
 fn View.add_face(
@@ -51,7 +55,7 @@ fn View.add_face(
     (cell.y + max(side.dy, 0), cell.x)
   }
 
-  edit patches = @patches[(across * lines + line) * per_line + start * per_metre..][..per_metre]
+  edit patches = @patches[patch(across, line, start * per_metre)..][..per_metre]
   if walls.is_doorway(cell.next(side)) {
     patches.fill(:doorway)
     return
@@ -73,15 +77,15 @@ fn View.add_face(
 
   normal = Vector { x: F64(-side.dx), y: F64(-side.dy) }
   var sight = Sight.unsure
-  for patch in 0..per_metre {
-    if not is_sure[patch] {
+  for number in 0..per_metre {
+    if not is_sure[number] {
       sight = :unsure
     } else if sight == :unsure {
-      middle = Vector { x: F64(line), y: F64(start) + (F64(patch) + 0.5) / F64(per_metre) }
+      middle = Vector { x: F64(line), y: F64(start) + (F64(number) + 0.5) / F64(per_metre) }
       sight = if walls.can_see(from, turned(middle, across), normal) { :seen } else { :hidden }
     }
 
-    patches[patch] = sight
+    patches[number] = sight
   }
 }
 

@@ -17,14 +17,14 @@ test "a patch that's sure is seen or hidden from end to end, and nearly all are 
       normal = Vector { x: F64(-side.dx), y: F64(-side.dy) }
       middle = turned(rays.center(cell).plus(normal.times(-0.5)), across)
       for step in 0..per_metre {
-        patch = (middle.y - 0.5).to_int_clamped() * per_metre + step
-        sight = view.sight(across, middle.x.to_int_clamped(), patch)
+        number = (middle.y - 0.5).to_int_clamped() * per_metre + step
+        sight = view.sight(patch(across, middle.x.to_int_clamped(), number))
         (unsure, total) = (unsure + Int(sight == :unsure), total + 1)
         expect (sight == :doorway) == walls.is_doorway(cell.next(side))
         if sight is :unsure | :doorway { continue }
 
         for part in [2e-4, 1.0 - 2e-4] {
-          point = turned(Vector { x: middle.x, y: (F64(patch) + part) / F64(per_metre) }, across)
+          point = turned(Vector { x: middle.x, y: (F64(number) + part) / F64(per_metre) }, across)
           expect walls.can_see(from, point, normal) == (sight == :seen)
         }
       }
