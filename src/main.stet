@@ -2,11 +2,12 @@
 import cli
 import cores
 import io
+import parallel
 import printf
 import ./acoustics { Slowdown }
 import ./commands
-import ./game { Game, Outcome }
-import ./sound_file
+import ./game { Game, Outcome, Reply }
+import ./sound_file { SoundFile }
 
 const name = "exit-by-ear"
 
@@ -26,7 +27,8 @@ fn main() -> u8 {
 }
 
 fn play(options: Options) {
-  sound_path: Path = if options.out is some(file) { file.path() } else { "echo.wav" }
+  sound_path: Path = if options.out is some(out) { out.path() } else { "echo.wav" }
+  var file = SoundFile.new(sound_path)
   var game = Game.new(options.seed else u64(Random.below(1_000_000)), options.slow, cores.count())
   io.write_stdout(welcome(options.out?.text() else "echo.wav") + game.introduce_room())
 
@@ -35,13 +37,13 @@ fn play(options: Options) {
     io.write_stdout("facing {game.heading().name}> ")
     line = input.read_line() else break
     if not Terminal.is_terminal(:input) { io.write_stdout("\n") }
-    if obey_line(edit game, line.utf8_lossy(), sound_path) == :game_over { return }
+    if obey_line(edit game, line.utf8_lossy(), edit file) == :game_over { return }
   }
 
   io.write_stdout("\n{game.obey(:quit).text}")
 }
 
-fn obey_line(edit game: Game, line: Str, sound_path: Path) -> Outcome {
+fn obey_line(edit game: Game, line: Str, edit file: SoundFile) -> Outcome {
   typed = commands.parse(line) catch unknown {
     word = printf.replace_control_chars(unknown.word)
     io.write_stdout("I don't know \"{word}\", so you stay still. Type ? for the commands.\n")
@@ -49,18 +51,19 @@ fn obey_line(edit game: Game, line: Str, sound_path: Path) -> Outcome {
   }
 
   for command in typed {
-    reply = game.obey(command)
-
-    // The sound is saved first, so that it's there to be played as soon as its sketch appears.
-    if reply.has_sound {
-      sound_file.save(sound_path, game.sound().bytes, game.sound().size)
-    }
-
+    reply = if command == :click { click(edit game, edit file) } else { game.obey(command) }
     io.write_stdout(reply.text)
     if reply.outcome != :as_expected { return reply.outcome }
   }
 
   :as_expected
+}
+
+// The sound is saved first, so that it's there to be played as soon as its sketch appears.
+fn click(edit game: Game, edit file: SoundFile) -> Reply {
+  (_, reply) = parallel.both_complete(() => file.prepare(), () => game.obey(:click))
+  file.save(game.sound().bytes, game.sound().size)
+  reply
 }
 
 fn welcome(sound_path: Str) -> Text {

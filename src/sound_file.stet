@@ -1,31 +1,56 @@
-// Saves a click's sound in place of the last one.
+// Saves each click's sound in place of the last one.
+//
+// Like `io.save` with `durable: false`, a save replaces the file in one step, so a player never
+// sees a part of it. This takes the same steps, but does the slow ones while the sound is being
+// made. In any unusual case it calls `io.save`, which can handle it or say what's wrong.
 import io
-import system
+import system { OpenFile }
 
-// Like `io.save` with `durable: false`, this replaces the file in one step, so a player never sees
-// a part of it. The bytes are followed by zeros, up to `size`.
-pub fn save(path: Path, bytes: [u8], size: Size) {
-  require size >= bytes.size
+// `replaced` is the file before the latest. Its space is only freed when it's closed.
+pub type SoundFile { path: Path, draft: Draft? = none, replaced: OpenFile? = none }
 
-  if not replace_plain_file(path, bytes, size) {
-    io.save(path, bytes + List.filled(size - bytes.size, u8(0)), durable: false)
+// A draft's folder has to stay open for as long as it does.
+type Draft { file: OpenFile, folder: OpenFile }
+
+pub fn SoundFile.new(take path: Path) -> SoundFile { SoundFile { path } }
+
+// Does the part of a save that doesn't need the sound. A `save` has to follow.
+pub fn SoundFile.prepare(edit self) {
+  @replaced = none
+  @draft = start_draft(@path)
+}
+
+fn start_draft(path: Path) -> Draft? {
+  if (io.stat_no_follow(path) catch _ { return none })?.kind != :file { return none }
+  name = try path.name()
+  :ok(folder) = Disk.open_to_change(:path(path)) else return none
+  :ok(file) = Disk.draft(folder, name.bytes, :writable, none) else return none
+  Draft { file, folder }
+}
+
+// The bytes are followed by zeros, up to `size`.
+pub fn SoundFile.save(edit self, bytes: [u8], size: Size) {
+  require size > 0, size >= bytes.size
+
+  if not @finish_draft(bytes, size) {
+    io.save(@path, bytes + List.filled(size - bytes.size, u8(0)), durable: false)
   }
 }
 
-// Takes the steps of a save, but reserves the new file's space before writing it. Otherwise ext4
-// has to find that space during the rename, which makes a save four times as slow. Space
-// that's reserved reads as zeros, so those needn't be written. Returns false in
-// any unusual case, so that `io.save` can handle it or say what's wrong.
-fn replace_plain_file(path: Path, bytes: [u8], size: Size) -> Bool {
-  is_file = (io.stat_no_follow(path) catch _ { return false })?.kind == :file
-  if size == 0 or not is_file { return false }
-  name = path.name() else return false
-  :ok(folder) = Disk.open_to_change(:path(path)) else return false
-  :ok(draft) = Disk.draft(folder, name.bytes, :writable, none) else return false
+// This reserves the file's space before writing it. Otherwise ext4 has to find that space during
+// the rename, which makes a save four times as slow. Reserved space reads as zeros, so those aren't
+// written.
+fn SoundFile.finish_draft(edit self, bytes: [u8], size: Size) -> Bool {
+  draft = @draft.take() else return false
+  if take Disk.open(:path(@path), :read, :default) is :ok(file) { @replaced = file }
 
-  is_saved = Disk.reserve(draft, 0, size) is :done
-    and Disk.write_at(draft, 0, bytes) is :done
-    and Disk.publish(draft, even_if_canceled: false, stays_open: false) is :done
-  if not is_saved { _ = Disk.unlink(draft) }
+  is_saved = Disk.reserve(draft.file, 0, size) is :done
+    and Disk.write_at(draft.file, 0, bytes) is :done
+    and Disk.publish(draft.file, even_if_canceled: false, stays_open: false) is :done
+  if not is_saved {
+    _ = Disk.unlink(draft.file)
+    @replaced = none
+  }
+
   is_saved
 }

@@ -3,36 +3,60 @@ import system { FakeDisk }
 
 with Fs, Disk, FileInfo, FileControl = FakeDisk.new()
 
+fn SoundFile.store(edit self, bytes: [u8]) {
+  @prepare()
+  @save(bytes, bytes.size)
+}
+
+fn saved(bytes: [u8]) -> SoundFile {
+  var file = SoundFile.new("echo.wav")
+  file.store(bytes)
+  file
+}
+
 test "a second sound replaces the first by the quick route, and leaves nothing else behind" {
-  save("echo.wav", "a long sound", 12)
-  expect replace_plain_file("echo.wav", "short", 5)
+  var file = saved("a long sound")
+  file.prepare()
+  expect io.read("echo.wav") == "a long sound".bytes
+  expect file.finish_draft("short", 5)
   expect io.read("echo.wav") == "short".bytes and io.list_names(".") == ["echo.wav"]
 }
 
 test "a link stays, and the file that it leads to is replaced" {
-  save("real.wav", "one", 3)
+  io.save("real.wav", "one")
   file_details.make_symlink("real.wav", "echo.wav")
-  save("echo.wav", "two", 3)
+  _ = saved("two")
   expect io.read("real.wav") == "two".bytes
 }
 
 test "a full disk is reported, and keeps the last sound" {
-  save("echo.wav", "one", 3)
+  var file = saved("one")
   Fs.free_bytes = 0
-  expect save("echo.wav", "a longer sound", 14) fails io.Error { reason: :full, .. }
+  expect file.store("a longer sound") fails io.Error { reason: :full, .. }
   expect io.read("echo.wav") == "one".bytes and io.list_names(".") == ["echo.wav"]
 }
 
 test "a disk that can't reserve space still saves" {
-  save("echo.wav", "one", 3)
+  var file = saved("one")
   Disk.reserve.answer_next(:failed(:unsupported))
-  save("echo.wav", "two", 3)
+  file.store("two")
   expect io.read("echo.wav") == "two".bytes and io.list_names(".") == ["echo.wav"]
 }
 
 test "the file is filled out with zeros, whether it's new or not" {
+  var file = SoundFile.new("echo.wav")
   for _ in 0..2 {
-    save("echo.wav", [1, 2], 5)
+    file.prepare()
+    file.save([1, 2], 5)
     expect io.read("echo.wav") == [1, 2, 0, 0, 0]
   }
+}
+
+test "two games can save to one file at the same time, and the last to finish wins" {
+  var first = saved("zero"), second = SoundFile.new("echo.wav")
+  first.prepare()
+  second.prepare()
+  second.save("two", 3)
+  first.save("one", 3)
+  expect io.read("echo.wav") == "one".bytes and io.list_names(".") == ["echo.wav"]
 }
