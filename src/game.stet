@@ -14,12 +14,9 @@ pub type Game { seed: u64, stage: Stage, visit: Visit, sonar: Sonar, score: Int 
 // After a surprise, such as a wall or a new room, the rest of the player's line no longer applies.
 pub type Outcome = as_expected | surprise | game_over
 
-// If it has a sound, that's the game's `sound`, which is to be saved.
-pub data Reply { text: Text, has_sound: Bool, outcome: Outcome }
+pub data Reply { text: Text, outcome: Outcome }
 
-fn say(take text: Text, outcome: Outcome = :as_expected) -> Reply {
-  Reply { text, has_sound: false, outcome }
-}
+fn say(take text: Text, outcome: Outcome = :as_expected) -> Reply { Reply { text, outcome } }
 
 pub fn Game.new(seed: u64, slowdown: Slowdown, cores: Size = 1) -> Game {
   stage = Stage.all[0]
@@ -43,6 +40,7 @@ pub fn Game.introduce_room(self) -> Text {
 
 pub fn Game.heading(self) -> Heading { @visit.position.heading }
 
+// Returns the sound of the latest click.
 pub fn Game.sound(self) -> read Wav { @sonar.wav }
 
 pub fn Game.obey(edit self, command: Command) -> Reply {
@@ -61,11 +59,7 @@ pub fn Game.obey(edit self, command: Command) -> Reply {
 fn Game.click(edit self) -> Reply {
   @visit.count_click()
   sketch = @sonar.click(@visit.position)
-  Reply {
-    text: "You click, facing {@heading().name}.\n{sketch}",
-    has_sound: true,
-    outcome: :as_expected,
-  }
+  say("You click, facing {@heading().name}.\n{sketch}")
 }
 
 fn Game.turn(edit self, eighths: Int) -> Reply {

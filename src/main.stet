@@ -11,6 +11,9 @@ import ./sound_file { SoundFile }
 
 const name = "exit-by-ear"
 
+// Replies wait for the next click or prompt, unless there are more than this many bytes of them.
+const max_waiting = 4096
+
 // Find your way out of five dark rooms by clicking your tongue.
 data Options {
   seed: u64?,          // play the rooms of an earlier game
@@ -30,29 +33,36 @@ fn play(options: Options) {
   sound_path: Path = if options.out is some(out) { out.path() } else { "echo.wav" }
   var file = SoundFile.new(sound_path)
   var game = Game.new(options.seed else u64(Random.below(1_000_000)), options.slow, cores.count())
-  io.write_stdout(welcome(options.out?.text() else "echo.wav") + game.introduce_room())
+  var output = welcome(options.out?.text() else "echo.wav") + game.introduce_room()
 
+  is_typed = Terminal.is_terminal(:input)
   var input = io.stdin()
   loop {
-    io.write_stdout("facing {game.heading().name}> ")
+    output.add("facing {game.heading().name}> ")
+    flush(edit output)
     line = input.read_line() else break
-    if not Terminal.is_terminal(:input) { io.write_stdout("\n") }
-    if obey_line(edit game, line.utf8_lossy(), edit file) == :game_over { return }
+    if not is_typed { output.push('\n') }
+    if obey_line(edit game, line.utf8_lossy(), edit file, edit output) == :game_over {
+      return flush(edit output)
+    }
   }
 
   io.write_stdout("\n{game.obey(:quit).text}")
 }
 
-fn obey_line(edit game: Game, line: Str, edit file: SoundFile) -> Outcome {
+fn flush(edit output: Text) { io.write_stdout(replace(edit output, "")) }
+
+fn obey_line(edit game: Game, line: Str, edit file: SoundFile, edit output: Text) -> Outcome {
   typed = commands.parse(line) catch unknown {
     word = printf.replace_control_chars(unknown.word)
-    io.write_stdout("I don't know \"{word}\", so you stay still. Type ? for the commands.\n")
+    output.add("I don't know \"{word}\", so you stay still. Type ? for the commands.\n")
     return :surprise
   }
 
   for command in typed {
+    if command == :click or output.size > max_waiting { flush(edit output) }
     reply = if command == :click { click(edit game, edit file) } else { game.obey(command) }
-    io.write_stdout(reply.text)
+    output.add(reply.text)
     if reply.outcome != :as_expected { return reply.outcome }
   }
 

@@ -16,7 +16,7 @@ test "a click saves five seconds of stereo sound, and sketches it" with scenario
 test "the file holds the sound of the latest click" with scenarios {
   var game = Game.new(7, 2)
   for command in [commands.Command.click, :right, :back] { _ = game.obey(command) }
-  expect game.obey(:click).has_sound
+  _ = game.obey(:click)
   expected = plain.file(game.sound())
   with_tool(() => {
     expect run_command("--seed 7 --slow 2 --out mine.wav", input: "crbc\n").exit_code == 0
