@@ -27,6 +27,10 @@ const faintest = 1e-10
 const launches = List.filled_by(ray_count, ray => launch_direction(ray))
 const energies = Heading.all.map(heading => launch_energies(heading))
 
+// The most walls that one ray can reach, and that all of them can.
+const longest_life = energies.flatten().map(energy => most_bounces(energy)).max() else 0
+const most_spots = energies.map(row => row.sum(energy => most_bounces(energy))).max() else 0
+
 // The random numbers are always the same, so that a position always sounds the same. A bounce takes
 // up to four, and there are enough for every ray to last as long as it can.
 const draws = random_numbers()
@@ -53,6 +57,7 @@ pub fn listen(scene: Scene, position: Position, slowdown: Slowdown, edit respons
   }
 
   response.set(response_length, unit, (edit shape) => {
+    shape.reserve(2 * most_spots)
     shape.add([0, 1], [unit, unit])
     hear_sharp_echoes(scene, position, listener, edit shape)
     follow_rays(scene, position, listener, edit shape)
@@ -89,8 +94,6 @@ fn launch_energies(heading: Heading) -> List<F64> {
   launches.map(launch => beam(direction_of(heading), launch) / rays_in_beam)
 }
 
-const longest_life = energies.flatten().map(energy => most_bounces(energy)).max() else 0
-
 fn most_bounces(launch_energy: F64) -> Int {
   var energy = launch_energy, bounces = 0
   while energy > faintest { (energy, bounces) = (energy * reflected, bounces + 1) }
@@ -98,9 +101,8 @@ fn most_bounces(launch_energy: F64) -> Int {
 }
 
 fn random_numbers() -> List<F64> {
-  bounces = energies.map(beam => beam.sum(energy => most_bounces(energy))).max() else 0
   var rng = random.new(0)
-  List.filled_by(4 * bounces, _ => rng.float())
+  List.filled_by(4 * most_spots, _ => rng.float())
 }
 
 // Where a ray's random numbers start depends on how many the earlier rays took. So the rays have to

@@ -31,6 +31,7 @@ pub type Filter { length: Size, partitions: List<List<Spectrum>> }
 
 pub fn Source.new(signal: Signal) -> Source {
   var pieces = List<Piece>()
+  pieces.reserve_exact(signal.bursts.size)
   for burst in signal.bursts {
     for at in 0..burst.samples.size by max_piece {
       var frames = [i32(0); 2 * transform.frames]
@@ -59,7 +60,11 @@ pub fn Filter.set(edit self, response: Response) {
     var taps = [i32(0); 2 * transform.frames], used = 0
     response.read(number * block_size - overlap, edit taps)
     levels.each_layer(taps, layer => {
-      if used == layers.size { layers.push(Spectrum.silent()) }
+      if used == layers.size {
+        layers.reserve_exact(1)
+        layers.push(Spectrum.silent())
+      }
+
       layers[used].set(layer, :plain)
       used += 1
     })

@@ -36,6 +36,10 @@ pub fn Shape.clear(edit self, frames: Size) {
   @ends.grow_by((2 * frames).ceil_div(bin_slots), chunk_size)
 }
 
+// Makes room for about this many levels. What isn't used is never touched, whereas growing would
+// leave a trail of smaller lists behind.
+pub fn Shape.reserve(edit self, count: Size) { @entries.reserve_exact(count) }
+
 // Adds each level to its slot, unless the slot is past the end.
 pub fn Shape.add(edit self, slots: [u32], levels: [i32]) {
   require levels.size == slots.size

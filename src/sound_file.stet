@@ -21,7 +21,9 @@ pub fn SoundFile.prepare(edit self) {
 }
 
 fn start_draft(path: Path) -> Draft? {
-  if (io.stat_no_follow(path) catch _ { return none })?.kind != :file { return none }
+  found = io.stat_no_follow(path) catch _ { return none }
+  if found is some(stat) and stat.kind != :file { return none }
+
   name = try path.name()
   :ok(folder) = Disk.open_to_change(:path(path)) else return none
   :ok(file) = Disk.draft(folder, name.bytes, :writable, none) else return none
