@@ -29,10 +29,12 @@ pub spec fn ear(frames: [i32], side: Size) -> [i32] {
 // Returns the weight of each ear's taps.
 pub simd fn weigh(taps: [i32]) -> (Int, Int) {
   require taps.size % 2 == 0, taps.size <= max_layer_weight
-  tested claim result == (weight(ear(taps, 0)), weight(ear(taps, 1)))
+  claim result == (weight(ear(taps, 0)), weight(ear(taps, 1)))
 
   var left = 0, right = 0
   for frame in 0..taps.size / 2 {
+    invariant left == weight(ear(taps, 0)[..frame]) and right == weight(ear(taps, 1)[..frame])
+
     left += taps[2 * frame].abs()
     right += taps[2 * frame + 1].abs()
   }

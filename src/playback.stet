@@ -17,10 +17,10 @@ pub simd fn peak(sums: [i32]) -> u32 {
 // that would clip, it writes nothing.
 pub fn write(edit sums: [i32], full_scale: Int, edit samples: [u8]) -> u32 {
   require full_scale > 0, samples.size == 2 * sums.size
-  tested claim every sum in old sums { Int(sum).abs() <= result }
+  claim every sum in old sums { Int(sum).abs() <= result }
 
   // Every sample of both ears is scaled by the same factor, so none is clipped.
-  tested claim if result <= full_scale {
+  claim if result <= full_scale {
     every i, sum in old sums {
       i16.wrap(samples.load_le16(2 * i)) == sum * loudest / full_scale
     }
@@ -37,9 +37,12 @@ pub fn write(edit sums: [i32], full_scale: Int, edit samples: [u8]) -> u32 {
 
 simd fn narrow(levels: [i32], edit samples: [u8]) {
   require samples.size == 2 * levels.size
+  claim every i, level in levels { i16.wrap(samples.load_le16(2 * i)) == level }
 
   var at: Size = 0
   while at + 32 <= levels.size {
+    invariant every i in 0..at { i16.wrap(samples.load_le16(2 * i)) == levels[i] }
+
     var row = [i16(0); 32]
     for k in 0..32 { row[k] = i16(levels[at + k]) }
     for k in 0..32 { samples.store_le16(2 * (at + k), u16.wrap(row[k])) }

@@ -83,3 +83,29 @@ pub fn Prime.root_of_unity(self, order: Size, exponent: Int) -> Int {
 
   @power(@generator, (@value - 1) / order * exponent.floor_mod(order))
 }
+
+// A number within the bound comes back unchanged from any of its residues.
+pub proof fn round_trip(n: Int, a: i16, b: i16) {
+  require n.abs() <= max_magnitude, (n - a) % first.value == 0, (n - b) % second.value == 0
+  claim combine(a, b) == n
+}
+
+// The arithmetic agrees with plain integers, modulo either prime.
+pub proof fn arithmetic_is_exact(prime: Prime, a: i16, x: Small, y: Small, factor: Factor) {
+  require prime == first or prime == second, factor.quotient == factor.value *% prime.inverse
+  claim (prime.shrink(a) - a) % prime.value == 0
+  claim (prime.multiply(x, y) * radix - x * y) % prime.value == 0
+  claim (prime.times(a, factor) * radix - a * factor.value) % prime.value == 0
+
+  low_halves_agree(prime, x, y)
+  low_halves_agree(prime, a, factor.value)
+}
+
+proof fn low_halves_agree(prime: Prime, a: i16, b: i16) {
+  require prime == first or prime == second
+  claim a *% (b *% prime.inverse) == a *% b *% prime.inverse by bits
+  claim (high_half(a, b) - high_half(a *% b *% prime.inverse, prime.value)) * radix
+      == a * b - (a *% b *% prime.inverse) * prime.value by {
+    cases prime == first
+  }
+}

@@ -3,8 +3,8 @@
 # came from the first version, which was written plainly.
 set -eu
 
-# Prints a checksum of a game's text and its last sound. The lines lead up to walls, where an echo
-# is louder than the click, and back to earlier positions.
+# Prints a checksum of a game's text and its last sound. The lines lead up to walls, and back
+# to earlier positions.
 play() {
   {
     for _ in $(seq "$3"); do echo light; done
@@ -17,3 +17,8 @@ for room in 0 1 2 3 4; do
   for slow in 1 2 3 4; do play "$((room * 4 + slow))" "$slow" "$room"; done
 done | cksum > sum
 [ "$(cat sum)" = "1585468907 358" ]
+
+# This game ends where an echo is louder than the click, so the whole sound is turned down.
+turns='rc rc rc rc rc rc rc rc'
+printf '%s\n' ffffffffffffff $turns rr ffffffffffffff $turns | "$PROGRAM" --seed 7 --slow 1 > out
+[ "$(cat out echo.wav | cksum)" = "161463197 895640" ]
