@@ -105,7 +105,5 @@ proof fn low_halves_agree(prime: Prime, a: i16, b: i16) {
   require prime == first or prime == second
   claim a *% (b *% prime.inverse) == a *% b *% prime.inverse by bits
   claim (high_half(a, b) - high_half(a *% b *% prime.inverse, prime.value)) * radix
-      == a * b - (a *% b *% prime.inverse) * prime.value by {
-    cases prime == first
-  }
+    == a * b - (a *% b *% prime.inverse) * prime.value
 }

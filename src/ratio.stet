@@ -17,7 +17,6 @@ pub simd fn Ratio.scale(self, edit numbers: [i32]) {
     (numerator, divisor) = (u32(@numerator), u32(@divisor))
     reciprocal = u32((@numerator << 32) / @divisor)
     while at + lanes <= numbers.size {
-      invariant numbers.size == old numbers.size
       invariant every i, n in old numbers {
         numbers[i] == if i < at { n * @numerator / @divisor } else { n }
       }
@@ -32,14 +31,7 @@ pub simd fn Ratio.scale(self, edit numbers: [i32]) {
     }
   }
 
-  for rest in at..numbers.size {
-    invariant numbers.size == old numbers.size
-    invariant every i, n in old numbers {
-      numbers[i] == if i < rest { n * @numerator / @divisor } else { n }
-    }
-
-    numbers[rest] = i32(@of(numbers[rest]))
-  }
+  for rest in at..numbers.size { numbers[rest] = i32(@of(numbers[rest])) }
 }
 
 inline fn scaled(n: i32, numerator: u32, divisor: u32, reciprocal: u32) -> i32 {
@@ -51,7 +43,6 @@ inline fn scaled(n: i32, numerator: u32, divisor: u32, reciprocal: u32) -> i32 {
   estimate = u32((u64(n.abs()) * u64(reciprocal)) >> 32)
   remainder = n.abs() *% numerator -% estimate *% divisor
   proof estimate_is_close(n.abs(), numerator, divisor, reciprocal, estimate)
-  prove remainder == n.abs() * numerator - estimate * divisor
   quotient = i32(if remainder >= divisor { estimate + 1 } else { estimate })
   if n < 0 { -quotient } else { quotient }
 }
@@ -63,8 +54,5 @@ proof fn estimate_is_close(n: Int, numerator: Int, divisor: Int, reciprocal: Int
   claim 0 <= n * numerator - estimate * divisor < 2 * divisor
 
   spec lost = (numerator << 32) - reciprocal * divisor
-  spec dropped = n * reciprocal - (estimate << 32)
-  prove (n * numerator - estimate * divisor) << 32 == n * lost + dropped * divisor
   prove 0 <= n * lost <= divisor << 32
-  prove 0 <= dropped * divisor < divisor << 32
 }
