@@ -3,8 +3,6 @@
 //
 // Each axis is mirrored whenever the ray moves backward along it, so the ray always moves forward.
 // Pairs are [x, y], and a *quadrant* has bit 0 set if x is mirrored, and bit 1 if y is.
-import arrays
-import hint
 import ./grid { Cell }
 import ./rays { Hit, Vector, Walls }
 import ./view { Axis, Patch, Sight, View }
@@ -35,9 +33,13 @@ pub fn Scene.new(take walls: Walls) -> Scene {
   }
 
   solid = walls.solid_rectangles()
-  blocks: [List<Block>; 4] =
-    arrays.filled_by(quadrant => solid.map(((from, to)) => Block.new(from, to, quadrant)))
-  Scene { walls, outlines: arrays.filled_by(quadrant => Block.new(first, last, quadrant)), blocks }
+  var outlines = [Block.new(first, last, 0); 4], blocks: [List<Block>; 4] = [[], [], [], []]
+  for quadrant in 0..4 {
+    outlines[quadrant] = Block.new(first, last, quadrant)
+    blocks[quadrant] = solid.map(((from, to)) => Block.new(from, to, quadrant))
+  }
+
+  Scene { walls, outlines, blocks }
 }
 
 fn Block.new(first: Cell, last: Cell, quadrant: Quadrant) -> Block {
@@ -64,7 +66,9 @@ inline fn flipped(x: Line, y: Line, axes: Quadrant) -> (Line, Line) {
 pub type Crossings { distances: [Pair; 64] }
 
 pub fn Crossings.new() -> Crossings {
-  Crossings { distances: arrays.filled_by(i => [-1e300 * F64(i + 1); 2]) }
+  var distances = [[0.0; 2]; 64]
+  for i, edit pair in distances { pair = [-1e300 * F64(i + 1); 2] }
+  Crossings { distances }
 }
 
 pub type Ray {
@@ -128,9 +132,8 @@ pub inline fn Ray.fly(
   // mask, so that nothing branches on it.
   is_across = (y % metre - x % metre) >> 63
   if ((x ^ ((x ^ y) & is_across)) + 16) & (metre - 1) < 32 {
-    hint.cold_path()
     cell = @cell()
-    hit = walk(scene.walls, @point(), cell, unmirrored(@rate, @quadrant))
+    hit = scene.walls.cast(@point(), cell, unmirrored(@rate, @quadrant))
       else return Landing { distance, across: 0, sight: :doorway, lines }
     return @land_at(hit, scene.walls, viewpoint)
   }
@@ -143,7 +146,6 @@ pub inline fn Ray.fly(
   var sight = sights.sight(on_y ^ ((on_x ^ on_y) & is_across))
   across = is_across & 1
   if sight == :unsure {
-    hint.cold_path()
     sight = look(scene.walls, viewpoint, @point(), across, @quadrant)
   }
 
@@ -206,16 +208,7 @@ inline fn greater(a: F64, b: F64) -> F64 {
   if a > b { a } else { b }
 }
 
-// This and `look` are rare, and would crowd the loop that they're called from.
-fn walk(walls: Walls, point: Vector, cell: Cell, direction: Vector) -> Hit? {
-  hint.no_inline()
-
-  walls.cast(point, cell, direction)
-}
-
 fn look(walls: Walls, viewpoint: Cell, point: Vector, across: Int, quadrant: Quadrant) -> Sight {
-  hint.no_inline()
-
   normal = unmirrored([F64(-across), F64(across - 1)], quadrant)
   if walls.can_see(viewpoint, point, normal) { :seen } else { :hidden }
 }

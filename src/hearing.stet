@@ -1,5 +1,4 @@
 // Turns each echo's path into the time and level at which it reaches each ear.
-import hint
 import ./rays { Vector }
 import ./shape { Shape }
 
@@ -114,8 +113,6 @@ inline fn Spots.get(self, at: Size) -> Spot {
 
 // Adds what each spot scatters back, and empties the list.
 pub simd fn Listener.hear_spots(self, edit spots: Spots, edit shape: Shape) {
-  hint.no_inline()
-
   var left_frames = [0.0; batch], left_levels = [0.0; batch]
   var right_frames = [0.0; batch], right_levels = [0.0; batch]
   count = spots.count

@@ -3,7 +3,6 @@
 // It transforms 1,024 frames, for both ears at once, and once for each prime. A row is one vector:
 // 16 frames, each with its left sample and then its right. Each of five passes combines the rows in
 // fours. Two of them have to combine frames of the same row, so the rows are transposed for those.
-import hint
 import ./primes { Factor, Least, Prime, Small }
 
 pub const frames = 1024
@@ -116,8 +115,6 @@ pub simd fn Residues.add_to(self, first_row: Size, edit sums: [i32]) {
 simd fn forward(tables: Tables, samples: [i32], kind: Kind, edit spectrum: [[Small; lanes]]) {
   require samples.size == rows * lanes, spectrum.size == rows
 
-  hint.no_inline()
-
   prime = tables.prime
   var storage = [[i16(0); lanes]; rows]
   edit values = storage[..spectrum.size]
@@ -153,8 +150,6 @@ simd fn invert_product(
   edit values: [Row],
 ) {
   require x.size == rows, y.size == rows, values.size == rows
-
-  hint.no_inline()
 
   // The first pass's roots are nearly all 1, and its inputs are small enough to add as they are.
   prime = tables.prime
