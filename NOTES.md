@@ -25,4 +25,6 @@
   last, but the same seed and commands give the same sound.
 - The click plays equally loudly everywhere, unless an echo would clip. Then both ears are turned
   down together.
+- The sound file is replaced in one step, so a player never sees a part of it. It isn't synced, so a
+  power cut may leave it empty or silent.
 - If the sound can't be saved, the game says why and exits with 1. A bad option exits with 2.

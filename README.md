@@ -47,26 +47,41 @@ true to life. `--seed N` repeats a game, and `--out FILE` saves the sound elsewh
 ## How it works
 
 Rays from the mouth bounce around the room, and give each ear a response of two seconds at 44.1 kHz.
-That's cut into partitions of 8,192 samples, which are transformed modulo the prime 15 × 2²⁷ + 1 and
-kept until you move or turn. Three seconds of clicks are convolved with them by overlap-add, and only
-then scaled to 16 bits. A click takes about 20 ms on one core, from the first ray to the saved file.
+That's cut into partitions of 848 samples, which are transformed modulo 12,289 × 13,313 and kept until
+you click somewhere else. A partition that's too loud for that modulus goes through in several layers.
+Each click of a three-second train is convolved with them by overlap-save, and the exact sums are only
+then scaled to 16 bits.
+
+The work is shared among the cores. One position's rays can't be, so the other cores trace the
+positions that you're likely to move to next. On four cores, a click takes about 2 ms on average, from
+the typed line to the saved file, and a game uses 8 MB. The sound is the same on any number of cores.
+
+`python3 bench/games.py out/exit-by-ear` times eight whole games.
 
 ## What's proved
 
-- No sample of the direct convolution of an 8-bit signal with a response can reach half the modulus,
-  and any number that small comes back unchanged from its residue. So no sum wraps.
-- Modular addition, subtraction and Montgomery multiplication agree with plain integers.
-- Scaling for playback uses one factor for every sample of both ears, and never clips.
+- If the magnitudes of a layer's taps add up to no more than a limit, no sample of its direct
+  convolution with an 8-bit signal can reach half the modulus. Any number that small comes back
+  unchanged from its two residues. So no such sum wraps. Keeping layers within the limit is only tested.
+- Reducing a residue and Montgomery multiplication agree with plain integers, for both primes.
+- Scaling by a fraction gives exactly what a division would.
+- Every sample of a block that's written for playback is scaled by the factor that it was given, in
+  both ears. That none would clip is checked on every block before it's written.
 - You're never inside a wall, and only a wall stops a step.
 - From every open cell of every room, there's a walk through neighboring open cells to the doorway.
 
 ## What's only tested
 
 - That the transforms and partitions give exactly the direct convolution. Every sample is compared
-  for generated inputs at small block sizes, and for the game's own sounds at full size.
+  for generated inputs of a few blocks, and for the game's own sounds at full size.
+- That a response is scaled to its limit, and that its layers are light enough and add up to it.
+- That a whole sound has one factor, and is made again more quietly if a block would clip.
+- That the fast rays give the same taps as the plain ones in src/plain_acoustics.tests, and that some
+  whole games print and save just what the first version did.
 - That echoes come at the right time and in the right ear, and that the doorway leaves a gap.
-- That the kept transforms are reused in the same position, and never in another.
+- That kept transforms and responses are reused in the same position, and never in another.
 - That each invented room has a doorway in its outer wall, and starts you away from it.
-- The playback volume, the WAV format, the sketch, the map, the commands, the score and the speed.
+- The playback volume, the WAV format, saving, the sketch, the map, the commands, the score and the
+  speed.
 
 Indexes and sums that aren't proved safe are checked as the program runs.

@@ -88,6 +88,7 @@ pub fn Prime.root_of_unity(self, order: Size, exponent: Int) -> Int {
 pub proof fn round_trip(n: Int, a: i16, b: i16) {
   require n.abs() <= max_magnitude, (n - a) % first.value == 0, (n - b) % second.value == 0
   claim combine(a, b) == n
+  claim 2 * n.abs() < modulus
 }
 
 // The arithmetic agrees with plain integers, modulo either prime.

@@ -20,7 +20,7 @@ cmp again.wav - <&3
 if cmp -s again.wav echo.wav; then exit 1; fi
 [ -n "$(find echo.wav -perm 640)" ]
 
-# A hundred clicks in the largest room, each from a new position, take a second or two. The limit
+# A hundred clicks in the largest room, each from a new position, take under a second. The limit
 # leaves room for a slow machine.
 {
   printf 'light\nlight\nlight\nlight\n'
