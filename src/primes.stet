@@ -27,7 +27,19 @@ pub type Small = i16 where -9985 <= it <= 9985
 pub data Factor { value: Least, quotient: i16 }
 pub type Least = i16 where -6656 <= it <= 6656
 
+pub spec fn Prime.is_used(self) -> Bool { self == first or self == second }
+
+// Says that two numbers have the same remainder.
+pub spec fn Prime.same(self, a: Int, b: Int) -> Bool { a.floor_mod(@value) == b.floor_mod(@value) }
+
+// Says that `times` multiplies by n when it's given this factor.
+pub spec fn Prime.is_factor(self, factor: Factor, n: Int) -> Bool {
+  @same(factor.value, n * radix) and factor.quotient == factor.value *% @inverse
+}
+
 pub fn Prime.factor(self, n: Int) -> Factor {
+  claim if @is_used() { @is_factor(result, n) }
+
   half = Int(@value) / 2
   value = Least((n * radix + half).floor_mod(@value) - half)
   Factor { value, quotient: value *% @inverse }
@@ -53,8 +65,10 @@ inline fn high_half(a: i16, b: i16) -> i16 { i16((i32(a) * i32(b)) >> 16) }
 // Returns the same residue, but nearer to zero than the prime is.
 pub inline fn Prime.shrink(self, a: i16) -> i16 { a - i16((i32(a) * 2 + 16_384) >> 15) * @value }
 
-// The factor has to be the prime's for 2^14.
 pub inline fn Prime.residue(self, n: i32, factor: Factor) -> i16 {
+  claim if @is_used() and @is_factor(factor, 1 << 14) { @same(result, n) }
+
+  proof times_is_exact(self, i16.wrap(n >> 14), factor, 1 << 14)
   i16(n & 0x3fff) + @times(i16(n >> 14), factor)
 }
 
@@ -100,6 +114,28 @@ pub proof fn arithmetic_is_exact(prime: Prime, a: i16, x: Small, y: Small, facto
 
   low_halves_agree(prime, x, y)
   low_halves_agree(prime, a, factor.value)
+}
+
+pub proof fn times_is_exact(prime: Prime, a: i16, factor: Factor, n: Int) {
+  claim if prime.is_used() and prime.is_factor(factor, n) {
+    prime.same(prime.times(a, factor), a * n)
+  }
+
+  if prime.is_used() and prime.is_factor(factor, n) {
+    arithmetic_is_exact(prime, a, 0, 0, factor)
+    same_products(prime, a, a, factor.value, n * radix)
+    radix_cancels(prime, prime.times(a, factor), a * n)
+  }
+}
+
+pub proof fn same_products(prime: Prime, a: Int, b: Int, c: Int, d: Int) {
+  require prime.is_used(), prime.same(a, b), prime.same(c, d)
+  claim prime.same(a * c, b * d)
+}
+
+pub proof fn radix_cancels(prime: Prime, a: Int, b: Int) {
+  require prime.is_used(), prime.same(a * radix, b * radix)
+  claim prime.same(a, b) by { cases prime == first }
 }
 
 proof fn low_halves_agree(prime: Prime, a: i16, b: i16) {
