@@ -20,6 +20,8 @@ pub const sides: List<Heading> = [:north, :east, :south, :west]
 
 // Turns clockwise by this many eighths of a circle.
 pub fn Heading.turned(self, eighths: Int) -> Heading {
+  claim Int(result) == (Int(self) + eighths).floor_mod(8)
+
   Heading.all[(Int(self) + eighths).floor_mod(8)]
 }
 
@@ -30,3 +32,12 @@ pub fn Heading.opposite(self) -> Heading {
 }
 
 pub fn Cell.next(self, heading: Heading) -> Cell { Cell { x: @x + heading.dx, y: @y + heading.dy } }
+
+pub spec fn is_step(from: Cell, way: Heading, to: Cell) -> Bool {
+  to.x == from.x + way.dx and to.y == from.y + way.dy
+}
+
+// Says that the cell is in a rectangle whose northwest corner is the origin.
+pub spec fn Cell.is_within(self, width: Int, depth: Int) -> Bool {
+  0 <= @x < width and 0 <= @y < depth
+}

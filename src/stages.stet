@@ -1,6 +1,6 @@
 // Invents the rooms of a game, which get larger and more cluttered as it goes on.
 import random { Rng }
-import ./grid { Cell, Heading }
+import ./grid { Cell, Heading, is_step }
 import ./room { Room }
 
 pub table Stage | shortest: Size | longest: Size | door_width: Size | has_bend: Bool | pillars: Size
@@ -13,6 +13,11 @@ pub table Stage | shortest: Size | longest: Size | door_width: Size | has_bend: 
 }
 
 pub fn invent_room(edit rng: Rng, stage: Stage) -> Room {
+  // Every room has an open doorway and some floor, and is no larger than its stage allows.
+  claim any cell: Cell { result.is_doorway(cell) and result.is_open(cell) }
+  claim any cell: Cell { result.is_floor(cell) }
+  claim result.fits(stage.longest)
+
   width = rng.between(stage.shortest, stage.longest)
   depth = rng.between(stage.shortest, stage.longest)
   outline = rectangle(Cell { x: 0, y: 0 }, width, depth)
@@ -20,23 +25,48 @@ pub fn invent_room(edit rng: Rng, stage: Stage) -> Room {
   var floor = copy outline
   if stage.has_bend { floor = floor.difference(corner(edit rng, width, depth)) }
   doorway = choose_doorway(edit rng, floor, outline, stage.door_width)
-  for _ in 0..stage.pillars { add_pillar(edit rng, edit floor) }
+  for _ in 0..stage.pillars {
+    invariant every cell in floor { cell.is_within(width, depth) }
+    invariant opens_onto(doorway, floor)
+
+    add_pillar(edit rng, edit floor)
+  }
 
   Room.new(floor, doorway)
 }
 
 // Picks a cell from the half of the room that's further from the doorway.
 pub fn choose_start(edit rng: Rng, room: Room) -> Cell {
-  claim room.is_open(result)
+  proved require any cell: Cell { room.is_floor(cell) }
+  claim never panics
+  claim room.is_open(result) and not room.is_doorway(result)
 
-  cells = room.open_cells()
-  cells[cells.size / 2 + rng.below(cells.size - cells.size / 2)]
+  floor = room.floor()
+  further = floor.last_items(room.open_cells().size.ceil_div(2))
+  further[rng.below(further.size)]
+}
+
+spec fn is_in_rectangle(cell: Cell, origin: Cell, width: Int, depth: Int) -> Bool {
+  0 <= cell.x - origin.x < width and 0 <= cell.y - origin.y < depth
 }
 
 fn rectangle(origin: Cell, width: Size, depth: Size) -> Set<Cell> {
+  claim every cell: Cell {
+    result.has(cell) == is_in_rectangle(cell, origin, width, depth)
+  }
+
   var cells = Set<Cell>()
   for y in 0..depth {
-    for x in 0..width { cells.add(Cell { x: origin.x + x, y: origin.y + y }) }
+    invariant every cell: Cell { cells.has(cell) == is_in_rectangle(cell, origin, width, y) }
+
+    for x in 0..width {
+      invariant every cell: Cell {
+        cells.has(cell)
+          == (is_in_rectangle(cell, origin, width, y) or is_in_rectangle(cell, origin, x, y + 1))
+      }
+
+      cells.add(Cell { x: origin.x + x, y: origin.y + y })
+    }
   }
 
   cells
@@ -50,16 +80,46 @@ fn corner(edit rng: Rng, width: Size, depth: Size) -> Set<Cell> {
   rectangle(origin, cut_width, cut_depth)
 }
 
+// The doorway is no part of the floor, but is only a step from it.
+spec fn opens_onto(doorway: Set<Cell>, floor: Set<Cell>) -> Bool {
+  any door in doorway {
+    not floor.has(door) and any sill in floor {
+      not doorway.has(sill) and room.is_neighbor(door, sill) and room.is_neighbor(sill, door)
+    }
+  }
+}
+
+// The same, for a doorway that hasn't been chosen yet.
+spec fn is_choice(doorway: [Cell], floor: Set<Cell>) -> Bool {
+  doorway.size > 0 and not floor.has(doorway[0]) and any sill in floor {
+    not doorway.has(sill)
+      and room.is_neighbor(doorway[0], sill)
+      and room.is_neighbor(sill, doorway[0])
+  }
+}
+
 // Returns a run of cells in the outer wall that all have floor in front of them.
 fn choose_doorway(edit rng: Rng, floor: Set<Cell>, outline: Set<Cell>, width: Size) -> Set<Cell> {
+  proved require width > 0, every cell in floor { outline.has(cell) }
+  claim opens_onto(result, floor)
+
   var choices = List<List<Cell>>()
   for first in floor {
+    invariant every choice in choices { is_choice(choice, floor) }
+
     for outward in grid.sides {
+      invariant every choice in choices { is_choice(choice, floor) }
+
       if outline.has(first.next(outward)) { continue }
       along = outward.turned(2)
       sill =
         List.filled_by(width, i => Cell { x: first.x + i * along.dx, y: first.y + i * along.dy })
-      if sill.all(cell => floor.has(cell)) { choices.push(sill.map(cell => cell.next(outward))) }
+      if sill.all(cell => floor.has(cell)) {
+        choice = sill.map(cell => cell.next(outward))
+        prove is_step(first, outward, choice[0]) and is_step(choice[0], outward.opposite(), first)
+        prove every door in choice { door != first } by { cases outward }
+        choices.push(choice)
+      }
     }
   }
 
@@ -68,6 +128,13 @@ fn choose_doorway(edit rng: Rng, floor: Set<Cell>, outline: Set<Cell>, width: Si
 
 // A pillar has floor all around it, so it never blocks a path or the doorway.
 fn add_pillar(edit rng: Rng, edit floor: Set<Cell>) {
+  claim every cell in floor { (old floor).has(cell) }
+  claim every cell in old floor {
+    floor.has(cell) or every near: Cell {
+      if room.is_neighbor(cell, near) { (old floor).has(near) }
+    }
+  }
+
   choices = floor.keys().filter(cell => Heading.all.all(heading => floor.has(cell.next(heading))))
   _ = floor.swap_remove(rng.choice(choices) else panic("every stage has space for its pillars"))
 }
