@@ -23,6 +23,8 @@ pub type EchoCache { scene: Scene, slowdown: Slowdown, entries: List<Entry> }
 type Entry { position: Position?, response: Response }
 
 pub fn EchoCache.new(room: Room, slowdown: Slowdown, cores: Size) -> EchoCache {
+  proved require room.fits(flight.max_size)
+
   count = cores.clamp(1, max_at_once) + older_kept
   EchoCache {
     scene: Scene.new(Walls.new(room)),
@@ -33,6 +35,8 @@ pub fn EchoCache.new(room: Room, slowdown: Slowdown, cores: Size) -> EchoCache {
 
 // Forgets every response, so that none can be heard in the new room.
 pub fn EchoCache.enter(edit self, room: Room) {
+  proved require room.fits(flight.max_size)
+
   @scene = Scene.new(Walls.new(room))
   for edit entry in @entries { entry.position = none }
 }

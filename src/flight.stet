@@ -8,7 +8,7 @@ import ./rays { Hit, Vector, Walls }
 import ./view { Axis, Patch, Sight, View }
 
 // The floor of every room is within this many cells of the origin.
-const max_size = 13
+pub const max_size = 13
 
 type Pair = [F64; 2]
 type Quadrant = Int where 0 <= it < 4
@@ -27,11 +27,11 @@ data Block { near_x: Line, far_x: Line, near_y: Line, far_y: Line }
 pub type Scene { pub readonly walls: Walls, outlines: [Block; 4], blocks: [List<Block>; 4] }
 
 pub fn Scene.new(take walls: Walls) -> Scene {
-  (first, last) = walls.floor_bounds()
-  if min(first.x, first.y) < 0 or max(last.x, last.y) >= max_size {
-    panic("no stage is this large")
-  }
+  // The game is proved to meet this. It's checked as well, for the rooms that tests draw.
+  proved require walls.fits(max_size)
+  require walls.fits(max_size)
 
+  (first, last) = walls.floor_bounds()
   solid = walls.solid_rectangles()
   var outlines = [Block.new(first, last, 0); 4], blocks: [List<Block>; 4] = [[], [], [], []]
   for quadrant in 0..4 {

@@ -2,6 +2,7 @@
 import random
 import ./acoustics { Slowdown }
 import ./commands { Command }
+import ./flight
 import ./floor_map
 import ./grid { Heading, Position }
 import ./recording { Wav }
@@ -27,6 +28,10 @@ pub fn Game.new(seed: u64, slowdown: Slowdown, cores: Size = 1) -> Game {
 // Each room has random numbers of its own, so a seed gives the same rooms however they're played.
 // The rest of them are for its clicks.
 fn start_visit(seed: u64, stage: Stage) -> (Visit, random.Rng) {
+  // No room is too large for the rays, and none is won before it has begun.
+  claim result.0.room.fits(flight.max_size)
+  claim not result.0.has_escaped()
+
   var rng = random.stream(seed, Int(stage))
   room = stages.invent_room(edit rng, stage)
   cell = stages.choose_start(edit rng, room)

@@ -27,10 +27,18 @@ pub fn Vector.length(self) -> F64 { @dot(self).sqrt() }
 pub fn Vector.to_right(self) -> Vector { Vector { x: -@y, y: @x } }
 
 pub fn Walls.new(room: Room) -> Walls {
+  claim every size: Size {
+    if room.fits(size) { result.fits(size) }
+  }
+
   (first, last) = room.bounds()
   var tiles = List<Tile>()
-  for y in first.y..=last.y {
-    for x in first.x..=last.x {
+  for y in first.y..last.y + 1 {
+    invariant tiles.size == (y - first.y) * (last.x - first.x + 1)
+
+    for x in first.x..last.x + 1 {
+      invariant tiles.size == (y - first.y) * (last.x - first.x + 1) + x - first.x
+
       cell = Cell { x, y }
       tiles.push(
         if room.is_doorway(cell) { :doorway } else if room.is_open(cell) { :floor } else { :wall }
@@ -53,6 +61,12 @@ pub fn Walls.is_doorway(self, cell: Cell) -> Bool { @tile(cell) == :doorway }
 pub fn Walls.floor_bounds(self) -> (Cell, Cell) {
   last = Cell { x: @origin.x + @width - 2, y: @origin.y + @tiles.size / @width - 2 }
   (@origin.next(:southeast), last)
+}
+
+// Returns whether the floor is within this many cells of the origin, to the east and south.
+pub fn Walls.fits(self, size: Size) -> Bool {
+  (first, last) = @floor_bounds()
+  min(first.x, first.y) >= 0 and max(last.x, last.y) < size
 }
 
 fn cells_between(first: Cell, last: Cell) -> List<Cell> {

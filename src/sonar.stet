@@ -4,6 +4,7 @@ import ./acoustics { Slowdown }
 import ./clicks
 import ./convolution { Filter, Source }
 import ./echo_cache { EchoCache }
+import ./flight
 import ./grid { Position }
 import ./recording { Settings, Wav }
 import ./room { Room }
@@ -23,11 +24,15 @@ type Tuning { position: Position, direct_gain: Int }
 
 // The number of cores changes only how soon a sound is ready.
 pub fn Sonar.new(room: Room, slowdown: Slowdown, cores: Size, rng: Rng) -> Sonar {
+  proved require room.fits(flight.max_size)
+
   Sonar { echoes: EchoCache.new(room, slowdown, cores), slowdown, cores, rng }
 }
 
 // Keeps its memory for the new room, but nothing that could be heard there.
 pub fn Sonar.enter(edit self, room: Room, rng: Rng) {
+  proved require room.fits(flight.max_size)
+
   @echoes.enter(room)
   (@rng, @tuned) = (rng, none)
 }
