@@ -1,11 +1,14 @@
 // A whole game, one room after another. It turns each command into a reply, and does no I/O.
+part proofs/game
+
 import random
 import ./acoustics { Slowdown }
 import ./commands { Command }
 import ./flight
 import ./floor_map
-import ./grid { Heading, Position }
+import ./grid { Cell, Heading, Position }
 import ./recording { Wav }
+import ./room
 import ./sonar { Sonar }
 import ./stages { Stage }
 import ./visit { Visit }
@@ -20,6 +23,8 @@ pub data Reply { text: Text, outcome: Outcome }
 fn say(take text: Text, outcome: Outcome = :as_expected) -> Reply { Reply { text, outcome } }
 
 pub fn Game.new(seed: u64, slowdown: Slowdown, cores: Size = 1) -> Game {
+  claim not result.visit.has_escaped()
+
   stage = Stage.all[0]
   (first, rng) = start_visit(seed, stage)
   Game { seed, stage, sonar: Sonar.new(first.room, slowdown, cores, rng), visit: first, score: 0 }
@@ -48,7 +53,57 @@ pub fn Game.heading(self) -> Heading { @visit.position.heading }
 // Returns the sound of the latest click.
 pub fn Game.sound(self) -> read Wav { @sonar.wav }
 
+spec fn Game.is_in_same_room(self, before: Game) -> Bool {
+  identical(@visit.room, before.visit.room) and @stage == before.stage and @score == before.score
+}
+
+// The player has earned points, and is in the next room or has finished the last.
+spec fn Game.has_won(self, before: Game, reply: Reply) -> Bool {
+  @score >= before.score + visit.least_marks
+    and if Int(before.stage) == Stage.all.size - 1 {
+      reply.outcome == :game_over
+    } else {
+      Int(@stage) == Int(before.stage) + 1
+        and reply.outcome == :surprise
+        and not @visit.has_escaped()
+    }
+}
+
+// A step onto the floor moves the player there, and a step into the doorway wins the room.
+spec fn Game.has_stepped(self, before: Game, way: Heading, reply: Reply) -> Bool {
+  every cell: Cell {
+    if grid.is_step(before.visit.position.cell, way, cell) and before.visit.room.is_open(cell) {
+      if before.visit.room.is_doorway(cell) {
+        @has_won(before, reply)
+      } else {
+        @is_in_same_room(before)
+          and reply.outcome == :as_expected
+          and @visit.position == Position { cell, heading: before.heading() }
+      }
+    }
+  }
+}
+
+spec fn Game.has_turned(self, before: Game, eighths: Int, reply: Reply) -> Bool {
+  @is_in_same_room(before)
+    and reply.outcome == :as_expected
+    and @visit.position.cell == before.visit.position.cell
+    and Int(@heading()) == (Int(before.heading()) + eighths).floor_mod(8)
+}
+
 pub fn Game.obey(edit self, command: Command) -> Reply {
+  // Until the game is over, the player is in a room that they haven't yet left.
+  claim if not (old @visit).has_escaped() and result.outcome != :game_over {
+    not @visit.has_escaped()
+  }
+
+  claim if command == :left { @has_turned(old self, -1, result) }
+  claim if command == :right { @has_turned(old self, 1, result) }
+  claim if command == :forward { @has_stepped(old self, (old self).heading(), result) }
+  claim if command == :back {
+    @has_stepped(old self, (old self).heading().opposite(), result)
+  }
+
   match command {
     :click => @click()
     :left => @turn(-1)
@@ -73,6 +128,8 @@ fn Game.turn(edit self, eighths: Int) -> Reply {
 }
 
 fn Game.step(edit self, way: Heading) -> Reply {
+  claim @has_stepped(old self, way, result)
+
   match @visit.step(way) {
     :bumped => say("Thud. There's a wall to the {way.name}.\n", :surprise)
     :moved if @visit.has_escaped() => @leave_room("Fresh air! You've found the way out.")

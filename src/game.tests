@@ -1,17 +1,3 @@
-// Turns toward each cell of the shortest way out, and steps there.
-fn Game.walk_out(edit self) -> Reply {
-  var reply = say("")
-  for cell in copy @visit.way_out()[1..] {
-    for _ in 0..8 {
-      if @visit.position.cell.next(@heading()) != cell { _ = @obey(:right) }
-    }
-
-    reply = @obey(:forward)
-  }
-
-  reply
-}
-
 test "every room of any game can be left by turning and stepping, for full marks" (seed: u64) {
   var game = Game.new(seed, 4)
   for _ in 0..4 { expect game.walk_out().outcome == :surprise }

@@ -14,7 +14,7 @@ spec fn leads_to(routes: Map<Cell, Route>, doorway: Set<Cell>) -> Bool {
     if route.steps == 0 {
       doorway.has(cell)
     } else {
-      any next, onward in routes {
+      not doorway.has(cell) and any next, onward in routes {
         is_step(cell, route.way, next) and onward.steps == route.steps - 1
       }
     }
@@ -151,13 +151,18 @@ pub fn Room.way_out(self, start: Cell) -> List<Cell> {
   claim never panics
   claim result.size > 0 and result[0] == start and @is_doorway(result[result.size - 1])
   claim every cell in result { @is_open(cell) }
-  claim every i in 1..result.size { is_neighbor(result[i - 1], result[i]) }
+  claim every i in 1..result.size {
+    is_neighbor(result[i - 1], result[i]) and not @is_doorway(result[i - 1])
+  }
 
   var walk: List<Cell> = [start], cell = start
   while @routes.get(cell) is some(route) and route.steps > 0 {
     invariant @is_open(cell) and walk.size > 0 and walk[0] == start and walk[walk.size - 1] == cell
     invariant every passed in walk { @is_open(passed) }
-    invariant every i in 1..walk.size { is_neighbor(walk[i - 1], walk[i]) }
+    invariant every i in 1..walk.size {
+      is_neighbor(walk[i - 1], walk[i]) and not @is_doorway(walk[i - 1])
+    }
+
     decreases @routes.get(cell)?.steps else 0
 
     cell = cell.next(route.way)

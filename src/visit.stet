@@ -35,7 +35,7 @@ pub fn Visit.count_click(edit self) { @clicks += 1 }
 
 // Steps one cell in any direction, without turning. Only a wall in that cell can prevent it.
 pub fn Visit.step(edit self, way: Heading) -> Step {
-  claim identical(@room, old @room)
+  claim identical(@room, old @room) and @position.heading == old @position.heading
   claim (result == :moved) == @room.is_open((old @position.cell).next(way))
   claim @position.cell
     == if result == :moved { (old @position.cell).next(way) } else { old @position.cell }
@@ -59,6 +59,10 @@ pub fn Visit.way_out(self) -> List<Cell> {
   claim result.size > 0
     and result[0] == @position.cell
     and @room.is_doorway(result[result.size - 1])
+  claim every cell in result { @room.is_open(cell) }
+  claim every i in 1..result.size {
+    room.is_neighbor(result[i - 1], result[i]) and not @room.is_doorway(result[i - 1])
+  }
 
   @room.way_out(@position.cell)
 }
