@@ -8,7 +8,7 @@
 // Taps and samples come in frames of two, with the left ear's first.
 import ./primes
 import ./ratio { Ratio }
-import ./shape { Shape }
+import ./shape { Shape, bin_slots }
 
 pub type Sample = i8
 
@@ -19,6 +19,36 @@ pub const max_layer_weight = primes.max_magnitude / loudest_sample
 // What the ears hear after a single impulse. Its taps are its shape, scaled by the ratio.
 pub type Response { shape: Shape, pub readonly ratio: Ratio }
   claim @ratio.numerator == max_weight
+  claim every side in 0..2 { @shape.weight(side, @shape.frames) <= @ratio.divisor }
+
+// The taps that `read` gives.
+pub spec fn Response.taps(self) -> [i32] {
+  range_list(0, 2 * @shape.frames).map(slot => scaled(@shape.level(slot), @ratio.divisor))
+}
+
+// No level of a response is above its divisor, so `wrap` never changes one.
+spec fn scaled(level: Int, divisor: Int) -> i32 {
+  require divisor > 0
+  claim Int(result).abs() * divisor <= level.abs() * max_weight
+
+  i32.wrap(level * max_weight / divisor)
+}
+
+// However loud a room is, neither ear's taps weigh more than the limit.
+pub proof fn response_is_light(response: Response, side: Size) {
+  require side < 2
+  claim weight(ear(response.taps(), side)) <= max_weight
+
+  scaling_limits_weight(response, side, response.frames())
+}
+
+proof fn scaling_limits_weight(response: Response, side: Size, frames: Size) {
+  require side < 2, frames <= response.frames()
+  claim weight(ear(response.taps(), side)[..frames]) * response.ratio.divisor
+    <= response.shape.weight(side, frames) * max_weight
+
+  if frames > 0 { scaling_limits_weight(response, side, frames - 1) }
+}
 
 pub spec fn weight(taps: [i32]) -> Int { taps.sum(tap => Int(tap).abs()) }
 
@@ -54,20 +84,45 @@ pub fn Response.set(edit self, frames: Size, least_weight: Int, fill: fn(edit Sh
 
   @shape.clear(frames)
   fill(edit @shape)
+  @ratio = Ratio { numerator: max_weight, divisor: max(least_weight, heavier_ear(@shape)) }
+}
 
-  var left = 0, right = 0
-  @shape.each_bin(levels => {
+fn heavier_ear(shape: Shape) -> Int {
+  claim result == max(shape.weight(0, shape.frames), shape.weight(1, shape.frames))
+
+  var left = 0, right = 0, done: Size = 0, bin = [i32(0); bin_slots]
+  while done < shape.frames {
+    invariant done <= shape.frames
+      and left == shape.weight(0, done)
+      and right == shape.weight(1, done)
+
+    edit levels = bin[..min(bin_slots, 2 * (shape.frames - done))]
+    shape.read(2 * done, edit levels)
     weights = weigh(levels)
+    proof weights_add_up(shape, done, levels, 0, levels.size / 2)
+    proof weights_add_up(shape, done, levels, 1, levels.size / 2)
     (left, right) = (left + weights.0, right + weights.1)
-  })
+    done += levels.size / 2
+  }
 
-  @ratio = Ratio { numerator: max_weight, divisor: max(least_weight, max(left, right)) }
+  max(left, right)
+}
+
+proof fn weights_add_up(shape: Shape, from: Size, levels: [i32], side: Size, frames: Size) {
+  require side < 2, frames <= levels.size / 2
+  require every i, level in levels { level == shape.level(2 * from + i) }
+  claim shape.weight(side, from + frames)
+    == shape.weight(side, from) + weight(ear(levels, side)[..frames])
+
+  if frames > 0 { weights_add_up(shape, from, levels, side, frames - 1) }
 }
 
 pub fn Response.frames(self) -> Size { @shape.frames }
 
 // Reads the taps from a frame on. It's silent before the response starts, and after it ends.
 pub fn Response.read(self, first_frame: Int, edit taps: [i32]) {
+  claim every i, tap in taps { tap == (@taps().get(2 * first_frame + i) else 0) }
+
   @shape.read(2 * first_frame, edit taps)
   @ratio.scale(edit taps)
 }

@@ -4,7 +4,7 @@
 // A slot is one ear in one frame: twice the frame, plus 1 for the right ear.
 
 const slot_bits = 10
-const bin_slots = 1 << slot_bits
+pub const bin_slots = 1 << slot_bits
 const chunk_size = 32
 
 // An entry has a level in its high bits, and a slot of its bin in the low ones.
@@ -17,6 +17,38 @@ pub type Shape {
   entries: List<i32> = [],
   earlier: List<u32> = [],  // For each chunk, the one before it in its chain.
   ends: List<u32> = [],     // For each bin, the place after its last entry.
+}
+  claim @entries.size == chunk_size * @earlier.size
+  claim @ends.size == (2 * @frames).ceil_div(bin_slots)
+  claim every end in @ends { end <= @entries.size }
+  claim every chunk in 1..@earlier.size { @earlier[chunk] < chunk }
+
+// The sum of a slot's entries.
+pub spec fn Shape.level(self, slot: Int) -> Int {
+  if not (0 <= slot < 2 * @frames) { return 0 }
+  @chain_level(@ends[slot / bin_slots], slot % bin_slots)
+}
+
+spec fn Shape.chain_level(self, end: Int, slot: Int) -> Int {
+  decreases max(end, 0)
+
+  if not (chunk_size < end <= @entries.size) { return 0 }
+  chunk = (end - 1) / chunk_size
+  level_in(@entries[chunk * chunk_size..end], slot)
+    + @chain_level((@earlier[chunk] + 1) * chunk_size, slot)
+}
+
+spec fn level_in(entries: [i32], slot: Int) -> Int {
+  entries.sum(entry => if (entry & (bin_slots - 1)) == slot { entry >> slot_bits } else { 0 })
+}
+
+// The sum of the magnitudes of one ear's levels in the first frames.
+pub spec fn Shape.weight(self, side: Int, frames: Int) -> Int {
+  if frames <= 0 {
+    0
+  } else {
+    @weight(side, frames - 1) + @level(2 * (frames - 1) + side).abs()
+  }
 }
 
 pub fn Shape.silent(frames: Size) -> Shape {
@@ -95,19 +127,16 @@ fn Shape.add_any(edit self, slot: u32, level: i32) {
   }
 }
 
-// Passes on the levels of every slot in order, a bin at a time. The last bin may end in silence.
-pub fn Shape.each_bin(self, use: fn([i32])) {
-  for bin in 0..@ends.size {
-    var levels = [i32(0); bin_slots]
-    @add_up(bin, edit levels)
-    use(levels)
-  }
-}
-
 // Reads the levels from a slot on. It's silent before the shape starts, and after it ends.
 pub fn Shape.read(self, first_slot: Int, edit levels: [i32]) {
+  claim every i, level in levels { level == @level(first_slot + i) }
+
   var done: Size = 0
   while done < levels.size {
+    invariant every i in 0..done {
+      first_slot + i >= 2 * @frames or levels[i] == @level(first_slot + i)
+    }
+
     (bin, from) =
       ((first_slot + done).floor_div(bin_slots), (first_slot + done).floor_mod(bin_slots))
     var sums = [i32(0); bin_slots]
@@ -117,13 +146,27 @@ pub fn Shape.read(self, first_slot: Int, edit levels: [i32]) {
     levels[done..done + part.size].copy_from(part)
     done += part.size
   }
+
+  levels[(2 * @frames - first_slot).clamp(0, levels.size)..].fill(0)
 }
 
 fn Shape.add_up(self, bin: Size, edit sums: [i32; bin_slots]) {
+  proved require bin < @ends.size
+  claim every slot, sum in sums { sum == (old sums)[slot] + @chain_level(@ends[bin], slot) }
+
   var end = Int(@ends[bin])
   while end > chunk_size {
+    invariant end <= @entries.size
+    invariant every slot, sum in sums {
+      sum + @chain_level(end, slot) == (old sums)[slot] + @chain_level(@ends[bin], slot)
+    }
+
     chunk = (end - 1) / chunk_size
-    for entry in @entries[chunk * chunk_size..end] {
+    entries = @entries[chunk * chunk_size..end]
+    spec before = sums
+    for at, entry in entries {
+      invariant every slot, sum in sums { sum == before[slot] + level_in(entries[..at], slot) }
+
       sums[entry & (bin_slots - 1)] += entry >> slot_bits
     }
 

@@ -19,8 +19,8 @@ test "each slot has the sum of what was added to it, and nothing from before" (s
   shape.read(first, edit levels)
   expect levels == List.filled_by(levels.size, i => expected.get(first + i) else 0)
 
-  var all = List<i32>()
-  shape.each_bin(bin => all.extend(bin))
+  var all = List.filled(expected.size + bin_slots, i32(9))
+  shape.read(0, edit all)
   expect all.starts_with(expected) and all[expected.size..].all(level => level == 0)
 }
 
