@@ -57,19 +57,16 @@ pub fn Filter.set(edit self, response: Response) {
   @partitions.truncate(count)
   @partitions.grow_to(count, [])
   @partitions.parallel_each((number, edit layers) => {
-    var taps = [i32(0); 2 * transform.frames], used = 0
+    var taps = [i32(0); 2 * transform.frames], layer = [i32(0); 2 * transform.frames]
     response.read(number * block_size - overlap, edit taps)
-    levels.each_layer(taps, layer => {
-      if used == layers.size {
-        layers.reserve_exact(1)
-        layers.push(Spectrum.silent())
-      }
-
+    needed = levels.count_layers(taps)
+    layers.truncate(needed)
+    layers.reserve_exact(needed - layers.size)
+    for used in 0..needed {
+      if used == layers.size { layers.push(Spectrum.silent()) }
+      levels.take_layer(taps, used, needed, edit layer)
       layers[used].set(layer, :plain)
-      used += 1
-    })
-
-    layers.truncate(used)
+    }
   })
 }
 

@@ -6,6 +6,8 @@
 // signal can be of any length.
 //
 // Taps and samples come in frames of two, with the left ear's first.
+part proofs/levels
+
 import ./primes
 import ./ratio { Ratio }
 import ./shape { Shape, bin_slots }
@@ -15,6 +17,9 @@ pub type Sample = i8
 const loudest_sample = 128
 pub const max_weight = 15 << 19
 pub const max_layer_weight = primes.max_magnitude / loudest_sample
+
+// Zero, or a power of two.
+pub type LayerCount = Int where 0 <= it < 1 << 31 and (it == 0 or it == 1 << (it.bit_width() - 1))
 
 // What the ears hear after a single impulse. Its taps are its shape, scaled by the ratio.
 pub type Response { shape: Shape, pub readonly ratio: Ratio }
@@ -40,14 +45,6 @@ pub proof fn response_is_light(response: Response, side: Size) {
   claim weight(ear(response.taps(), side)) <= max_weight
 
   scaling_limits_weight(response, side, response.frames())
-}
-
-proof fn scaling_limits_weight(response: Response, side: Size, frames: Size) {
-  require side < 2, frames <= response.frames()
-  claim weight(ear(response.taps(), side)[..frames]) * response.ratio.divisor
-    <= response.shape.weight(side, frames) * max_weight
-
-  if frames > 0 { scaling_limits_weight(response, side, frames - 1) }
 }
 
 pub spec fn weight(taps: [i32]) -> Int { taps.sum(tap => Int(tap).abs()) }
@@ -108,15 +105,6 @@ fn heavier_ear(shape: Shape) -> Int {
   max(left, right)
 }
 
-proof fn weights_add_up(shape: Shape, from: Size, levels: [i32], side: Size, frames: Size) {
-  require side < 2, frames <= levels.size / 2
-  require every i, level in levels { level == shape.level(2 * from + i) }
-  claim shape.weight(side, from + frames)
-    == shape.weight(side, from) + weight(ear(levels, side)[..frames])
-
-  if frames > 0 { weights_add_up(shape, from, levels, side, frames - 1) }
-}
-
 pub fn Response.frames(self) -> Size { @shape.frames }
 
 // Reads the taps from a frame on. It's silent before the response starts, and after it ends.
@@ -127,31 +115,71 @@ pub fn Response.read(self, first_frame: Int, edit taps: [i32]) {
   @ratio.scale(edit taps)
 }
 
-// Passes on layers that add up to these taps, and that each weigh at most `max_layer_weight`. There
-// are none for silence, and usually there's just one.
-pub fn each_layer(taps: [i32], use: fn([i32])) {
+// Returns how many layers these taps need. There are none for silence, and usually there's just
+// one.
+pub fn count_layers(taps: [i32]) -> LayerCount {
   require taps.size <= max_layer_weight
 
+  // Each layer is light enough for the modulus, and together they add up to the taps.
+  claim every number in 0..result { is_light(layer_of(taps, number, result)) }
+  claim every tap in taps { shares(tap, result, result) == tap }
+
   (left, right) = weigh(taps)
-  if max(left, right) <= max_layer_weight {
-    if max(left, right) > 0 { use(taps) }
-    return
+  heavier = max(left, right)
+  if heavier == 0 {
+    prove every i, tap in taps { tap == 0 } by { tap_is_within_weight(ear(taps, i % 2), i / 2) }
+    return 0
   }
 
   // Rounding adds less than 1 to each frame of a layer.
-  shift = (max(left, right) / (max_layer_weight - taps.size / 2)).bit_width()
-  var layer = List.filled(taps.size, i32(0))
-  for number in 0..1 << shift {
-    take_share(taps, i32(number), shift, edit layer)
-    use(layer)
+  spare = max_layer_weight - taps.size / 2
+  count = if heavier <= max_layer_weight { 1 } else { 1 << (heavier / spare).bit_width() }
+  prove heavier + (count - 1) * (taps.size / 2) <= count * max_layer_weight
+  prove every number in 0..count { is_light(layer_of(taps, number, count)) } by {
+    sharing_divides_weight(taps, number, count, 0, taps.size / 2)
+    sharing_divides_weight(taps, number, count, 1, taps.size / 2)
+  }
+
+  prove every tap in taps { shares(tap, count, count) == tap } by {
+    shares_add_up(tap, count, count)
+  }
+
+  count
+}
+
+// Sets `layer` to one of the layers of these taps.
+pub simd fn take_layer(taps: [i32], number: Size, count: LayerCount, edit layer: [i32]) {
+  require layer.size == taps.size, number < count
+  claim layer == layer_of(taps, number, count)
+
+  (extra, shift) = (i32(number), count.bit_width() - 1)
+  for i, tap in taps {
+    invariant every done in 0..i { layer[done] == share(taps[done], number, count) }
+
+    layer[i] = (tap + extra) >> shift
   }
 }
 
-// A tap's shares add up to it, as `number` goes through all 2^shift values.
-simd fn take_share(taps: [i32], number: i32, shift: Int, edit layer: [i32]) {
-  require layer.size == taps.size, 0 <= shift < 32
+pub spec fn is_light(taps: [i32]) -> Bool {
+  weight(ear(taps, 0)) <= max_layer_weight and weight(ear(taps, 1)) <= max_layer_weight
+}
 
-  for i, tap in taps { layer[i] = (tap + number) >> shift }
+pub spec fn layer_of(taps: [i32], number: Int, count: Int) -> [i32] {
+  taps.map(tap => share(tap, number, count))
+}
+
+// The part of a tap that goes in one of `count` layers.
+pub spec fn share(tap: i32, number: Int, count: Int) -> i32 {
+  if 0 <= number < count { i32((tap + number).floor_div(count)) } else { 0 }
+}
+
+// The sum of a tap's shares in the first layers.
+pub spec fn shares(tap: i32, layers: Int, count: Int) -> Int {
+  if layers <= 0 {
+    0
+  } else {
+    shares(tap, layers - 1, count) + share(tap, layers - 1, count)
+  }
 }
 
 // Sample `at` of the direct convolution for one ear, in unlimited integers.
@@ -159,12 +187,6 @@ spec fn direct_sum(signal: [Sample], taps: [i32], at: Int) -> Int {
   tap = taps.last() else return 0
   delay = taps.size - 1
   direct_sum(signal, taps[..delay], at) + tap * (signal.get(at - delay) else 0)
-}
-
-proof fn weight_limits_sum(signal: [Sample], taps: [i32], at: Int) {
-  claim direct_sum(signal, taps, at).abs() <= loudest_sample * weight(taps)
-
-  if taps.size > 0 { weight_limits_sum(signal, taps[..taps.size - 1], at) }
 }
 
 // Every sample of a layer's convolution is small enough to be recovered from its residues, and

@@ -23,13 +23,16 @@ test "however loud a shape is, its layers are light enough and add up to its tap
   response.read(0, edit taps)
   for side in 0..2 { expect plain.weight(plain.ear(taps, side)) <= max_weight }
 
-  each_layer(taps, layer => {
+  var layer = List.filled(taps.size, i32(0))
+  count = count_layers(taps)
+  for number in 0..count {
+    take_layer(taps, number, count, edit layer)
     for side in 0..2 {
       expect plain.weight(plain.ear(layer, side)) <= max_layer_weight
     }
 
     for i, tap in layer { sums[i] += tap }
-  })
+  }
 
   expect sums == taps
 }
