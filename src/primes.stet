@@ -6,13 +6,16 @@
 
 const radix = 1 << 16
 
-// The product of `inverse` and `value` is 1, modulo the radix.
-pub data Prime { value: PrimeValue, generator: Int, inverse: i16 }
+// The product of `inverse` and `value` is 1, modulo the radix. The powers of `first_root` come
+// back to 1 after `max_order` steps.
+pub data Prime { value: PrimeValue, first_root: Int, inverse: i16 }
 pub type PrimeValue = i16 where 12_289 <= it <= 13_313
 
-// Both have roots of unity for every size up to 1,024.
-pub const first = Prime { value: 12_289, generator: 11, inverse: -12_287 }
-pub const second = Prime { value: 13_313, generator: 3, inverse: -13_311 }
+// Both primes have roots of unity of this order.
+pub const max_order = 1024
+
+pub const first = Prime { value: 12_289, first_root: 10_302, inverse: -12_287 }
+pub const second = Prime { value: 13_313, first_root: 10_076, inverse: -13_311 }
 
 pub const modulus = Int(first.value) * Int(second.value)
 
@@ -82,20 +85,36 @@ pub inline fn combine(a: i16, b: i16) -> i32 {
 }
 
 pub fn Prime.power(self, base: Int, exponent: Size) -> Int {
-  var product = 1
-  for bit in reverse 0..exponent.bit_width() {
-    product = product * product % @value
-    if ((exponent >> bit) & 1) == 1 { product = product * base % @value }
-  }
+  proved require @is_used()
+  claim @same(result, base.power(exponent))
 
-  product
+  if exponent == 0 { return 1 }
+  half = @power(base, exponent / 2)
+  rest = if exponent % 2 == 1 { base } else { 1 }
+  spec exact = base.power(exponent / 2)
+  proof power_of_sum(base, exponent / 2, exponent / 2)
+  prove base.power(exponent) == exact * exact * rest
+  proof same_products(self, half, exact, half, exact)
+  proof same_products(self, half * half, exact * exact, rest, rest)
+  (half * half * rest).floor_mod(@value)
+}
+
+// Returns the number that undoes multiplying by `max_order`.
+pub fn Prime.over_max_order(self) -> Int { (1 - Int(@value)) / max_order }
+
+// A power of the root of unity whose order is `max_order`.
+pub spec fn Prime.root(self, exponent: Int) -> Int {
+  opaque
+  @first_root.power(exponent.floor_mod(max_order))
 }
 
 // Returns a power of a number whose powers first come back to 1 after `order` steps.
 pub fn Prime.root_of_unity(self, order: Size, exponent: Int) -> Int {
-  require order > 0 and (@value - 1) % order == 0
+  require order > 0 and max_order % order == 0
+  proved require @is_used()
+  claim if order == max_order { @same(result, @root(exponent)) }
 
-  @power(@generator, (@value - 1) / order * exponent.floor_mod(order))
+  @power(@first_root, max_order / order * exponent.floor_mod(order))
 }
 
 // A number within the bound comes back unchanged from any of its residues.
@@ -126,6 +145,48 @@ pub proof fn times_is_exact(prime: Prime, a: i16, factor: Factor, n: Int) {
     same_products(prime, a, a, factor.value, n * radix)
     radix_cancels(prime, prime.times(a, factor), a * n)
   }
+}
+
+pub proof fn roots_multiply(prime: Prime, a: Int, b: Int) {
+  require prime.is_used()
+  claim prime.same(prime.root(a) * prime.root(b), prime.root(a + b))
+
+  spec w = prime.first_root
+  power_of_sum(w, a.floor_mod(max_order), b.floor_mod(max_order))
+  if a.floor_mod(max_order) + b.floor_mod(max_order) >= max_order {
+    half_turn(prime)
+    power_of_sum(w, max_order / 2, max_order / 2)
+    same_products(prime, w.power(max_order / 2), -1, w.power(max_order / 2), -1)
+    power_of_sum(w, (a + b).floor_mod(max_order), max_order)
+    same_products(prime, prime.root(a + b), prime.root(a + b), w.power(max_order), 1)
+  }
+}
+
+pub proof fn half_turn_negates(prime: Prime, k: Int) {
+  require prime.is_used()
+  claim prime.same(prime.root(k + max_order / 2), -prime.root(k))
+
+  half_turn(prime)
+  roots_multiply(prime, k, max_order / 2)
+  same_products(prime, prime.root(k), prime.root(k), prime.root(max_order / 2), -1)
+}
+
+// The build works these out, and the proof reads them.
+const first_half_turn = first.power(first.first_root, max_order / 2)
+const second_half_turn = second.power(second.first_root, max_order / 2)
+
+proof fn half_turn(prime: Prime) {
+  require prime.is_used()
+  claim prime.same(prime.first_root.power(max_order / 2), -1)
+
+  prove first_half_turn == first.value - 1 and second_half_turn == second.value - 1
+  prove first_half_turn == first.power(first.first_root, max_order / 2)
+  prove second_half_turn == second.power(second.first_root, max_order / 2)
+}
+
+pub proof fn same_sums(prime: Prime, a: Int, b: Int, c: Int, d: Int) {
+  require prime.is_used(), prime.same(a, b), prime.same(c, d)
+  claim prime.same(a + c, b + d) and prime.same(a - c, b - d)
 }
 
 pub proof fn same_products(prime: Prime, a: Int, b: Int, c: Int, d: Int) {

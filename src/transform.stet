@@ -3,9 +3,10 @@
 // It transforms 1,024 frames, for both ears at once, and once for each prime. A row is one vector:
 // 16 frames, each with its left sample and then its right. Each of five passes combines the rows in
 // fours. Two of them have to combine frames of the same row, so the rows are transposed for those.
+import ./fourier
 import ./primes { Factor, Least, Prime, Small }
 
-pub const frames = 1024
+pub const frames = primes.max_order
 pub const lanes = 32
 pub const rows = 2 * frames / lanes
 
@@ -39,11 +40,13 @@ const first_tables = Tables.new(primes.first)
 const second_tables = Tables.new(primes.second)
 
 fn Tables.new(prime: Prime) -> Tables {
+  proved require prime.is_used()
+
   Tables {
     prime,
     high_bits: prime.factor(1 << 14),
     plain: prime.factor(1),
-    divided: prime.factor_for_product(prime.power(frames, prime.value - 2)),
+    divided: prime.factor_for_product(prime.over_max_order()),
     quarter_turn: prime.factor(prime.root_of_unity(4, -1)),
     forward: [
       pass_roots(prime, 1, 1, (_, _) => 0),
@@ -63,6 +66,8 @@ fn Tables.new(prime: Prime) -> Tables {
 
 // `exponent` takes the number of a butterfly, and of a frame in its rows.
 fn pass_roots(prime: Prime, sign: Int, count: Size, exponent: fn(Int, Int) -> Int) -> List<Roots> {
+  proved require prime.is_used()
+
   List.filled_by(count, number => {
     var roots = Roots { values: [[0; lanes]; 3], quotients: [[0; lanes]; 3] }
     for lane in 0..lanes {
