@@ -4,14 +4,15 @@
 // 16 frames, each with its left sample and then its right. Each of five passes combines the rows in
 // fours. Two of them have to combine frames of the same row, so the rows are transposed for those.
 import ./fourier
+import ./passes
 import ./primes { Factor, Least, Prime, Small }
 
 pub const frames = primes.max_order
 pub const lanes = 32
 pub const rows = 2 * frames / lanes
 
-type Row = [i16; lanes]
-type Quad = [Row; 4]
+pub type Row = [i16; lanes]
+pub type Quad = [Row; 4]
 
 // The frequencies are in a scrambled order.
 pub type Spectrum { first: [[Small; lanes]; rows], second: [[Small; lanes]; rows] }
