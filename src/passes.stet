@@ -68,6 +68,13 @@ pub spec fn moved(quad: Quad, by_frames: Int, row: Int, lane: Int) -> Int {
   }
 }
 
+pub spec fn is_transposed(from: Quad, to: Quad, by_frames: Int) -> Bool {
+  opaque
+  every i in 0..4 {
+    every lane in 0..lanes { moved(to, by_frames, i, lane) == from[i][lane] }
+  }
+}
+
 // Which row is a butterfly's i-th.
 pub spec fn row_of(apart: Int, number: Int, i: Int) -> Int {
   match apart {
@@ -95,25 +102,50 @@ spec fn input(pass: Pass, i: Int) -> Int {
 
 // The root at which a butterfly's i-th result is taken.
 spec fn output(pass: Pass, number: Int, frame: Int, i: Int) -> Int {
+  opaque
   exponent(pass, number, frame) + 256 * if pass < 5 { swapped(i) } else { i }
 }
 
-pub spec fn is_butterfly(prime: Prime, pass: Pass, number: Int, from: Quad, to: Quad) -> Bool {
+// What a butterfly's i-th result has to be in one lane.
+pub spec fn outcome(prime: Prime, pass: Pass, number: Int, from: Quad, i: Int, lane: Int) -> Int {
+  opaque
+
+  require 0 <= lane < lanes
+
+  (b, c) = (from[input(pass, 1)][lane], from[input(pass, 2)][lane])
+  k = sign(pass) * output(pass, number, lane / 2, i)
+  butterfly(prime, from[0][lane], b, c, from[3][lane], k)
+}
+
+pub spec fn is_butterfly(
+  prime: Prime,
+  pass: Pass,
+  number: Int,
+  from: Quad,
+  to: Quad,
+  by_frames: Int,
+) -> Bool {
   opaque
   every i in 0..4 {
     every lane in 0..lanes {
-      prime.same(
-        moved(to, width(pass), i, lane),
-        butterfly(
-          prime,
-          from[0][lane],
-          from[input(pass, 1)][lane],
-          from[input(pass, 2)][lane],
-          from[3][lane],
-          sign(pass) * output(pass, number, lane / 2, i),
-        ),
-      )
+      prime.same(moved(to, by_frames, i, lane), outcome(prime, pass, number, from, i, lane))
     }
+  }
+}
+
+pub proof fn transposing_keeps_butterfly(
+  prime: Prime,
+  pass: Pass,
+  number: Int,
+  from: Quad,
+  joined: Quad,
+  to: Quad,
+  by_frames: Int,
+) {
+  about is_butterfly(prime, pass, number, from, joined, 0), is_transposed(joined, to, by_frames)
+  claim if is_butterfly(prime, pass, number, from, joined, 0)
+      and is_transposed(joined, to, by_frames) {
+    is_butterfly(prime, pass, number, from, to, by_frames)
   }
 }
 
@@ -126,6 +158,7 @@ pub spec fn is_pass(prime: Prime, pass: Pass, from: [Row], to: [Row]) -> Bool {
       number,
       quad_of(from, stride(pass), number),
       quad_of(to, stride(pass), number),
+      width(pass),
     )
   }
 }
@@ -143,6 +176,7 @@ pub spec fn frequency_at(row: Int, frame: Int) -> Int {
 // After `done` passes, each place has the value at some root of 4^done evenly spaced inputs. This
 // is the first of those inputs.
 spec fn first_at(is_forward: Bool, done: Int, row: Int, frame: Int) -> Int {
+  opaque
   if is_forward {
     match done {
       0 => 16 * row + frame
@@ -166,6 +200,7 @@ spec fn first_at(is_forward: Bool, done: Int, row: Int, frame: Int) -> Int {
 
 // And this is the root.
 spec fn root_at(is_forward: Bool, done: Int, row: Int, frame: Int) -> Int {
+  opaque
   if is_forward {
     match done {
       0 => 0
@@ -236,6 +271,7 @@ pub spec fn is_under_way(
 
 // The butterfly, result and frame that a pass puts in this place.
 spec fn origin(pass: Pass, row: Int, frame: Int) -> (Int, Int, Int) {
+  opaque
   (number, i) = match stride(pass) {
     16 => (row % 16, row / 16)
     4 => (row / 16 * 4 + row % 4, row / 4 % 4)
@@ -312,22 +348,90 @@ proof fn place_advances(
   } by {
     places_agree(pass, row, frame, i)
     spec at = row_of(stride(pass), source.0, input(pass, i))
-    prove parts[i] == from[at][2 * source.2 + side]
-    prove prime.same(parts[i], expected(prime, xs, pass < 5, pass % 5, at, source.2))
-    prove prime.root(4 * k) == prime.root(sign(pass) * root_at(pass < 5, pass % 5, at, source.2))
-    prove expected(prime, xs, pass < 5, pass % 5, at, source.2)
-      == value_at(xs, first + i * step, 4 * step, count, prime.root(4 * k))
+    quad_has_row(from, stride(pass), source.0, input(pass, i))
+    place_has_value(
+      prime,
+      xs,
+      side,
+      pass,
+      from,
+      at,
+      source.2,
+      output(pass, source.0, source.2, source.1),
+    )
   }
 
   fourier.quarters(prime, xs, first, step, count, k, parts)
   places_agree(pass, row, frame, 0)
-  prove is_butterfly(prime, pass, source.0, quad, quad_of(to, stride(pass), source.0))
-  prove prime.same(
-    to[row][2 * frame + side],
-    butterfly(prime, parts[0], parts[1], parts[2], parts[3], k),
-  )
+  pass_gives_outcome(prime, pass, from, to, source.0, source.1, lane)
+  prove outcome(prime, pass, source.0, quad, source.1, lane)
+    == butterfly(prime, parts[0], parts[1], parts[2], parts[3], k)
   prove expected(prime, xs, pass < 5, pass % 5 + 1, row, frame)
     == value_at(xs, first, step, 4 * count, prime.root(k))
+}
+
+proof fn quad_has_row(values: [Row], apart: Int, number: Int, i: Int) {
+  require values.size == rows, 0 <= number < 16, 0 <= i < 4
+  claim 0 <= row_of(apart, number, i) < rows
+    and quad_of(values, apart, number)[i] == values[row_of(apart, number, i)]
+}
+
+proof fn pass_gives_outcome(
+  prime: Prime,
+  pass: Pass,
+  from: [Row],
+  to: [Row],
+  number: Int,
+  i: Int,
+  lane: Int,
+) {
+  require from.size == rows, to.size == rows, is_pass(prime, pass, from, to)
+  require 0 <= number < 16, 0 <= i < 4, 0 <= lane < lanes
+  claim prime.same(
+    moved(quad_of(to, stride(pass), number), width(pass), i, lane),
+    outcome(prime, pass, number, quad_of(from, stride(pass), number), i, lane),
+  )
+
+  prove is_butterfly(
+    prime,
+    pass,
+    number,
+    quad_of(from, stride(pass), number),
+    quad_of(to, stride(pass), number),
+    width(pass),
+  )
+}
+
+proof fn place_has_value(
+  prime: Prime,
+  xs: [Int],
+  side: Int,
+  pass: Pass,
+  values: [Row],
+  row: Int,
+  frame: Int,
+  k: Int,
+) {
+  require values.size == rows, 0 <= row < rows, 0 <= frame < 16, 0 <= side < 2
+  require is_under_way(prime, xs, side, pass < 5, pass % 5, values)
+  require root_at(pass < 5, pass % 5, row, frame) == (4 * k).floor_mod(frames)
+
+  spec root = prime.root(4 * (sign(pass) * k))
+  spec value = value_at(
+    xs,
+    first_at(pass < 5, pass % 5, row, frame),
+    4 * four_to(4 - pass % 5),
+    four_to(pass % 5),
+    root,
+  )
+  claim prime.same(values[row][2 * frame + side], value)
+
+  prove prime.same(
+    values[row][2 * frame + side],
+    expected(prime, xs, pass < 5, pass % 5, row, frame),
+  )
+  prove root == prime.root(sign(pass) * (4 * k).floor_mod(frames))
+  prove expected(prime, xs, pass < 5, pass % 5, row, frame) == value
 }
 
 proof fn pass_advances(prime: Prime, xs: [Int], side: Int, pass: Pass, from: [Row], to: [Row]) {

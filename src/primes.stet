@@ -4,7 +4,7 @@
 // any i16 with the right remainder, and nothing that works on one branches or divides. So a loop
 // over these functions runs in 16-bit vector lanes, where a product takes only four instructions.
 
-const radix = 1 << 16
+pub const radix = 1 << 16
 
 // The product of `inverse` and `value` is 1, modulo the radix. The powers of `first_root` come
 // back to 1 after `max_order` steps.
