@@ -4,12 +4,17 @@
 // a click. The response is cut into partitions, and each is transformed once, along with enough of
 // the taps before it to reach through a piece. A piece and a partition then give one block of
 // output, for one product and one inverse transform.
-import ./levels { Response, Sample }
+part proofs/convolution
+
+import ./fourier
+import ./levels { Response, Sample, direct_sum, ear }
+import ./primes
 import ./transform { Residues, Spectrum }
 
 // The first rows of a cyclic convolution are spoiled by what wraps around, and are thrown away.
 const spoiled_rows = 11
 const overlap = spoiled_rows * transform.lanes / 2
+const slots = 2 * transform.frames
 const max_piece = overlap + 1
 
 // The frames in a partition, and in a block of output.
@@ -21,53 +26,133 @@ pub data Signal { length: Size, bursts: List<Burst> }
 
 pub data Burst { start: Size, samples: List<Sample> }
 
+spec fn sample_at(bursts: [Burst], time: Int) -> Int {
+  bursts.sum(burst => Int(burst.samples.get(time - burst.start) else 0))
+}
+
+pub spec fn Signal.samples(self) -> [Int] {
+  range_list(0, @length).map(time => sample_at(@bursts, time))
+}
+
 // A signal's transformed pieces, which can be convolved with any number of filters.
-pub type Source { length: Size, pieces: List<Piece> }
+pub type Source { length: Size, pieces: List<Piece>, pub readonly signal: ProofOnly<Signal> }
+  claim @length == @signal.length and every piece in @pieces { piece.is_within(@length) }
+  claim every time in 0..@length { mixed(@pieces, time) == sample_at(@signal.bursts, time) }
+
 type Piece { start: Size, spectrum: Spectrum }
 
 // A response's transformed partitions, which can be applied to any number of sources. A partition
 // has a spectrum for each of its layers, so a silent one costs nothing.
-pub type Filter { length: Size, partitions: List<List<Spectrum>> }
+pub type Filter {
+  length: Size,
+  partitions: List<List<Spectrum>>,
+  pub readonly taps: ProofOnly<List<i32>>,
+}
+  claim @taps.size == 2 * @length
+  claim @length == 0 or @partitions.size * block_size >= @length + overlap
+  claim every number, layers in @partitions { are_layers(layers, window(@taps, number)) }
 
-pub fn Source.new(signal: Signal) -> Source {
-  var pieces = List<Piece>()
-  pieces.reserve_exact(signal.bursts.size)
-  for burst in signal.bursts {
-    for at in 0..burst.samples.size by max_piece {
-      var frames = [i32(0); 2 * transform.frames]
-      for i, sample in burst.samples[at..].first_items(max_piece) {
-        (frames[2 * i], frames[2 * i + 1]) = (sample, sample)
-      }
-
-      var piece = Piece { start: burst.start + at, spectrum: Spectrum.silent() }
-      piece.spectrum.set(frames, :divided)
-      pieces.push(piece)
-    }
-  }
-
-  Source { length: signal.length, pieces }
+// One slot of the direct convolution of the source's signal with the filter's taps.
+pub spec fn exact_sum(source: Source, filter: Filter, slot: Int) -> Int {
+  opaque
+  if slot < 0 { return 0 }
+  direct_sum(source.signal.samples(), ear(filter.taps, slot % 2), slot / 2)
 }
 
-pub fn Filter.empty() -> Filter { Filter { length: 0, partitions: [] } }
+pub fn Source.new(signal: Signal) -> Source {
+  claim result.signal == signal
+
+  var pieces = List<Piece>()
+  pieces.reserve_exact(signal.bursts.size)
+  for number, burst in signal.bursts {
+    invariant every piece in pieces { piece.is_within(signal.length) }
+    invariant every time in 0..signal.length {
+      mixed(pieces, time) == sample_at(signal.bursts[..number], time)
+    }
+
+    add_pieces(burst, signal.length, edit pieces)
+  }
+
+  Source { length: signal.length, pieces, signal: proof_only(signal) }
+}
+
+fn add_pieces(burst: Burst, length: Size, edit pieces: List<Piece>) {
+  require burst.start + burst.samples.size <= length
+  proved require every piece in pieces { piece.is_within(length) }
+  claim every piece in pieces { piece.is_within(length) }
+  claim every time in 0..length {
+    mixed(pieces, time) == mixed(old pieces, time) + (burst.samples.get(time - burst.start) else 0)
+  }
+
+  var at: Size = 0
+  while at < burst.samples.size {
+    invariant at <= burst.samples.size and every piece in pieces { piece.is_within(length) }
+    invariant every time in 0..length {
+      mixed(pieces, time)
+        == mixed(old pieces, time) + (burst.samples[..at].get(time - burst.start) else 0)
+    }
+
+    samples = burst.samples[at..].first_items(max_piece)
+    pieces.push(Piece.new(burst.start + at, samples, length))
+    at += samples.size
+  }
+}
+
+fn Piece.new(start: Size, samples: [Sample], length: Size) -> Piece {
+  require samples.size <= max_piece, start + samples.size <= length
+  claim result.is_within(length)
+  claim every time in 0..length { result.sample(time) == (samples.get(time - start) else 0) }
+
+  var frames = [i32(0); slots]
+  for i, sample in samples {
+    invariant every slot in 0..slots {
+      frames[slot] == if slot / 2 < i { samples[slot / 2] } else { 0 }
+    }
+
+    (frames[2 * i], frames[2 * i + 1]) = (sample, sample)
+  }
+
+  var piece = Piece { start, spectrum: Spectrum.silent() }
+  piece.spectrum.set(frames, :divided)
+  piece
+}
+
+pub fn Filter.empty() -> Filter { Filter { length: 0, partitions: [], taps: proof_only([]) } }
 
 // Becomes the filter for this response, in the memory that it already has.
 pub fn Filter.set(edit self, response: Response) {
-  @length = response.frames()
+  claim @taps == response.taps()
+
+  (@length, @taps) = (response.frames(), proof_only(response.taps()))
   count = (@length + overlap).ceil_div(block_size)
   @partitions.truncate(count)
   @partitions.grow_to(count, [])
   @partitions.parallel_each((number, edit layers) => {
-    var taps = [i32(0); 2 * transform.frames], layer = [i32(0); 2 * transform.frames]
-    response.read(number * block_size - overlap, edit taps)
-    needed = levels.count_layers(taps)
-    layers.truncate(needed)
-    layers.reserve_exact(needed - layers.size)
-    for used in 0..needed {
-      if used == layers.size { layers.push(Spectrum.silent()) }
-      levels.take_layer(taps, used, needed, edit layer)
-      layers[used].set(layer, :plain)
+    invariant every done in 0..number {
+      are_layers(@partitions[done], window(response.taps(), done))
     }
+
+    set_partition(response, number, edit layers)
   })
+}
+
+fn set_partition(response: Response, number: Int, edit layers: List<Spectrum>) {
+  claim are_layers(layers, window(response.taps(), number))
+
+  var taps = [i32(0); slots], layer = [i32(0); slots]
+  response.read(number * block_size - overlap, edit taps)
+  prove taps[..] == window(response.taps(), number)
+  needed = levels.count_layers(taps)
+  layers.truncate(needed)
+  layers.reserve_exact(needed - layers.size)
+  for used in 0..needed {
+    invariant used <= layers.size <= needed
+    invariant every done in 0..used { is_layer(layers[done], taps, done, needed) }
+
+    if used == layers.size { layers.push(Spectrum.silent()) }
+    levels.take_layer(taps, used, needed, edit layer)
+    layers[used].set(layer, :plain)
+  }
 }
 
 // Returns the number of frames in the whole convolution, to the last one of its tail.
@@ -104,25 +189,178 @@ pub fn share_out(source: Source, filter: Filter, count: Size) -> List<Size> {
   bounds
 }
 
-// Works out the frames from `from` up to `to`, and passes them on a block at a time, with the
-// number of the block's first frame.
-pub fn convolve(source: Source, filter: Filter, from: Size, to: Size, use: fn(Size, edit [i32])) {
-  var residues = Residues.silent(), sums = [i32(0); 4 * block_size]
+// Works out a convolution a block at a time. The second half of `sums` has what the products so far
+// add to the next block, which is at the frame `start`.
+pub type Convolver { residues: Residues, sums: [i32; 4 * block_size], start: Int }
+
+pub spec fn Convolver.is_at(self, source: Source, filter: Filter, frame: Int) -> Bool {
+  opaque
+  @start == frame and every i in 0..2 * block_size {
+    @sums[2 * block_size + i]
+      == begun(source.pieces, source.pieces.size, filter.taps, frame, 2 * frame + i)
+  }
+}
+
+pub fn Convolver.new(source: Source, filter: Filter, from: Size) -> Convolver {
+  claim result.is_at(source, filter, from)
 
   // A product that starts in one block runs on into the next, so this begins a block early.
-  for start in from - block_size..to by block_size {
-    for piece in source.pieces {
-      number = (start - piece.start).ceil_div(block_size)
-      offset = piece.start + number * block_size - start
-      layers = filter.partitions.get(number) else continue
-      for layer in layers {
-        residues.convolve(layer, piece.spectrum)
-        residues.add_to(spoiled_rows, edit sums[2 * offset..2 * (offset + block_size)])
-      }
+  var residues = Residues.silent(), sums = [i32(0); 4 * block_size]
+  add_products(source, filter, from - block_size, edit residues, edit sums)
+  prove every i in 0..2 * block_size {
+    sums[2 * block_size + i]
+      == begun(source.pieces, source.pieces.size, filter.taps, from, 2 * from + i)
+  } by {
+    all_or_none_begun(
+      source.pieces,
+      source.pieces.size,
+      filter.taps,
+      from - block_size,
+      2 * from + i,
+    )
+  }
+
+  Convolver { residues, sums, start: from }
+}
+
+// Sets `block` to the sums from the frame `start` on, and moves on by a whole block.
+pub fn Convolver.convolve(
+  edit self,
+  source: Source,
+  filter: Filter,
+  start: Size,
+  edit block: [i32],
+) {
+  require block.size <= 2 * block_size, start == @start
+  proved require @is_at(source, filter, start)
+
+  // Every sample equals the direct convolution's.
+  claim every i, sum in block { sum == exact_sum(source, filter, 2 * start + i) }
+  claim @is_at(source, filter, start + block_size)
+
+  spec count = source.pieces.size
+  @sums.copy_items(2 * block_size, 0, 2 * block_size)
+  @sums[2 * block_size..].fill(0)
+  prove every i in 0..4 * block_size {
+    @sums[i] == begun(source.pieces, count, filter.taps, start, 2 * start + i)
+  } by {
+    all_or_none_begun(source.pieces, count, filter.taps, start, 2 * start + i)
+  }
+
+  add_products(source, filter, start, edit @residues, edit @sums)
+  prove every i in 0..2 * block_size { @sums[i] == exact_sum(source, filter, 2 * start + i) } by {
+    all_or_none_begun(source.pieces, count, filter.taps, start + block_size, 2 * start + i)
+    echoes_are_exact(source, filter, 2 * start + i)
+  }
+
+  block.copy_from(@sums[..block.size])
+  @start += block_size
+}
+
+// Adds each piece's product that begins in the block at the frame `start`.
+fn add_products(
+  source: Source,
+  filter: Filter,
+  start: Int,
+  edit residues: Residues,
+  edit sums: [i32],
+) {
+  require sums.size == 4 * block_size
+  claim every i, sum in sums {
+    sum + begun(source.pieces, source.pieces.size, filter.taps, start, 2 * start + i)
+      == (old sums)[i]
+        + begun(source.pieces, source.pieces.size, filter.taps, start + block_size, 2 * start + i)
+  }
+
+  for done, piece in source.pieces {
+    invariant every i, sum in sums {
+      sum + begun(source.pieces, done, filter.taps, start, 2 * start + i)
+        == (old sums)[i]
+          + begun(source.pieces, done, filter.taps, start + block_size, 2 * start + i)
     }
 
-    if start >= from { use(start, edit sums[..2 * min(block_size, to - start)]) }
-    sums.copy_items(2 * block_size, 0, 2 * block_size)
-    sums[2 * block_size..].fill(0)
+    piece.add_product(proof_only(source.length), filter, start, edit residues, edit sums)
+  }
+}
+
+fn Piece.add_product(
+  self,
+  length: ProofOnly<Size>,
+  filter: Filter,
+  start: Int,
+  edit residues: Residues,
+  edit sums: [i32],
+) {
+  require sums.size == 4 * block_size
+  proved require @is_within(length)
+  claim every i, sum in sums {
+    sum + @begun(filter.taps, start, 2 * start + i)
+      == (old sums)[i] + @begun(filter.taps, start + block_size, 2 * start + i)
+  }
+
+  number = (start - @start).ceil_div(block_size)
+  offset = @start + number * block_size - start
+  prove (start + block_size - @start).ceil_div(block_size) == number + 1
+  @add_partition(
+    length,
+    filter,
+    number,
+    edit residues,
+    edit sums[2 * offset..2 * (offset + block_size)],
+  )
+}
+
+fn Piece.add_partition(
+  self,
+  length: ProofOnly<Size>,
+  filter: Filter,
+  number: Int,
+  edit residues: Residues,
+  edit sums: [i32],
+) {
+  require sums.size == 2 * block_size
+  proved require @is_within(length)
+  spec first = 2 * (@start + number * block_size)
+  claim every i, sum in sums { sum == (old sums)[i] + @echo(filter.taps, first + i) }
+
+  layers = filter.partitions.get(number) else {
+    prove every i in 0..2 * block_size { @echo(filter.taps, first + i) == 0 } by {
+      silent_outside(@sound(), filter.taps, 2 * number * block_size + i, max_piece)
+    }
+
+    return
+  }
+
+  spec taps = window(filter.taps, number)
+  prove every i in 0..2 * block_size {
+    layered_dot(@sound(), taps, 2 * overlap + i, max_piece, 0, layers.size) == 0
+  } by {
+    no_layers(@sound(), taps, 2 * overlap + i, max_piece, layers.size)
+  }
+
+  for used, layer in layers {
+    invariant every i, sum in sums {
+      sum
+        == (old sums)[i]
+          + layered_dot(@sound(), taps, 2 * overlap + i, max_piece, used, layers.size)
+    }
+
+    prove is_layer(layer, taps, used, layers.size)
+    residues.convolve(layer, @spectrum)
+
+    // No sum that's kept has wrapped around the modulus.
+    prove every slot in 2 * overlap..slots {
+      layered_dot(@sound(), taps, slot, max_piece, used + 1, layers.size)
+        == layered_dot(@sound(), taps, slot, max_piece, used, layers.size) + residues.sample(slot)
+    } by {
+      layer_is_exact(self, length, layer.samples, slot)
+      one_more_layer(@sound(), taps, slot, max_piece, used, layers.size)
+    }
+
+    residues.add_to(spoiled_rows, edit sums)
+  }
+
+  prove every i, sum in sums { sum == (old sums)[i] + @echo(filter.taps, first + i) } by {
+    all_layers(@sound(), filter.taps, number, 2 * overlap + i, max_piece, layers)
   }
 }

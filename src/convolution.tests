@@ -25,12 +25,7 @@ fn filter_for(response: Response) -> Filter {
 }
 
 fn frames_between(source: Source, filter: Filter, from: Size, to: Size) -> Ears {
-  var frames = List<i32>()
-  convolve(source, filter, from, to, (start, edit block) => {
-    expect start == from + frames.size / 2
-    frames.extend(block)
-  })
-
+  frames = plain.fast_sums(source, filter, from, to)
   (plain.ear(frames, 0).map(n => Int(n)), plain.ear(frames, 1).map(n => Int(n)))
 }
 

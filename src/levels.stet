@@ -183,15 +183,16 @@ pub spec fn shares(tap: i32, layers: Int, count: Int) -> Int {
 }
 
 // Sample `at` of the direct convolution for one ear, in unlimited integers.
-spec fn direct_sum(signal: [Sample], taps: [i32], at: Int) -> Int {
-  tap = taps.last() else return 0
-  delay = taps.size - 1
-  direct_sum(signal, taps[..delay], at) + tap * (signal.get(at - delay) else 0)
+pub spec fn direct_sum(signal: [Int], taps: [i32], at: Int) -> Int {
+  sample = signal.last() else return 0
+  time = signal.size - 1
+  direct_sum(signal[..time], taps, at) + sample * (taps.get(at - time) else 0)
 }
 
 // Every sample of a layer's convolution is small enough to be recovered from its residues, and
 // every sample of a whole response's fits an i32.
-pub proof fn no_sum_wraps(signal: [Sample], taps: [i32], at: Int) {
+pub proof fn no_sum_wraps(signal: [Int], taps: [i32], at: Int) {
+  require every sample in signal { sample.abs() <= loudest_sample }
   claim if weight(taps) <= max_layer_weight {
     direct_sum(signal, taps, at).abs() <= primes.max_magnitude
   }

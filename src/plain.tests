@@ -1,5 +1,5 @@
 // The slow and obvious convolution that the tests compare with. It has no modulus and no blocks.
-import ./convolution { Signal }
+import ./convolution { Convolver, Filter, Signal, Source, block_size }
 import ./levels { Response }
 import ./playback
 import ./recording { Wav }
@@ -66,4 +66,15 @@ pub fn wav(left: [Int], right: [Int], usual: Int) -> List<u8> {
   }
 
   bytes
+}
+
+// Collects the game's own sums for the frames from `from` up to `to`, to compare with these.
+pub fn fast_sums(source: Source, filter: Filter, from: Size, to: Size) -> List<i32> {
+  var convolver = Convolver.new(source, filter, from), sums = List.filled(2 * (to - from), i32(0))
+  for start in from..to by block_size {
+    end = min(start + block_size, to)
+    convolver.convolve(source, filter, start, edit sums[2 * (start - from)..2 * (end - from)])
+  }
+
+  sums
 }

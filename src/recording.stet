@@ -3,7 +3,7 @@
 import parallel
 import ./acoustics { Slowdown }
 import ./hearing
-import ./convolution { Filter, Source }
+import ./convolution { Convolver, Filter, Source, block_size }
 import ./playback { bytes_per_frame, header_bytes }
 import ./sketch { Sketch }
 
@@ -57,18 +57,20 @@ fn record_part(
   take sketch: Sketch,
   edit samples: [u8],
 ) -> Part {
+  var convolver = Convolver.new(source, filter, from)
+  var block = [i32(0); 2 * block_size]
   var peak: u32 = 0
-  convolution.convolve(
-    source,
-    filter,
-    from,
-    from + samples.size / bytes_per_frame,
-    (start, edit sums) => {
-      sketch.add(start, sums)
-      at = (start - from) * bytes_per_frame
-      peak = max(peak, playback.write(edit sums, full_scale, edit samples[at..at + 2 * sums.size]))
-    },
-  )
+  frames = samples.size / bytes_per_frame
+  for number in 0..frames.ceil_div(block_size) {
+    invariant convolver.is_at(source, filter, from + number * block_size)
+
+    done = number * block_size
+    edit sums = block[..2 * min(block_size, frames - done)]
+    convolver.convolve(source, filter, from + done, edit sums)
+    sketch.add(from + done, sums)
+    at = done * bytes_per_frame
+    peak = max(peak, playback.write(edit sums, full_scale, edit samples[at..at + 2 * sums.size]))
+  }
 
   Part { sketch, peak }
 }

@@ -23,11 +23,7 @@ test "each click is the direct convolution for where the player is now, at full 
     expect plain.file(sonar.wav) == plain.wav(left, right, echoes.direct_gain * 127)
 
     // Scaling hides small errors, so the sums are compared too.
-    var sums = List<i32>()
-    convolution.convolve(Source.new(signal), sonar.filter, 0, left.size, (_, edit block) => {
-      sums.extend(block)
-    })
-
+    sums = plain.fast_sums(Source.new(signal), sonar.filter, 0, left.size)
     expect plain.ear(sums, 0).map(sum => Int(sum)) == left
     expect plain.ear(sums, 1).map(sum => Int(sum)) == right
   }

@@ -18,10 +18,16 @@ proof fn weights_add_up(shape: Shape, from: Size, levels: [i32], side: Size, fra
   if frames > 0 { weights_add_up(shape, from, levels, side, frames - 1) }
 }
 
-proof fn weight_limits_sum(signal: [Sample], taps: [i32], at: Int) {
-  claim direct_sum(signal, taps, at).abs() <= loudest_sample * weight(taps)
+proof fn weight_limits_sum(signal: [Int], taps: [i32], at: Int) {
+  require every sample in signal { sample.abs() <= loudest_sample }
+  claim direct_sum(signal, taps, at).abs()
+    <= loudest_sample * weight(taps[(at + 1 - signal.size).clamp(0, taps.size)..])
 
-  if taps.size > 0 { weight_limits_sum(signal, taps[..taps.size - 1], at) }
+  if signal.last() is some(sample) {
+    weight_limits_sum(signal[..signal.size - 1], taps, at)
+    spec tap = Int(taps.get(at + 1 - signal.size) else 0)
+    prove (sample * tap).abs() <= loudest_sample * tap.abs()
+  }
 }
 
 proof fn tap_is_within_weight(taps: [i32], at: Int) {
