@@ -59,6 +59,11 @@ pub spec fn exact_sum(source: Source, filter: Filter, slot: Int) -> Int {
   direct_sum(source.signal.samples(), ear(filter.taps, slot % 2), slot / 2)
 }
 
+pub spec fn exact_length(source: Source, filter: Filter) -> Int {
+  (samples, taps) = (source.signal.length, filter.taps.size / 2)
+  if samples == 0 or taps == 0 { 0 } else { samples + taps - 1 }
+}
+
 pub fn Source.new(signal: Signal) -> Source {
   claim result.signal == signal
 
@@ -157,6 +162,8 @@ fn set_partition(response: Response, number: Int, edit layers: List<Spectrum>) {
 
 // Returns the number of frames in the whole convolution, to the last one of its tail.
 pub fn output_length(source: Source, filter: Filter) -> Size {
+  claim result == exact_length(source, filter)
+
   if source.length == 0 or filter.length == 0 { 0 } else { source.length + filter.length - 1 }
 }
 
@@ -164,29 +171,66 @@ pub fn output_length(source: Source, filter: Filter) -> Size {
 // they start and end. It's silent after the last.
 pub fn share_out(source: Source, filter: Filter, count: Size) -> List<Size> {
   require count > 0
+  claim result.size == count + 1 and result[0] == 0
+  claim every bound in result { bound <= result[count] <= output_length(source, filter) }
+  claim every slot in 2 * result[count]..2 * output_length(source, filter) {
+    exact_sum(source, filter, slot) == 0
+  }
 
   // The unit is what it costs to pass on a block, and a product is about two of those.
   length = output_length(source, filter)
-  var costs = List.filled(length.ceil_div(block_size) + 1, 1), end = 0
+  var costs = List.filled(length.ceil_div(block_size) + 1, 1)
   for piece in source.pieces {
     for number, layers in filter.partitions {
       if layers.is_empty() { continue }
       costs[piece.start / block_size + number] += 2 * layers.size
-      end = max(end, piece.start + (number + 1) * block_size)
     }
   }
 
-  end = min(end, length)
+  end = min(last_echo(source, filter), length)
   blocks = costs[..end.ceil_div(block_size)]
   total = blocks.sum()
   var bounds = List<Size>(), done = 0
   for number, cost in blocks {
-    if done * count >= total * bounds.size { bounds.push(number * block_size) }
+    invariant bounds.size <= count and every bound in bounds { bound <= end }
+    invariant if number == 0 { done == 0 and bounds.is_empty() } else { bounds.first() == 0 }
+
+    if bounds.size < count and done * count >= total * bounds.size {
+      bounds.push(number * block_size)
+    }
+
     done += cost
   }
 
   bounds.grow_to(count + 1, end)
   bounds
+}
+
+// Returns a frame from which the output is silent.
+fn last_echo(source: Source, filter: Filter) -> Size {
+  claim every slot in 2 * result..2 * (source.length + filter.length) {
+    exact_sum(source, filter, slot) == 0
+  } by {
+    echoes_are_exact(source, filter, slot)
+    silent_at_last(source.pieces, source.pieces.size, filter, sounding(filter), slot)
+  }
+
+  reach = sounding(filter) * block_size
+  var end: Size = 0
+  for done, piece in source.pieces {
+    invariant reach == 0 or every i in 0..done { source.pieces[i].start + reach <= end }
+
+    if reach > 0 { end = max(end, piece.start + reach) }
+  }
+
+  end
+}
+
+// Returns how many partitions there are, up to the last that isn't silent.
+fn sounding(filter: Filter) -> Size {
+  claim every number in result..filter.partitions.size { filter.partitions[number].is_empty() }
+
+  (filter.partitions.find_last_where(layers => not layers.is_empty()) else -1) + 1
 }
 
 // Works out a convolution a block at a time. The second half of `sums` has what the products so far

@@ -1,12 +1,13 @@
 // Scales finished sums down to 16 bits, and writes them as a WAV file.
 import ./ratio { Ratio }
 
-const loudest = 32_767
+pub const loudest = 32_767
 pub const bytes_per_frame = 4
 pub const header_bytes = 44
 
 pub simd fn peak(sums: [i32]) -> u32 {
   claim every sum in sums { Int(sum).abs() <= result }
+  claim result == 0 or any sum in sums { Int(sum).abs() == result }
 
   var largest: u32 = 0
   for sum in sums { largest = max(largest, sum.abs()) }
@@ -18,6 +19,7 @@ pub simd fn peak(sums: [i32]) -> u32 {
 pub fn write(edit sums: [i32], full_scale: Int, edit samples: [u8]) -> u32 {
   require full_scale > 0, samples.size == 2 * sums.size
   claim every sum in old sums { Int(sum).abs() <= result }
+  claim result == 0 or any sum in old sums { Int(sum).abs() == result }
 
   // Every sample of both ears is scaled by the same factor, so none is clipped.
   claim if result <= full_scale {

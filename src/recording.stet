@@ -1,9 +1,11 @@
 // A click's WAV file and sketch. They're made straight from the blocks of its convolution, on
 // several cores, so the exact sums are never all in memory.
+part proofs/recording
+
 import parallel
 import ./acoustics { Slowdown }
 import ./hearing
-import ./convolution { Convolver, Filter, Source, block_size }
+import ./convolution { Convolver, Filter, Source, block_size, exact_length, exact_sum }
 import ./playback { bytes_per_frame, header_bytes }
 import ./sketch { Sketch }
 
@@ -14,12 +16,61 @@ pub data Wav { bytes: List<u8>, size: Size }
 pub data Settings { direct_level: Int, slowdown: Slowdown, cores: Size }
   where direct_level > 0 and cores > 0
 
+// The largest magnitude of any sum of the direct convolution, in either ear.
+pub spec fn true_peak(source: Source, filter: Filter) -> Int {
+  peak_before(source, filter, 2 * exact_length(source, filter))
+}
+
+spec fn peak_before(source: Source, filter: Filter, slots: Int) -> Int {
+  opaque
+
+  claim result >= 0 and every slot in 0..slots { exact_sum(source, filter, slot).abs() <= result }
+
+  if slots <= 0 { return 0 }
+  max(peak_before(source, filter, slots - 1), exact_sum(source, filter, slots - 1).abs())
+}
+
+spec fn scaled(source: Source, filter: Filter, slot: Int, full_scale: Int) -> Int {
+  opaque
+  exact_sum(source, filter, slot) * playback.loudest / max(full_scale, 1)
+}
+
+// A 16-bit sample, or silence after the end of the bytes.
+spec fn sample_in(bytes: [u8], slot: Int) -> Int {
+  if 0 <= slot < bytes.size / 2 { i16.wrap(bytes[2 * slot] + 256 * bytes[2 * slot + 1]) } else { 0 }
+}
+
+// Every sample of both ears is the direct convolution's, scaled by one factor. The full scale is
+// the click's own level or else the true peak, so nothing clips or is turned down needlessly.
+pub spec fn Wav.plays(self, source: Source, filter: Filter, direct_level: Int) -> Bool {
+  frames = exact_length(source, filter)
+  full_scale = max(direct_level, true_peak(source, filter))
+  header_bytes <= @bytes.size <= @size
+    and @size == header_bytes + frames * bytes_per_frame
+    and every slot in 0..2 * frames {
+      sample_in(@bytes[header_bytes..], slot) == scaled(source, filter, slot, full_scale)
+    }
+}
+
+// No sample is past full volume, or has wrapped around to the other sign.
+pub proof fn never_clips(source: Source, filter: Filter, direct_level: Int, slot: Int) {
+  require 0 <= slot < 2 * exact_length(source, filter)
+
+  spec sample = scaled(source, filter, slot, max(direct_level, true_peak(source, filter)))
+  claim sample.abs() <= 32_767
+  claim if exact_sum(source, filter, slot) >= 0 { sample >= 0 } else { sample <= 0 }
+
+  prove exact_sum(source, filter, slot).abs() <= true_peak(source, filter)
+}
+
 // Records the convolution in place of the last one, and returns its sketch.
 pub fn Wav.record(edit self, source: Source, filter: Filter, settings: Settings) -> Text {
+  claim @plays(source, filter, settings.direct_level)
+
   frames = convolution.output_length(source, filter)
   bounds = convolution.share_out(source, filter, settings.cores)
-  byte_bounds = bounds.map(frame => frame * bytes_per_frame)
-  used = header_bytes + byte_bounds[settings.cores]
+  end = bounds[settings.cores]
+  used = header_bytes + end * bytes_per_frame
 
   @size = header_bytes + frames * bytes_per_frame
   @bytes.reserve(@size - min(@bytes.size, @size))
@@ -32,22 +83,65 @@ pub fn Wav.record(edit self, source: Source, filter: Filter, settings: Settings)
   blank = Sketch.new(frames, settings.slowdown)
   var full_scale = settings.direct_level
   loop {
-    parts = parallel.map_parts(edit @bytes[header_bytes..], byte_bounds, (number, edit samples) => {
-      record_part(source, filter, bounds[number], full_scale, blank, edit samples)
-    })
+    invariant @bytes.size == used
+    invariant settings.direct_level
+      <= full_scale
+      <= max(settings.direct_level, true_peak(source, filter))
 
-    var sketch = copy blank, peak: u32 = 0
-    for part in parts {
-      sketch.merge(part.sketch)
-      peak = max(peak, part.peak)
-    }
-
-    if peak <= full_scale { return sketch.draw(settings.direct_level) }
-    full_scale = peak
+    whole = record_parts(source, filter, bounds, full_scale, blank, edit @bytes[header_bytes..])
+    proof peak_is_least(source, filter, 2 * frames, whole.peak)
+    if whole.peak <= full_scale { return whole.sketch.draw(settings.direct_level) }
+    full_scale = whole.peak
   }
 }
 
 data Part { sketch: Sketch, peak: u32 }
+
+// Records each stretch on a core of its own.
+fn record_parts(
+  source: Source,
+  filter: Filter,
+  bounds: [Size],
+  full_scale: Int,
+  blank: Sketch,
+  edit samples: [u8],
+) -> Part {
+  proved require bounds.size > 0,
+    bounds[0] == 0,
+    samples.size == bounds[bounds.size - 1] * bytes_per_frame
+  proved require every bound in bounds { bound <= exact_length(source, filter) }
+  claim covers(result.peak, 0, samples.size / 2, source, filter)
+  claim if result.peak <= full_scale {
+    holds(samples, 0, 0, samples.size / 2, source, filter, full_scale)
+  }
+
+  byte_bounds = bounds.map(frame => frame * bytes_per_frame)
+  parts = parallel.map_parts(edit samples, byte_bounds, (number, edit stretch) => {
+    record_part(source, filter, bounds[number], full_scale, blank, edit stretch)
+  })
+
+  prove every k, part in parts {
+    covers(part.peak, 2 * bounds[k], 2 * bounds[k + 1], source, filter)
+  }
+
+  prove every k, part in parts {
+    part.peak > full_scale
+      or holds(samples, 0, 2 * bounds[k], 2 * bounds[k + 1], source, filter, full_scale)
+  }
+
+  var sketch = copy blank, peak: u32 = 0
+  for number, part in parts {
+    invariant covers(peak, 0, 2 * bounds[number], source, filter)
+    invariant if peak <= full_scale {
+      holds(samples, 0, 0, 2 * bounds[number], source, filter, full_scale)
+    }
+
+    sketch.merge(part.sketch)
+    peak = max(peak, part.peak)
+  }
+
+  Part { sketch, peak }
+}
 
 fn record_part(
   source: Source,
@@ -57,20 +151,66 @@ fn record_part(
   take sketch: Sketch,
   edit samples: [u8],
 ) -> Part {
-  var convolver = Convolver.new(source, filter, from)
-  var block = [i32(0); 2 * block_size]
-  var peak: u32 = 0
-  frames = samples.size / bytes_per_frame
-  for number in 0..frames.ceil_div(block_size) {
-    invariant convolver.is_at(source, filter, from + number * block_size)
+  require from + samples.size / bytes_per_frame <= convolution.output_length(source, filter)
+  spec to = from + samples.size / bytes_per_frame
+  claim covers(result.peak, 2 * from, 2 * to, source, filter)
+  claim if result.peak <= full_scale {
+    holds(samples, 2 * from, 2 * from, 2 * to, source, filter, full_scale)
+  }
 
-    done = number * block_size
-    edit sums = block[..2 * min(block_size, frames - done)]
-    convolver.convolve(source, filter, from + done, edit sums)
-    sketch.add(from + done, sums)
-    at = done * bytes_per_frame
-    peak = max(peak, playback.write(edit sums, full_scale, edit samples[at..at + 2 * sums.size]))
+  var convolver = Convolver.new(source, filter, from), block = [i32(0); 2 * block_size]
+  var peak: u32 = 0, done: Size = 0
+  frames = samples.size / bytes_per_frame
+  while done < frames {
+    invariant done == frames or (done < frames and convolver.is_at(source, filter, from + done))
+    invariant covers(peak, 2 * from, 2 * (from + done), source, filter)
+    invariant if peak <= full_scale {
+      holds(samples, 2 * from, 2 * from, 2 * (from + done), source, filter, full_scale)
+    }
+
+    count = min(block_size, frames - done)
+    convolver.convolve(source, filter, from + done, edit block[..2 * count])
+    sketch.add(from + done, block[..2 * count])
+    edit bytes = samples[done * bytes_per_frame..(done + count) * bytes_per_frame]
+    peak = max(
+      peak,
+      write_block(
+        source,
+        filter,
+        2 * (from + done),
+        edit block[..2 * count],
+        full_scale,
+        edit bytes,
+      ),
+    )
+    done += count
   }
 
   Part { sketch, peak }
+}
+
+// The sums are those of the slots from `first` on.
+fn write_block(
+  source: Source,
+  filter: Filter,
+  first: Size,
+  edit sums: [i32],
+  full_scale: Int,
+  edit bytes: [u8],
+) -> u32 {
+  proved require first + sums.size <= 2 * exact_length(source, filter)
+  proved require every i, sum in sums { sum == exact_sum(source, filter, first + i) }
+  claim covers(result, first, first + sums.size, source, filter)
+  claim if result <= full_scale {
+    holds(bytes, first, first, first + sums.size, source, filter, full_scale)
+  }
+
+  spec exact = sums
+  peak = playback.write(edit sums, full_scale, edit bytes)
+  prove every slot in first..first + sums.size {
+    exact_sum(source, filter, slot) == exact[slot - first]
+  }
+
+  prove every i in 0..sums.size { sample_in(bytes, i) == i16.wrap(bytes.load_le16(2 * i)) }
+  peak
 }

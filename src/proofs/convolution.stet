@@ -251,3 +251,40 @@ proof fn echoes_are_exact(source: Source, filter: Filter, slot: Int) {
   prove mix(source.pieces, source.pieces.size, source.length) == source.signal.samples()
   dot_is_direct(source.signal.samples(), filter.taps, slot, source.length)
 }
+
+proof fn silent_partition(piece: Piece, filter: Filter, number: Int, i: Int) {
+  require 0 <= i < 2 * block_size
+  require if 0 <= number < filter.partitions.size { filter.partitions[number].is_empty() }
+  claim piece.echo(filter.taps, 2 * (piece.start + number * block_size) + i) == 0
+
+  if 0 <= number < filter.partitions.size {
+    all_layers(
+      piece.sound(),
+      filter.taps,
+      number,
+      2 * overlap + i,
+      max_piece,
+      filter.partitions[number],
+    )
+    no_layers(piece.sound(), window(filter.taps, number), 2 * overlap + i, max_piece, 0)
+  } else {
+    silent_outside(piece.sound(), filter.taps, 2 * number * block_size + i, max_piece)
+  }
+}
+
+proof fn silent_at_last(pieces: [Piece], count: Int, filter: Filter, used: Size, slot: Int) {
+  require every number in used..filter.partitions.size { filter.partitions[number].is_empty() }
+  require used == 0 or every piece in pieces { 2 * (piece.start + used * block_size) <= slot }
+  claim echoes(pieces, count, filter.taps, slot) == 0
+
+  if 0 < count <= pieces.size {
+    silent_at_last(pieces, count - 1, filter, used, slot)
+    spec delay = slot - 2 * pieces[count - 1].start
+    silent_partition(
+      pieces[count - 1],
+      filter,
+      delay.floor_div(2 * block_size),
+      delay.floor_mod(2 * block_size),
+    )
+  }
+}
