@@ -99,6 +99,26 @@ test "equals it for every pair of lengths around the boundaries of pieces and pa
   }
 }
 
+test "equals it for every length of signal, up to three pieces" {
+  set_time_limit(120s)
+  var rng = random.new(3)
+  for size in 0..=3 * max_piece + 1 {
+    (signal, response) = (unbroken(noise(edit rng, size)), noisy_response(edit rng, 1 + size % 40))
+    expect convolved(signal, response) == direct(signal, response)
+  }
+}
+
+// The signal is a whole piece that sounds only at its ends, which keeps the direct sums quick.
+test "equals it for every length of response, up to three partitions" {
+  set_time_limit(120s)
+  var rng = random.new(4)
+  signal = unbroken([i8(-128)] + List.filled(max_piece - 2, i8(0)) + [i8(127)])
+  for size in 0..=3 * block_size + 1 {
+    response = noisy_response(edit rng, size)
+    expect convolved(signal, response) == direct(signal, response)
+  }
+}
+
 test "silent blocks keep their place in time" {
   burst = Burst { start: each(0, 847, 848, 2543, 4239), samples: [-128] }
   signal = Signal { length: 4240, bursts: [burst] }
