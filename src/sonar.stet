@@ -16,6 +16,7 @@ pub type Sonar {
   rng: Rng,
   filter: Filter = Filter.empty(),
   tuned: Tuning? = none,
+  source: ProofOnly<Source?> = proof_only(none),       // The latest train of clicks.
   pub readonly wav: Wav = Wav { bytes: [], size: 0 },  // The sound of the latest click.
 }
 
@@ -39,12 +40,20 @@ pub fn Sonar.enter(edit self, room: Room, rng: Rng) {
 
 // Records a click's sound, and returns its sketch.
 pub fn Sonar.click(edit self, position: Position) -> Text {
+  claim any clicks.train(_) returned train { @source is some(latest) and latest.signal == train }
+  claim @source is some(source)
+    and @tuned is some(used)
+    and used.position == position
+    and @wav.plays(source, @filter, used.direct_gain * clicks.loudest)
+
   if @tuned?.position != position { @tune(position) }
   tuning = @tuned else panic("it was just tuned")
 
   direct_level = tuning.direct_gain * clicks.loudest
   settings = Settings { direct_level, slowdown: @slowdown, cores: @cores }
-  @wav.record(Source.new(clicks.train(edit @rng)), @filter, settings)
+  transformed = Source.new(clicks.train(edit @rng))
+  @source = proof_only(transformed)
+  @wav.record(transformed, @filter, settings)
 }
 
 fn Sonar.tune(edit self, position: Position) {
