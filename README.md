@@ -60,28 +60,52 @@ the typed line to the saved file, and a game uses 8 MB. The sound is the same on
 
 ## What's proved
 
-- If the magnitudes of a layer's taps add up to no more than a limit, no sample of its direct
-  convolution with an 8-bit signal can reach half the modulus. Any number that small comes back
-  unchanged from its two residues. So no such sum wraps. Keeping layers within the limit is only tested.
-- Reducing a residue and Montgomery multiplication agree with plain integers, for both primes.
-- Scaling by a fraction gives exactly what a division would.
-- Every sample of a block that's written for playback is scaled by the factor that it was given, in
-  both ears. That none would clip is checked on every block before it's written.
-- You're never inside a wall, and only a wall stops a step.
-- From every open cell of every room, there's a walk through neighboring open cells to the doorway.
+These are proved of the code that runs, for every input. They're about calls that return, so a check
+that fails at run time stops the game, and doesn't give a wrong sound.
+
+**The sound**
+- Every sum equals the direct integer convolution of the clicks with the response's taps, in both
+  ears, across block boundaries and to the end of the tail (`Convolver.convolve`). That covers the
+  residues, the vector transforms and their tables, and the pieces, partitions and layers.
+- No sum that's used wraps around the modulus. However loud a room is, its response weighs at most
+  `max_weight` (`response_is_light`). Each layer is light enough for the modulus, and the layers add
+  up to the taps (`count_layers`).
+- Every sample of the recording is that convolution's, times one factor for the whole sound, on any
+  number of cores (`Wav.record`). Full volume is the click's own level or the sound's true peak,
+  whichever is larger, so nothing clips (`never_clips`). The end that's left unwritten is silent.
+- Each click leaves such a recording, of its own train of clicks and the sonar's filter
+  (`Sonar.click`).
+
+These proofs start from the clicks' samples and the levels that a response has stored, and stop at
+the samples in memory. They don't say that the response is the right one for where you stand, or
+that the file is saved.
+
+**The rooms**
+- Every invented room has an open doorway, and starts you on the floor outside it (`invent_room`,
+  `choose_start`).
+- No stage's room is too large for the fast rays (`Scene.new`).
+- You're never inside a wall, and only a wall stops a step (`Visit.step`).
+- Wherever you've wandered, there's a way out. Following it with the game's own turns and steps earns
+  at least 10 points, and leads to the next room or ends the game after the last (`Game.walk_out`).
+  This starts from the commands, and not from the typed line.
+
+The mathematics is in src/fourier.stet and src/passes.stet, and the longer lemmas are in src/proofs/.
 
 ## What's only tested
 
-- That the transforms and partitions give exactly the direct convolution. Every sample is compared
-  for generated inputs of a few blocks, and for the game's own sounds at full size.
-- That a response is scaled to its limit, and that its layers are light enough and add up to it.
-- That a whole sound has one factor, and is made again more quietly if a block would clip.
 - That the fast rays give the same taps as the plain ones in src/plain_acoustics.tests, and that some
   whole games print and save just what the first version did.
 - That echoes come at the right time and in the right ear, and that the doorway leaves a gap.
+- That a response stores each echo that's added to it, and is scaled no further down than it has to be.
 - That kept transforms and responses are reused in the same position, and never in another.
-- That each invented room has a doorway in its outer wall, and starts you away from it.
-- The playback volume, the WAV format, saving, the sketch, the map, the commands, the score and the
-  speed.
+- That a doorway has its full width and is in the outer wall, that the start is a real walk from it,
+  and that the way out is a shortest one.
+- The click's own level, the WAV header, saving, the sketch, the map, reading the commands, the rest
+  of the score, and the speed.
 
-Indexes and sums that aren't proved safe are checked as the program runs.
+## What's checked as it runs
+
+A failure of one of these would stop the game. No test has made one fail.
+- That an invented room has a place for its doorway, and space for its pillars.
+- That no echo is absurdly early, late or loud.
+- Indexes, sizes and sums that aren't proved safe, including the 32-bit totals of a block's layers.
