@@ -106,6 +106,6 @@ The mathematics is in src/fourier.stet and src/passes.stet, and the longer lemma
 ## What's checked as it runs
 
 A failure of one of these would stop the game. No test has made one fail.
-- That an invented room has a place for its doorway, and space for its pillars.
+- That an invented room has space for its pillars.
 - That no echo is absurdly early, late or loud.
 - Indexes, sizes and sums that aren't proved safe, including the 32-bit totals of a block's layers.

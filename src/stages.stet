@@ -24,6 +24,9 @@ pub fn invent_room(edit rng: Rng, stage: Stage) -> Room {
 
   var floor = copy outline
   if stage.has_bend { floor = floor.difference(corner(edit rng, width, depth)) }
+  spec south = Cell { x: width - 1, y: depth - 1 }
+  prove has_sill(floor, outline, stage.door_width, Cell { x: 0, y: 0 }, :north)
+    or has_sill(floor, outline, stage.door_width, south, :south)
   doorway = choose_doorway(edit rng, floor, outline, stage.door_width)
   for _ in 0..stage.pillars {
     invariant every cell in floor { cell.is_within(width, depth) }
@@ -74,6 +77,9 @@ fn rectangle(origin: Cell, width: Size, depth: Size) -> Set<Cell> {
 
 // Returns one corner of the floor, from a third to a half as long as it each way.
 fn corner(edit rng: Rng, width: Size, depth: Size) -> Set<Cell> {
+  proved require depth > 0
+  claim (every cell in result { cell.y > 0 }) or every cell in result { cell.y < depth - 1 }
+
   cut_width = rng.between(width.ceil_div(3), width / 2)
   cut_depth = rng.between(depth.ceil_div(3), depth / 2)
   origin = Cell { x: rng.below(2) * (width - cut_width), y: rng.below(2) * (depth - cut_depth) }
@@ -98,16 +104,46 @@ spec fn is_choice(doorway: [Cell], floor: Set<Cell>) -> Bool {
   }
 }
 
+// Says that a doorway would fit in the north or south wall, starting beside this cell.
+spec fn has_sill(
+  floor: Set<Cell>,
+  outline: Set<Cell>,
+  width: Int,
+  first: Cell,
+  outward: Heading,
+) -> Bool {
+  outward is :north | :south
+    and floor.has(first)
+    and (every cell in outline { not is_step(first, outward, cell) })
+    and every cell: Cell {
+      if cell.y == first.y and 0 <= (first.x - cell.x) * outward.dy < width { floor.has(cell) }
+    }
+}
+
 // Returns a run of cells in the outer wall that all have floor in front of them.
 fn choose_doorway(edit rng: Rng, floor: Set<Cell>, outline: Set<Cell>, width: Size) -> Set<Cell> {
   proved require width > 0, every cell in floor { outline.has(cell) }
+  proved require any cell in floor {
+    has_sill(floor, outline, width, cell, :north) or has_sill(floor, outline, width, cell, :south)
+  }
+
   claim opens_onto(result, floor)
 
   var choices = List<List<Cell>>()
   for first in floor {
+    invariant choices.size > 0 or every cell in floor {
+      _rest.has(cell)
+        or not (has_sill(floor, outline, width, cell, :north)
+          or has_sill(floor, outline, width, cell, :south))
+    }
+
     invariant every choice in choices { is_choice(choice, floor) }
 
-    for outward in grid.sides {
+    spec found = choices.size
+    for tried, outward in grid.sides {
+      invariant choices.size >= found
+      invariant if tried > 0 and has_sill(floor, outline, width, first, :north) { choices.size > 0 }
+      invariant if tried > 2 and has_sill(floor, outline, width, first, :south) { choices.size > 0 }
       invariant every choice in choices { is_choice(choice, floor) }
 
       if outline.has(first.next(outward)) { continue }
@@ -123,6 +159,8 @@ fn choose_doorway(edit rng: Rng, floor: Set<Cell>, outline: Set<Cell>, width: Si
     }
   }
 
+  // There's always a choice, so the panic below is never reached.
+  prove choices.size > 0
   Set.of(rng.choice(choices) else panic("every stage has a wall that's longer than its door"))
 }
 
