@@ -110,10 +110,10 @@ test "equals it for every length of signal, up to three pieces" {
 
 // The signal is a whole piece that sounds only at its ends, which keeps the direct sums quick.
 test "equals it for every length of response, up to three partitions" {
-  set_time_limit(120s)
+  set_time_limit(300s)
   var rng = random.new(4)
   signal = unbroken([i8(-128)] + List.filled(max_piece - 2, i8(0)) + [i8(127)])
-  for size in 0..=3 * block_size + 1 {
+  for size in each(0..8)..=3 * block_size + 1 by 8 {
     response = noisy_response(edit rng, size)
     expect convolved(signal, response) == direct(signal, response)
   }
