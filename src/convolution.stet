@@ -69,14 +69,7 @@ pub fn Source.new(signal: Signal) -> Source {
 
   var pieces = List<Piece>()
   pieces.reserve_exact(signal.bursts.size)
-  for number, burst in signal.bursts {
-    invariant every piece in pieces { piece.is_within(signal.length) }
-    invariant every time in 0..signal.length {
-      mixed(pieces, time) == sample_at(signal.bursts[..number], time)
-    }
-
-    add_pieces(burst, signal.length, edit pieces)
-  }
+  for burst in signal.bursts { add_pieces(burst, signal.length, edit pieces) }
 
   Source { length: signal.length, pieces, signal: proof_only(signal) }
 }
@@ -91,12 +84,6 @@ fn add_pieces(burst: Burst, length: Size, edit pieces: List<Piece>) {
 
   var at: Size = 0
   while at < burst.samples.size {
-    invariant at <= burst.samples.size and every piece in pieces { piece.is_within(length) }
-    invariant every time in 0..length {
-      mixed(pieces, time)
-        == mixed(old pieces, time) + (burst.samples[..at].get(time - burst.start) else 0)
-    }
-
     samples = burst.samples[at..].first_items(max_piece)
     pieces.push(Piece.new(burst.start + at, samples, length))
     at += samples.size
@@ -133,6 +120,7 @@ pub fn Filter.set(edit self, response: Response) {
   @partitions.truncate(count)
   @partitions.grow_to(count, [])
   @partitions.parallel_each((number, edit layers) => {
+    // The cores give the same result as if they took the partitions in order.
     invariant every done in 0..number {
       are_layers(@partitions[done], window(response.taps(), done))
     }
@@ -146,7 +134,6 @@ fn set_partition(response: Response, number: Int, edit layers: List<Spectrum>) {
 
   var taps = [i32(0); slots], layer = [i32(0); slots]
   response.read(number * block_size - overlap, edit taps)
-  prove taps[..] == window(response.taps(), number)
   needed = levels.count_layers(taps)
   layers.truncate(needed)
   layers.reserve_exact(needed - layers.size)
@@ -217,9 +204,7 @@ fn last_echo(source: Source, filter: Filter) -> Size {
 
   reach = sounding(filter) * block_size
   var end: Size = 0
-  for done, piece in source.pieces {
-    invariant reach == 0 or every i in 0..done { source.pieces[i].start + reach <= end }
-
+  for piece in source.pieces {
     if reach > 0 { end = max(end, piece.start + reach) }
   }
 
@@ -287,8 +272,6 @@ pub fn Convolver.convolve(
   @sums[2 * block_size..].fill(0)
   prove every i in 0..4 * block_size {
     @sums[i] == begun(source.pieces, count, filter.taps, start, 2 * start + i)
-  } by {
-    all_or_none_begun(source.pieces, count, filter.taps, start, 2 * start + i)
   }
 
   add_products(source, filter, start, edit @residues, edit @sums)
@@ -344,7 +327,6 @@ fn Piece.add_product(
 
   number = (start - @start).ceil_div(block_size)
   offset = @start + number * block_size - start
-  prove (start + block_size - @start).ceil_div(block_size) == number + 1
   @add_partition(
     length,
     filter,

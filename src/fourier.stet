@@ -36,28 +36,13 @@ pub spec fn butterfly(prime: Prime, a: Int, b: Int, c: Int, d: Int, k: Int) -> I
 pub proof fn same_terms(prime: Prime, a: Int, a2: Int, b: Int, b2: Int, c: Int, c2: Int) {
   require prime.is_used(), prime.same(a, a2), prime.same(b, b2), prime.same(c, c2)
   claim prime.same(a + b * c, a2 + b2 * c2)
-
-  same_products(prime, b, b2, c, c2)
-  primes.same_sums(prime, a, a2, b * c, b2 * c2)
 }
 
 proof fn same_values(prime: Prime, xs: [Int], from: Int, step: Int, count: Int, y: Int, z: Int) {
   require prime.is_used(), prime.same(y, z)
   claim prime.same(value_at(xs, from, step, count, y), value_at(xs, from, step, count, z))
 
-  if count > 0 {
-    same_values(prime, xs, from + step, step, count - 1, y, z)
-    spec x = xs.get(from) else 0
-    same_terms(
-      prime,
-      x,
-      x,
-      y,
-      z,
-      value_at(xs, from + step, step, count - 1, y),
-      value_at(xs, from + step, step, count - 1, z),
-    )
-  }
+  if count > 0 { same_values(prime, xs, from + step, step, count - 1, y, z) }
 }
 
 proof fn evens_and_odds(xs: [Int], from: Int, step: Int, count: Int, z: Int) {
@@ -65,11 +50,7 @@ proof fn evens_and_odds(xs: [Int], from: Int, step: Int, count: Int, z: Int) {
     == value_at(xs, from, 2 * step, count, z * z)
       + value_at(xs, from + step, 2 * step, count, z * z) * z
 
-  if count > 0 {
-    evens_and_odds(xs, from + 2 * step, step, count - 1, z)
-    prove value_at(xs, from + step, step, 2 * count - 1, z)
-      == (xs.get(from + step) else 0) + z * value_at(xs, from + 2 * step, step, 2 * (count - 1), z)
-  }
+  if count > 0 { evens_and_odds(xs, from + 2 * step, step, count - 1, z) }
 }
 
 proof fn halves(prime: Prime, xs: [Int], from: Int, step: Int, count: Int, k: Int) {
@@ -84,15 +65,6 @@ proof fn halves(prime: Prime, xs: [Int], from: Int, step: Int, count: Int, k: In
   primes.roots_multiply(prime, k, k)
   same_values(prime, xs, from, 2 * step, count, z * z, prime.root(2 * k))
   same_values(prime, xs, from + step, 2 * step, count, z * z, prime.root(2 * k))
-  same_terms(
-    prime,
-    value_at(xs, from, 2 * step, count, z * z),
-    even,
-    value_at(xs, from + step, 2 * step, count, z * z),
-    odd,
-    z,
-    z,
-  )
 }
 
 // A butterfly puts a polynomial's value together from those of every fourth coefficient.
@@ -215,10 +187,6 @@ proof fn times_convolves(prime: Prime, spectrum: [Int], a: [Int], b: [Int], n: I
     times_convolves(prime, spectrum, a, b, n, from + 1)
     prove every k in 0..size {
       whole[k] == first * spectrum[k] + prime.root(1).power(k) * rest[k]
-    } by {
-      prove prime.root(k) == prime.root(1).power(k)
-      prove value_at(b, from, 1, size - from, prime.root(k))
-        == first + prime.root(k) * value_at(b, from + 1, 1, size - (from + 1), prime.root(k))
     }
 
     twisted_sum(whole, first, spectrum, prime.root(1), rest, z, 0)
@@ -246,10 +214,7 @@ proof fn twisted_sum(sums: [Int], factor: Int, xs: [Int], w: Int, ys: [Int], z: 
       + w.power(from) * value_at(ys, from, 1, size - from, z * w)
   decreases size - from
 
-  if from < size {
-    twisted_sum(sums, factor, xs, w, ys, z, from + 1)
-    prove w.power(from + 1) == w * w.power(from)
-  }
+  if from < size { twisted_sum(sums, factor, xs, w, ys, z, from + 1) }
 }
 
 // 1 + z + z^2 and so on.
@@ -271,16 +236,8 @@ proof fn flat_inverts(prime: Prime, n: Int) {
 
   spec scale = prime.over_max_order()
   constant_value(flat(prime), scale, 0, prime.root(-n))
-  if n == 0 {
-    series_of_ones(size)
-    prove prime.root(-n) == 1
-  } else {
-    roots_cancel(prime, -n, 10)
-    same_products(prime, scale, scale, series(prime.root(-n), size), 0)
-  }
+  if n == 0 { prove prime.root(-n) == 1 } else { roots_cancel(prime, -n, 10) }
 }
-
-proof fn series_of_ones(count: Size) { claim series(1, count) == count }
 
 proof fn series_in_pairs(z: Int, count: Int) {
   claim series(z, 2 * count) == (1 + z) * series(z * z, count)
@@ -292,10 +249,7 @@ proof fn same_series(prime: Prime, y: Int, z: Int, count: Int) {
   require prime.is_used(), prime.same(y, z)
   claim prime.same(series(y, count), series(z, count))
 
-  if count > 0 {
-    same_series(prime, y, z, count - 1)
-    same_terms(prime, 1, 1, y, z, series(y, count - 1), series(z, count - 1))
-  }
+  if count > 0 { same_series(prime, y, z, count - 1) }
 }
 
 // The powers of any root but 1 add up to nothing, since squaring it leads to -1 in the end.
@@ -307,21 +261,15 @@ proof fn roots_cancel(prime: Prime, k: Int, bits: Int) {
   claim prime.same(series(prime.root(k), 1 << bits), 0)
   decreases bits
 
-  prove bits > 0
-
   spec z = prime.root(k)
   spec half = 1 << (bits - 1)
-  prove 1 << bits == 2 * half
   series_in_pairs(z, half)
   if k.floor_mod(size) == size / 2 {
     primes.half_turn_negates(prime, 0)
-    prove z == prime.root(size / 2) and prime.root(0) == 1
     primes.same_sums(prime, 1, 1, z, -1)
-    same_products(prime, 1 + z, 0, series(z * z, half), series(z * z, half))
   } else {
     roots_cancel(prime, 2 * k, bits - 1)
     primes.roots_multiply(prime, k, k)
     same_series(prime, z * z, prime.root(2 * k), half)
-    same_products(prime, 1 + z, 1 + z, series(z * z, half), 0)
   }
 }

@@ -292,13 +292,11 @@ proof fn places_agree(pass: Pass, row: Int, frame: Int, part: Int) {
   spec source = origin(pass, row, frame)
   spec from = row_of(stride(pass), source.0, input(pass, part))
   spec k = root_at(pass < 5, pass % 5 + 1, row, frame)
-  claim k == output(pass, source.0, source.2, source.1) by { cases pass }
+  claim k == output(pass, source.0, source.2, source.1)
   claim first_at(pass < 5, pass % 5, from, source.2)
-      == first_at(pass < 5, pass % 5 + 1, row, frame) + part * four_to(4 - pass % 5) by {
-    cases pass
-  }
+    == first_at(pass < 5, pass % 5 + 1, row, frame) + part * four_to(4 - pass % 5)
 
-  claim root_at(pass < 5, pass % 5, from, source.2) == (4 * k).floor_mod(frames) by { cases pass }
+  claim root_at(pass < 5, pass % 5, from, source.2) == (4 * k).floor_mod(frames)
 }
 
 proof fn origin_is_right(pass: Pass, to: [Row], row: Int, frame: Int, side: Int) {
@@ -307,9 +305,7 @@ proof fn origin_is_right(pass: Pass, to: [Row], row: Int, frame: Int, side: Int)
   spec source = origin(pass, row, frame)
   claim 0 <= source.0 < 16 and 0 <= source.1 < 4 and 0 <= source.2 < 16
   claim to[row][2 * frame + side]
-      == moved(quad_of(to, stride(pass), source.0), width(pass), source.1, 2 * source.2 + side) by {
-    cases pass
-  }
+    == moved(quad_of(to, stride(pass), source.0), width(pass), source.1, 2 * source.2 + side)
 }
 
 proof fn place_advances(
@@ -391,15 +387,6 @@ proof fn pass_gives_outcome(
     moved(quad_of(to, stride(pass), number), width(pass), i, lane),
     outcome(prime, pass, number, quad_of(from, stride(pass), number), i, lane),
   )
-
-  prove is_butterfly(
-    prime,
-    pass,
-    number,
-    quad_of(from, stride(pass), number),
-    quad_of(to, stride(pass), number),
-    width(pass),
-  )
 }
 
 proof fn place_has_value(
@@ -430,8 +417,6 @@ proof fn place_has_value(
     values[row][2 * frame + side],
     expected(prime, xs, pass < 5, pass % 5, row, frame),
   )
-  prove root == prime.root(sign(pass) * (4 * k).floor_mod(frames))
-  prove expected(prime, xs, pass < 5, pass % 5, row, frame) == value
 }
 
 proof fn pass_advances(prime: Prime, xs: [Int], side: Int, pass: Pass, from: [Row], to: [Row]) {
@@ -439,7 +424,6 @@ proof fn pass_advances(prime: Prime, xs: [Int], side: Int, pass: Pass, from: [Ro
   require is_under_way(prime, xs, side, pass < 5, pass % 5, from), is_pass(prime, pass, from, to)
   claim is_under_way(prime, xs, side, pass < 5, pass % 5 + 1, to)
 
-  prove from.size == rows and to.size == rows and 0 <= side < 2
   prove every row in 0..rows {
     every frame in 0..16 {
       prime.same(to[row][2 * frame + side], expected(prime, xs, pass < 5, pass % 5 + 1, row, frame))

@@ -94,7 +94,6 @@ pub fn Prime.power(self, base: Int, exponent: Size) -> Int {
   spec exact = base.power(exponent / 2)
   proof power_of_sum(base, exponent / 2, exponent / 2)
   prove base.power(exponent) == exact * exact * rest
-  proof same_products(self, half, exact, half, exact)
   proof same_products(self, half * half, exact * exact, rest, rest)
   (half * half * rest).floor_mod(@value)
 }
@@ -142,7 +141,6 @@ pub proof fn times_is_exact(prime: Prime, a: i16, factor: Factor, n: Int) {
 
   if prime.is_used() and prime.is_factor(factor, n) {
     arithmetic_is_exact(prime, a, 0, 0, factor)
-    same_products(prime, a, a, factor.value, n * radix)
     radix_cancels(prime, prime.times(a, factor), a * n)
   }
 }
@@ -156,7 +154,6 @@ pub proof fn roots_multiply(prime: Prime, a: Int, b: Int) {
   if a.floor_mod(max_order) + b.floor_mod(max_order) >= max_order {
     half_turn(prime)
     power_of_sum(w, max_order / 2, max_order / 2)
-    same_products(prime, w.power(max_order / 2), -1, w.power(max_order / 2), -1)
     power_of_sum(w, (a + b).floor_mod(max_order), max_order)
     same_products(prime, prime.root(a + b), prime.root(a + b), w.power(max_order), 1)
   }
@@ -168,7 +165,6 @@ pub proof fn half_turn_negates(prime: Prime, k: Int) {
 
   half_turn(prime)
   roots_multiply(prime, k, max_order / 2)
-  same_products(prime, prime.root(k), prime.root(k), prime.root(max_order / 2), -1)
 }
 
 // The build works these out, and the proof reads them.
@@ -180,6 +176,8 @@ proof fn half_turn(prime: Prime) {
   claim prime.same(prime.first_root.power(max_order / 2), -1)
 
   prove first_half_turn == first.value - 1 and second_half_turn == second.value - 1
+
+  // The claim on `power` ties each constant to the exact power.
   prove first_half_turn == first.power(first.first_root, max_order / 2)
   prove second_half_turn == second.power(second.first_root, max_order / 2)
 }
@@ -196,7 +194,7 @@ pub proof fn same_products(prime: Prime, a: Int, b: Int, c: Int, d: Int) {
 
 pub proof fn radix_cancels(prime: Prime, a: Int, b: Int) {
   require prime.is_used(), prime.same(a * radix, b * radix)
-  claim prime.same(a, b) by { cases prime == first }
+  claim prime.same(a, b)
 }
 
 proof fn low_halves_agree(prime: Prime, a: i16, b: i16) {

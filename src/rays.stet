@@ -37,8 +37,6 @@ pub fn Walls.new(room: Room) -> Walls {
     invariant tiles.size == (y - first.y) * (last.x - first.x + 1)
 
     for x in first.x..last.x + 1 {
-      invariant tiles.size == (y - first.y) * (last.x - first.x + 1) + x - first.x
-
       cell = Cell { x, y }
       tiles.push(
         if room.is_doorway(cell) { :doorway } else if room.is_open(cell) { :floor } else { :wall }

@@ -59,8 +59,6 @@ pub proof fn never_clips(source: Source, filter: Filter, direct_level: Int, slot
   spec sample = scaled(source, filter, slot, max(direct_level, true_peak(source, filter)))
   claim sample.abs() <= 32_767
   claim if exact_sum(source, filter, slot) >= 0 { sample >= 0 } else { sample <= 0 }
-
-  prove exact_sum(source, filter, slot).abs() <= true_peak(source, filter)
 }
 
 // Records the convolution in place of the last one, and returns its sketch.
@@ -163,7 +161,8 @@ fn record_part(
   frames = samples.size / bytes_per_frame
   while done < frames {
     invariant done == frames or (done < frames and convolver.is_at(source, filter, from + done))
-    invariant covers(peak, 2 * from, 2 * (from + done), source, filter)
+
+    // Until a block would clip, all that's been written has the same factor.
     invariant if peak <= full_scale {
       holds(samples, 2 * from, 2 * from, 2 * (from + done), source, filter, full_scale)
     }
@@ -205,12 +204,7 @@ fn write_block(
     holds(bytes, first, first, first + sums.size, source, filter, full_scale)
   }
 
-  spec exact = sums
   peak = playback.write(edit sums, full_scale, edit bytes)
-  prove every slot in first..first + sums.size {
-    exact_sum(source, filter, slot) == exact[slot - first]
-  }
 
-  prove every i in 0..sums.size { sample_in(bytes, i) == i16.wrap(bytes.load_le16(2 * i)) }
   peak
 }

@@ -131,12 +131,6 @@ pub fn Room.bounds(self) -> (Cell, Cell) {
   floor = @floor()
   var first = floor[0], last = floor[0]
   for cell in floor {
-    invariant every size: Size {
-      if @fits(size) { first.is_within(size, size) and last.is_within(size, size) }
-    }
-
-    invariant first.x <= last.x and first.y <= last.y
-
     first = Cell { x: min(first.x, cell.x), y: min(first.y, cell.y) }
     last = Cell { x: max(last.x, cell.x), y: max(last.y, cell.y) }
   }

@@ -133,10 +133,6 @@ pub fn Shape.read(self, first_slot: Int, edit levels: [i32]) {
 
   var done: Size = 0
   while done < levels.size {
-    invariant every i in 0..done {
-      first_slot + i >= 2 * @frames or levels[i] == @level(first_slot + i)
-    }
-
     (bin, from) =
       ((first_slot + done).floor_div(bin_slots), (first_slot + done).floor_mod(bin_slots))
     var sums = [i32(0); bin_slots]
@@ -156,7 +152,6 @@ fn Shape.add_up(self, bin: Size, edit sums: [i32; bin_slots]) {
 
   var end = Int(@ends[bin])
   while end > chunk_size {
-    invariant end <= @entries.size
     invariant every slot, sum in sums {
       sum + @chain_level(end, slot) == (old sums)[slot] + @chain_level(@ends[bin], slot)
     }

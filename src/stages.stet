@@ -60,8 +60,6 @@ fn rectangle(origin: Cell, width: Size, depth: Size) -> Set<Cell> {
 
   var cells = Set<Cell>()
   for y in 0..depth {
-    invariant every cell: Cell { cells.has(cell) == is_in_rectangle(cell, origin, width, y) }
-
     for x in 0..width {
       invariant every cell: Cell {
         cells.has(cell)
@@ -131,20 +129,11 @@ fn choose_doorway(edit rng: Rng, floor: Set<Cell>, outline: Set<Cell>, width: Si
 
   var choices = List<List<Cell>>()
   for first in floor {
-    invariant choices.size > 0 or every cell in floor {
-      _rest.has(cell)
-        or not (has_sill(floor, outline, width, cell, :north)
-          or has_sill(floor, outline, width, cell, :south))
-    }
-
     invariant every choice in choices { is_choice(choice, floor) }
 
-    spec found = choices.size
     for tried, outward in grid.sides {
-      invariant choices.size >= found
       invariant if tried > 0 and has_sill(floor, outline, width, first, :north) { choices.size > 0 }
       invariant if tried > 2 and has_sill(floor, outline, width, first, :south) { choices.size > 0 }
-      invariant every choice in choices { is_choice(choice, floor) }
 
       if outline.has(first.next(outward)) { continue }
       along = outward.turned(2)
@@ -152,8 +141,7 @@ fn choose_doorway(edit rng: Rng, floor: Set<Cell>, outline: Set<Cell>, width: Si
         List.filled_by(width, i => Cell { x: first.x + i * along.dx, y: first.y + i * along.dy })
       if sill.all(cell => floor.has(cell)) {
         choice = sill.map(cell => cell.next(outward))
-        prove is_step(first, outward, choice[0]) and is_step(choice[0], outward.opposite(), first)
-        prove every door in choice { door != first } by { cases outward }
+        prove every door in choice { door != first }
         choices.push(choice)
       }
     }

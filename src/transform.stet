@@ -89,11 +89,6 @@ fn pass_roots(prime: Prime, sign: Int, count: Size, exponent: fn(Int, Int) -> In
 
   var list = List<Roots>()
   for number in 0..count {
-    invariant list.size == number
-    invariant every done, roots in list {
-      every lane in 0..lanes { roots.are(prime, lane, sign, exponent(done, lane / 2)) }
-    }
-
     var roots = Roots { values: [[0; lanes]; 3], quotients: [[0; lanes]; 3] }
     for lane in 0..lanes {
       invariant every done in 0..lane { roots.are(prime, done, sign, exponent(number, done / 2)) }
@@ -216,15 +211,8 @@ pub simd fn Residues.add_to(self, first_row: Size, edit sums: [i32]) {
   claim every i, sum in sums { sum == (old sums)[i] + @sample(first_row * lanes + i) }
 
   for row in first_row..rows {
-    invariant every i, sum in sums {
-      sum
-        == (old sums)[i]
-          + if i < (row - first_row) * lanes { @sample(first_row * lanes + i) } else { 0 }
-    }
-
     var samples = [i32(0); lanes]
     for k in 0..lanes { samples[k] = primes.combine(@first[row][k], @second[row][k]) }
-    prove every k in 0..lanes { samples[k] == @sample(row * lanes + k) }
     for k in 0..lanes { sums[(row - first_row) * lanes + k] += samples[k] }
   }
 }
@@ -413,10 +401,6 @@ inline fn join(prime: Prime, quad: Quad, roots: Roots) -> Quad {
 
   var joined = [[i16(0); lanes]; 4]
   for k in 0..lanes {
-    invariant every done in 0..k {
-      joins(prime, roots, done, lane_of(quad, done), lane_of(joined, done))
-    }
-
     lane = join_lane(prime, [quad[0][k], quad[1][k], quad[2][k], quad[3][k]], roots, k)
     (joined[0][k], joined[1][k], joined[2][k], joined[3][k]) = (lane[0], lane[1], lane[2], lane[3])
   }
@@ -438,8 +422,6 @@ inline fn join_lane(prime: Prime, lane: [i16; 4], roots: Roots, k: Size) -> [i16
       }
     }
   } by {
-    primes.arithmetic_is_exact(prime, lane[0], 0, 0, roots.at(0, k))
-    primes.arithmetic_is_exact(prime, lane[2], 0, 0, roots.at(0, k))
     primes.times_is_exact(prime, lane[1], roots.at(0, k), prime.root(sign * 2 * power))
     primes.times_is_exact(prime, lane[3], roots.at(0, k), prime.root(sign * 2 * power))
     primes.times_is_exact(prime, i16(c + d), roots.at(1, k), prime.root(sign * power))
@@ -470,8 +452,6 @@ inline fn transposed(quad: Quad, width: Size) -> Quad {
   claim passes.is_transposed(quad, result, width) by {
     prove every i in 0..4 {
       every k in 0..lanes { moved(result, width, i, k) == quad[i][k] }
-    } by {
-      cases k
     }
   }
 

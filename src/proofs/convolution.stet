@@ -102,12 +102,7 @@ proof fn dot_is_direct(sound: [Int], taps: [i32], slot: Int, count: Int) {
   require taps.size % 2 == 0, slot >= 0, 0 <= count <= sound.size
   claim dot(sound, taps, slot, count) == direct_sum(sound[..count], ear(taps, slot % 2), slot / 2)
 
-  if count > 0 {
-    dot_is_direct(sound, taps, slot, count - 1)
-    prove sound[..count][..count - 1] == sound[..count - 1]
-    prove (taps.get(slot - 2 * (count - 1)) else 0)
-      == (ear(taps, slot % 2).get(slot / 2 - (count - 1)) else 0)
-  }
+  if count > 0 { dot_is_direct(sound, taps, slot, count - 1) }
 }
 
 // Past the overlap, nothing wraps around the end of a cyclic convolution.
@@ -119,10 +114,6 @@ proof fn cyclic_is_dot(sound: [Int], taps: [i32], slot: Int, from: Int) {
   decreases transform.frames - from
 
   if from < transform.frames { cyclic_is_dot(sound, taps, slot, from + 1) }
-  prove if from < max_piece {
-    (transform.channel(taps, slot % 2).get((slot / 2 - from).floor_mod(transform.frames)) else 0)
-      == (taps.get(slot - 2 * from) else 0)
-  }
 }
 
 proof fn one_more_layer(sound: [Int], taps: [i32], slot: Int, count: Int, used: Int, layers: Int) {
@@ -131,12 +122,7 @@ proof fn one_more_layer(sound: [Int], taps: [i32], slot: Int, count: Int, used: 
     == layered_dot(sound, taps, slot, count, used, layers)
       + dot(sound, levels.layer_of(taps, used, layers), slot, count)
 
-  if count > 0 {
-    one_more_layer(sound, taps, slot, count - 1, used, layers)
-    spec at = slot - 2 * (count - 1)
-    prove levels.shares(taps[at], used + 1, layers)
-      == levels.shares(taps[at], used, layers) + levels.layer_of(taps, used, layers)[at]
-  }
+  if count > 0 { one_more_layer(sound, taps, slot, count - 1, used, layers) }
 }
 
 proof fn no_layers(sound: [Int], taps: [i32], slot: Int, count: Int, layers: Int) {
@@ -157,11 +143,7 @@ proof fn all_layers(
   claim layered_dot(sound, window(taps, number), slot, count, layers.size, layers.size)
     == dot(sound, taps, slot + 2 * (number * block_size - overlap), count)
 
-  if count > 0 {
-    all_layers(sound, taps, number, slot, count - 1, layers)
-    spec tap = window(taps, number)[slot - 2 * (count - 1)]
-    prove levels.shares(tap, layers.size, layers.size) == tap
-  }
+  if count > 0 { all_layers(sound, taps, number, slot, count - 1, layers) }
 }
 
 proof fn silent_outside(sound: [Int], taps: [i32], slot: Int, count: Int) {
@@ -180,8 +162,6 @@ proof fn layer_is_exact(piece: Piece, length: Int, taps: [i32], slot: Int) {
   claim transform.cyclic_sum(taps, piece.spectrum.samples, slot)
     == dot(piece.sound(), taps, slot, max_piece)
   claim dot(piece.sound(), taps, slot, max_piece).abs() <= primes.max_magnitude
-
-  prove transform.channel(piece.spectrum.samples, slot % 2) == piece.sound()
 
   cyclic_is_dot(piece.sound(), taps, slot, 0)
   dot_is_direct(piece.sound(), taps, slot, max_piece)
@@ -211,7 +191,6 @@ proof fn one_more_piece(
   if count > 0 {
     one_more_piece(before, after, piece, taps, slot, count - 1)
     prove piece.sample(count - 1) == (piece.sound().get(count - 1 - piece.start) else 0)
-    prove if count > after.size or count - piece.start > max_piece { piece.sample(count - 1) == 0 }
   }
 }
 
@@ -219,9 +198,7 @@ proof fn pieces_add_up(pieces: [Piece], count: Int, length: Size, taps: [i32], s
   require 0 <= count <= pieces.size, every piece in pieces { piece.is_within(length) }
   claim echoes(pieces, count, taps, slot) == dot(mix(pieces, count, length), taps, slot, length)
 
-  if count == 0 {
-    silence_has_no_echo(mix(pieces, 0, length), taps, slot, length)
-  } else {
+  if count == 0 {} else {
     spec piece = pieces[count - 1]
     pieces_add_up(pieces, count - 1, length, taps, slot)
     one_more_piece(
@@ -233,13 +210,6 @@ proof fn pieces_add_up(pieces: [Piece], count: Int, length: Size, taps: [i32], s
       length + piece.start + max_piece,
     )
   }
-}
-
-proof fn silence_has_no_echo(sound: [Int], taps: [i32], slot: Int, count: Int) {
-  require every sample in sound { sample == 0 }
-  claim dot(sound, taps, slot, count) == 0
-
-  if count > 0 { silence_has_no_echo(sound, taps, slot, count - 1) }
 }
 
 proof fn echoes_are_exact(source: Source, filter: Filter, slot: Int) {
@@ -258,17 +228,7 @@ proof fn silent_partition(piece: Piece, filter: Filter, number: Int, i: Int) {
   claim piece.echo(filter.taps, 2 * (piece.start + number * block_size) + i) == 0
 
   if 0 <= number < filter.partitions.size {
-    all_layers(
-      piece.sound(),
-      filter.taps,
-      number,
-      2 * overlap + i,
-      max_piece,
-      filter.partitions[number],
-    )
     no_layers(piece.sound(), window(filter.taps, number), 2 * overlap + i, max_piece, 0)
-  } else {
-    silent_outside(piece.sound(), filter.taps, 2 * number * block_size + i, max_piece)
   }
 }
 

@@ -26,7 +26,6 @@ fn Game.face(edit self, cell: Cell) {
   claim grid.is_step(@visit.position.cell, @heading(), cell)
 
   for turns in 0..7 {
-    invariant @is_in_same_room(old self) and @visit.position.cell == old @visit.position.cell
     invariant every way: Heading {
       if grid.is_step(@visit.position.cell, way, cell) {
         (Int(way) - Int(@heading())).floor_mod(8) <= 7 - turns

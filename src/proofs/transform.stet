@@ -50,8 +50,6 @@ proof fn one_stage(prime: Prime, a: Int, x: Int, b: Int, y: Int, product: Int, k
   claim prime.same(a + product, x + y * prime.root(k))
   claim prime.same(a - product, x + y * prime.root(k + 512))
 
-  primes.same_products(prime, b, y, prime.root(k), prime.root(k))
-  primes.same_sums(prime, a, x, product, y * prime.root(k))
   primes.half_turn_negates(prime, k)
   fourier.same_terms(prime, x, x, y, y, prime.root(k + 512), -prime.root(k))
 }
@@ -106,14 +104,6 @@ proof fn two_stages(
   prove prime.root(2 * sign * (power + 512)) == square
   prove prime.root(sign * (power + 512)) == prime.root(k + 512)
   prove prime.root(sign * (power + 768)) == prime.root(turned + 512)
-  prove every i in 0..4 {
-    prime.same(
-      to[i],
-      fourier.butterfly(prime, from[0], from[2], from[1], from[3], sign * (power + 256 * i)),
-    )
-  } by {
-    cases i
-  }
 }
 
 // Says that a lane has been through a butterfly, at whichever roots these are.
@@ -174,7 +164,6 @@ proof fn lanes_make_butterflies(prime: Prime, first: Int, roots: Roots, from: Qu
         passes.exponent(step, number, k / 2),
       )
     } by {
-      prove 0 <= passes.exponent(step, number, k / 2) < 256
       prove roots.are(prime, k, passes.sign(step), passes.exponent(step, number, k / 2))
     }
 
@@ -214,8 +203,6 @@ proof fn joined_lanes_are_butterfly(prime: Prime, step: Pass, number: Int, from:
     )
     prove is_joined(prime, inputs, outputs, passes.sign(step), power)
     prove prime.same(outputs[j], value)
-    prove outputs[j] == to[i][k]
-    prove value == passes.outcome(prime, step, number, from, i, k) by { cases step < 5 }
   }
 }
 
@@ -309,7 +296,6 @@ proof fn product_is_exact(prime: Prime, x: Small, y: Small, a: Int, b: Int) {
   claim prime.same(prime.multiply(x, y), prime.over_max_order() * a * b)
 
   primes.arithmetic_is_exact(prime, 0, x, y, Factor { value: 0, quotient: 0 })
-  primes.same_products(prime, x, a, y, b * gain(prime, :divided))
   primes.radix_cancels(prime, prime.multiply(x, y), prime.over_max_order() * a * b)
 }
 
