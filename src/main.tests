@@ -57,3 +57,12 @@ test "a bad option exits with 2, and a sound that can't be saved with 1" with sc
     expect not run.stdout.contains("You click")
   })
 }
+
+test "--out with a slash at its end names a folder, so no file is made or replaced" with scenarios {
+  with_tool(() => {
+    scenarios.write_file("notes", "keep me")
+    run = run_command(each("--out notes/", "--out sounds/"), input: "c\n")
+    expect read_file_bytes("notes")?.size == 7 and read_file_bytes("sounds")?.size is none
+    expect run.exit_code == 1
+  })
+}
