@@ -60,3 +60,33 @@ test "two games can save to one file at the same time, and the last to finish wi
   first.save("one", 3)
   expect io.read("echo.wav") == "one".bytes and io.list_names(".") == ["echo.wav"]
 }
+
+// Makes one of each kind of thing that the path could name.
+fn furnish() {
+  io.make_folders("place/folder")
+  io.save("place/file", "old")
+  io.save("place/locked", "old")
+  file_details.chmod("place/locked", 0o444)
+  file_details.make_symlink("file", "place/link")
+  file_details.make_symlink("folder", "place/shortcut")
+  file_details.make_symlink("gone", "place/dangling")
+}
+
+// Returns why a save failed, if it did, and the files that it left.
+fn outcome(save: fn() fails io.Error) -> (Text, Map<Text, List<u8>>) {
+  furnish()
+  var failure = ""
+  save() catch e { failure = "{e}" }
+  files = copy Fs.files
+  io.remove_tree("place")
+  (failure, files)
+}
+
+test "whatever the path names and however it's spelled, a save ends just as io.save does" {
+  name = each("file", "locked", "folder", "link", "shortcut", "dangling", "new")
+  before = each("place/", "./place//", "place/folder/../", "place/file/../")
+  after = each("", "/", "//", "/.", "/./", "/..", "/a.wav", "/a.wav/", " ", "\n")
+  path = system.any_path("{before}{name}{after}")
+  var file = SoundFile.new(path)
+  expect outcome(() => file.store("new")) == outcome(() => io.save(path, "new", durable: false))
+}
