@@ -21,6 +21,9 @@ pub fn SoundFile.prepare(edit self) {
 }
 
 fn start_draft(path: Path) -> Draft? {
+  // Such a path names a folder, but its `name` would leave the slash out.
+  if path.display().ends_with("/") { return none }
+
   found = io.stat_no_follow(path) catch _ { return none }
   if found is some(stat) and stat.kind != :file { return none }
 
