@@ -66,3 +66,11 @@ test "--out with a slash at its end names a folder, so no file is made or replac
     expect run.exit_code == 1
   })
 }
+
+test "an error begins with the game's name, as a bad option's message does" with scenarios {
+  with_tool(() => {
+    expect run_command("--slow 0").stderr.starts_with("exit-by-ear: ")
+    expect run_command("--out missing/a.wav", input: "c\n").stderr
+      == "exit-by-ear: \"missing/a.wav\": no such file or folder\n"
+  })
+}
