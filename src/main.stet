@@ -4,6 +4,7 @@ import cores
 import io
 import parallel
 import printf
+import system
 import ./acoustics { Slowdown }
 import ./commands
 import ./game { Game, Outcome, Reply }
@@ -25,7 +26,7 @@ Options is cli.Cli { seed as "--seed N", out as "--out FILE", slow as "--slow N"
 
 fn main() -> u8 {
   options = cli.read<Options>(name) catch e { return cli.report(e) }
-  play(options) catch e { return io.report(1, "{name}: {e}") }
+  play(options) catch e { return io.report(1, "{system.unquoted_line(name)}: {e}") }
   0
 }
 
