@@ -45,3 +45,15 @@ test "a column has the peak of its own frames, however the sound is cut up" (see
     }
   }
 }
+
+fn last_line(sums: [i32], reference: Int) -> Text {
+  var sketch = Sketch.new(sums.size / 2, 4)
+  sketch.add(0, sums)
+  sketch.draw(reference).lines().last() else panic("a sketch has lines")
+}
+
+test "the line for the whole sound shows an echo that only the right ear hears" {
+  var sums = List.filled(2 * 220_500, i32(0))
+  (sums[0], sums[1], sums[2 * 8000 + 1]) = (1000, 1000, 1000)
+  expect last_line(sums, 1000) == "all 5s │█ █"
+}
