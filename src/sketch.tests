@@ -57,3 +57,10 @@ test "the line for the whole sound shows an echo that only the right ear hears" 
   (sums[0], sums[1], sums[2 * 8000 + 1]) = (1000, 1000, 1000)
   expect last_line(sums, 1000) == "all 5s │█ █"
 }
+
+test "that line draws the louder ear at each moment, whichever ear it is" (seed: u64) {
+  var rng = random.new(seed)
+  sums = List.filled_by(2 * rng.between(1, 200), _ => i32.wrap(rng.next()) >> rng.between(12, 31))
+  louder = List.filled_by(sums.size, slot => i32(max(sums[slot].abs(), sums[slot ^ 1].abs())))
+  expect last_line(sums, 1 << 19) == last_line(louder, 1 << 19)
+}
