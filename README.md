@@ -32,11 +32,13 @@ Play `echo.wav` in any audio player, with headphones. You can also go by the ske
            │█             █▆▃▇▁▂        ▆█            ▃▃
     right  │█    █▇█▅     ██████▅▅▂     ██▇█ ▆█▅▅  ▆  ██▁▁▅ ▇   ▅    ▄  ▃
     metres  0       2       4       6       8       10      12      14
-    all 5s │▇▆▅▅▄▄▄▃▃▇▆▅▅▄▄▄▃▃▃▇▆▅▅▅▄▄▄▃▃▇▆▅▅▄▄▄▃▃▃▂▃▂▂▁▁
+    all 5s │▇▆▅▅▄▄▄▃▃▇▆▅▅▄▄▄▄▃▃▇▆▅▅▅▄▄▄▃▃▇▆▅▅▄▄▄▄▃▃▃▃▂▂▁▁▁
 
 Each ear's echoes are drawn by distance, after the click itself at 0. Here a wall is 3.5 m ahead,
 since both ears have a spike there, and another is 1.5 m to the right. The last line is the whole
-sound, with its four clicks. To find the doorway, turn toward the quietest direction.
+sound, with its four clicks, in whichever ear is louder.
+
+To find the doorway, turn toward the quietest direction.
 
 A room is worth 100 points, less 1 for each click, 2 for each step more than you needed, and 10 for
 each bump. Getting out always earns at least 10.
@@ -94,7 +96,7 @@ The mathematics is in src/fourier.stet and src/passes.stet, and the longer lemma
 ## What's only tested
 
 - That the fast rays give the same taps as the plain ones in src/plain_acoustics.tests, and that some
-  whole games print and save just what the first version did.
+  whole games print and save just what they did before.
 - That echoes come at the right time and in the right ear, and that the doorway leaves a gap.
 - That a response stores each echo that's added to it, and is scaled no further down than it has to be.
 - That kept transforms and responses are reused in the same position, and never in another.

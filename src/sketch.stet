@@ -79,11 +79,12 @@ simd fn peaks(sums: [i32]) -> [u32; 2] {
 // `reference` is the level that counts as 0 decibels.
 pub fn Sketch.draw(self, reference: Int) -> Text {
   seconds = F64(@frames) / F64(hearing.sample_rate)
+  louder = List.filled_by(columns, column => max(@whole.peaks[0][column], @whole.peaks[1][column]))
   var text = ""
   add_chart(edit text, "left", @echoes.peaks[0], reference, echo_scale)
   add_chart(edit text, "right", @echoes.peaks[1], reference, echo_scale)
   text.add(ruler)
-  add_chart(edit text, "all {seconds.to_fixed(0)}s", @whole.peaks[0], reference, whole_scale)
+  add_chart(edit text, "all {seconds.to_fixed(0)}s", louder, reference, whole_scale)
   text
 }
 

@@ -17,7 +17,7 @@ test "an echo is drawn at its distance, in its own ear, as tall as it is loud" {
            │█
     right  │█                       ▅
     metres  0       2       4       6       8       10      12      14
-    all 5s │█
+    all 5s │█▄
 
     """
 }
