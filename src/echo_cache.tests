@@ -27,10 +27,11 @@ test "wherever the player wanders, the response is that of where they are" {
         else => position
       }
 
-      expect plain.taps(cache.response(position)) == plain.taps(traced(room, position))
+      cache.move_to(position)
+      expect plain.taps(cache.latest()) == plain.taps(traced(room, position))
     }
 
-    _ = cache.response(Position { cell: Cell { x: 1, y: 1 }, heading: :north })
+    cache.move_to(Position { cell: Cell { x: 1, y: 1 }, heading: :north })
   }
 }
 
@@ -38,6 +39,6 @@ test "with four cores, a turn or a step from a new position finds its response r
   var rng = random.new(8)
   var cache = EchoCache.new(stages.invent_room(edit rng, :cellar), 4, 4)
   position = Position { cell: Cell { x: 2, y: 2 }, heading: Heading.east }
-  _ = cache.response(position)
+  cache.move_to(position)
   expect neighbors(position)[..3].all(near => cache.find(near) is not none)
 }

@@ -57,7 +57,8 @@ pub fn Sonar.click(edit self, position: Position) -> Text {
 }
 
 fn Sonar.tune(edit self, position: Position) {
-  echoes = @echoes.response(position)
+  @echoes.move_to(position)
+  echoes = @echoes.latest()
   @filter.set(echoes)
   @tuned = Tuning { position, direct_gain: acoustics.direct_gain(echoes) }
 }
