@@ -14,6 +14,8 @@ import ./stages { Stage }
 import ./visit { Visit }
 
 pub type Game { seed: u64, stage: Stage, visit: Visit, sonar: Sonar, score: Int }
+  // The player hears the room that they're in.
+  claim @sonar.is_in(@visit.room)
 
 // After a surprise, such as a wall or a new room, the rest of the player's line no longer applies.
 pub type Outcome = as_expected | surprise | game_over
@@ -95,6 +97,13 @@ pub fn Game.obey(edit self, command: Command) -> Reply {
   // Until the game is over, the player is in a room that they haven't yet left.
   claim if not (old @visit).has_escaped() and result.outcome != :game_over {
     not @visit.has_escaped()
+  }
+
+  // A click leaves the sound of where the player stands, and doesn't move them.
+  claim if command == :click {
+    @sonar.has_clicked_at(@visit.position)
+      and @is_in_same_room(old self)
+      and @visit.position == old @visit.position
   }
 
   claim if command == :left { @has_turned(old self, -1, result) }

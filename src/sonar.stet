@@ -4,14 +4,14 @@ import ./acoustics { Slowdown }
 import ./clicks
 import ./convolution { Filter, Source }
 import ./echo_cache { EchoCache }
-import ./flight
+import ./flight { Scene }
 import ./grid { Position }
+import ./levels { Response }
 import ./recording { Settings, Wav }
 import ./room { Room }
 
 pub type Sonar {
   echoes: EchoCache,
-  slowdown: Slowdown,
   cores: Size,
   rng: Rng,
   filter: Filter = Filter.empty(),
@@ -19,20 +19,43 @@ pub type Sonar {
   source: ProofOnly<Source?> = proof_only(none),       // The latest train of clicks.
   pub readonly wav: Wav = Wav { bytes: [], size: 0 },  // The sound of the latest click.
 }
+  // A filter that's kept is the one for its position, in this room.
+  claim if @tuned is some(tuning) { tuning.is_right(@filter, @echoes.scene, @echoes.slowdown) }
 
 // The position that the filter is for.
 type Tuning { position: Position, direct_gain: Int }
 
+spec fn Tuning.is_right(self, filter: Filter, scene: Scene, slowdown: Slowdown) -> Bool {
+  any response: Response {
+    echo_cache.is_heard(response, scene, @position, slowdown)
+      and filter.taps == response.taps()
+      and @direct_gain == acoustics.direct_gain(response)
+  }
+}
+
+pub spec fn Sonar.is_in(self, room: Room) -> Bool { @echoes.is_for(room) }
+
+// Says that the sound is the latest train of clicks, convolved with this position's response.
+pub spec fn Sonar.has_clicked_at(self, position: Position) -> Bool {
+  @source is some(source)
+    and @tuned is some(used)
+    and used.position == position
+    and used.is_right(@filter, @echoes.scene, @echoes.slowdown)
+    and @wav.plays(source, @filter, used.direct_gain * clicks.loudest)
+}
+
 // The number of cores changes only how soon a sound is ready.
 pub fn Sonar.new(room: Room, slowdown: Slowdown, cores: Size, rng: Rng) -> Sonar {
   proved require room.fits(flight.max_size)
+  claim result.is_in(room)
 
-  Sonar { echoes: EchoCache.new(room, slowdown, cores), slowdown, cores, rng }
+  Sonar { echoes: EchoCache.new(room, slowdown, cores), cores, rng }
 }
 
 // Keeps its memory for the new room, but nothing that could be heard there.
 pub fn Sonar.enter(edit self, room: Room, rng: Rng) {
   proved require room.fits(flight.max_size)
+  claim @is_in(room)
 
   @echoes.enter(room)
   (@rng, @tuned) = (rng, none)
@@ -41,16 +64,14 @@ pub fn Sonar.enter(edit self, room: Room, rng: Rng) {
 // Records a click's sound, and returns its sketch.
 pub fn Sonar.click(edit self, position: Position) -> Text {
   claim any clicks.train(_) returned train { @source is some(latest) and latest.signal == train }
-  claim @source is some(source)
-    and @tuned is some(used)
-    and used.position == position
-    and @wav.plays(source, @filter, used.direct_gain * clicks.loudest)
+  claim @has_clicked_at(position)
+  claim identical(@echoes.scene, old @echoes.scene)
 
   if @tuned?.position != position { @tune(position) }
   tuning = @tuned else panic("it was just tuned")
 
   direct_level = tuning.direct_gain * clicks.loudest
-  settings = Settings { direct_level, slowdown: @slowdown, cores: @cores }
+  settings = Settings { direct_level, slowdown: @echoes.slowdown, cores: @cores }
   transformed = Source.new(clicks.train(edit @rng))
   @source = proof_only(transformed)
   @wav.record(transformed, @filter, settings)
