@@ -74,3 +74,18 @@ test "an error begins with the game's name, as a bad option's message does" with
       == "exit-by-ear: \"missing/a.wav\": no such file or folder\n"
   })
 }
+
+// The sound isn't synced, so a power cut is left out. See NOTES.md.
+test "a kill or a failing disk leaves the last sound or the new one, and never a part"
+    with scenarios {
+  set_time_limit(300s)
+  with_tool(() => {
+    scenarios.write_file("echo.wav", "the last sound")
+    scenarios.check_all_or_nothing(
+      "--seed 7 --slow 1",
+      input: "c\n",
+      except: [:power_loss],
+      second_run_lasts: false,
+    )
+  })
+}

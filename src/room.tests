@@ -1,4 +1,6 @@
+import random
 import ./drawn
+import ./stages
 
 const divided = """
   #D#####
@@ -21,4 +23,16 @@ test "floor that's shut in becomes solid" {
 test "the way out doesn't zigzag when a straight walk is as short" {
   walk = drawn.room("##DD#\n#...#\n#...#\n#...#\n#####").way_out(Cell { x: 3, y: 3 })
   expect walk.map(cell => cell.x) == [3, 3, 3, 3]
+}
+
+test "no way out has a shortcut, since no step saves more than itself" (
+  seed: u64,
+  stage: stages.Stage,
+) {
+  var rng = random.new(seed)
+  room = stages.invent_room(edit rng, stage)
+  for cell in room.floor() {
+    steps = Heading.all.map(way => cell.next(way)).filter(next => room.is_open(next))
+    expect steps.map(next => room.way_out(next).size).min() == room.way_out(cell).size - 1
+  }
 }
