@@ -4,6 +4,9 @@
 - SPEC.md says that the partitions' transforms are "computed once per position". Turning moves the
   ears, so a position here is a place and a heading. The transforms are kept for as long as the
   player stays in it, and are computed again if they leave and come back.
+- How clear should the doorway's gap be from far off? The walls beside it scatter sound back, and
+  with `--slow 1`, from 7.5 m or more, that's now and then as loud in both ears as a faint wall.
+  A narrower beam or smoother walls would deepen the gap, and change every seed's sound.
 
 ## Rules that must always hold
 1. What I hear is exactly my clicks convolved with the room's echoes: every sample, across block
@@ -21,10 +24,13 @@
 - A bump, or leaving a room, drops the rest of the line that was typed. A line with an unknown word
   does nothing at all.
 - The end of the input ends the game as `quit` does. An unfinished room scores nothing.
+- The map has one mark in each cell. The way out hides the start and the steps that it passes over.
 - A seed gives the same rooms however they're played. Each train of clicks differs a little from the
   last, but the same seed and commands give the same sound.
 - The click plays equally loudly everywhere, unless an echo would clip. Then both ears are turned
   down together.
 - The sound file is replaced in one step, so a player never sees a part of it. It isn't synced, so a
-  power cut may leave it empty or silent.
+  power cut may leave it empty or silent. A kill may leave a hidden draft, which the next save removes.
+- If the sound file is a link, the file that it leads to is replaced. A folder, a named pipe, or a
+  path that ends in a slash can't be saved to.
 - If the sound can't be saved, the game says why and exits with 1. A bad option exits with 2.

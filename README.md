@@ -38,7 +38,8 @@ Each ear's echoes are drawn by distance, after the click itself at 0. Here a wal
 since both ears have a spike there, and another is 1.5 m to the right. The last line is the whole
 sound, with its four clicks, in whichever ear is louder.
 
-To find the doorway, turn toward the quietest direction.
+To find the doorway, face a wall squarely, and look for the place where its spike goes missing. The
+quietest direction is only a hint, since a far or slanting wall is quiet too.
 
 A room is worth 100 points, less 1 for each click, 2 for each step more than you needed, and 10 for
 each bump. Getting out always earns at least 10.
@@ -75,12 +76,13 @@ that fails at run time stops the game, and doesn't give a wrong sound.
 - Every sample of the recording is that convolution's, times one factor for the whole sound, on any
   number of cores (`Wav.record`). Full volume is the click's own level or the sound's true peak,
   whichever is larger, so nothing clips (`never_clips`). The end that's left unwritten is silent.
-- Each click leaves such a recording, of its own train of clicks and the sonar's filter
-  (`Sonar.click`).
+- Each click leaves such a recording, of its own train of clicks (`Sonar.click`).
+- Its response is one that `acoustics.listen` gave for the room you're in, where you stand and the
+  way you face (`Game.obey`). So a kept response or transform is never heard anywhere else.
 
 These proofs start from the clicks' samples and the levels that a response has stored, and stop at
-the samples in memory. They don't say that the response is the right one for where you stand, or
-that the file is saved.
+the samples in memory. They don't say that `acoustics.listen` gets the echoes right, or that the
+file is saved.
 
 **The rooms**
 - Every invented room has an open doorway, and starts you on the floor outside it (`invent_room`,
@@ -98,8 +100,9 @@ The mathematics is in src/fourier.stet and src/passes.stet, and the longer lemma
 - That the fast rays give the same taps as the plain ones in src/plain_acoustics.tests, and that some
   whole games print and save just what they did before.
 - That echoes come at the right time and in the right ear, and that the doorway leaves a gap.
-- That a response stores each echo that's added to it, and is scaled no further down than it has to be.
-- That kept transforms and responses are reused in the same position, and never in another.
+- That a response stores each echo that's added to it, keeps nothing of the one whose memory it
+  reuses, and is scaled no further down than it has to be.
+- That kept transforms and responses are reused at all.
 - That a doorway has its full width and is in the outer wall, that the start is a real walk from it,
   and that the way out is a shortest one.
 - The click's own level, the WAV header, saving, the sketch, the map, reading the commands, the rest
@@ -111,3 +114,4 @@ A failure of one of these would stop the game. No test has made one fail.
 - That an invented room has space for its pillars.
 - That no echo is absurdly early, late or loud.
 - Indexes, sizes and sums that aren't proved safe, including the 32-bit totals of a block's layers.
+  Loud bursts that overlap can overflow those, but the game's clicks never overlap.
