@@ -4,6 +4,37 @@ import ./plain
 
 fn with_tool(scene: fn()) { scenarios.run(main, autostart: false, scene) }
 
+const opening = """
+  FIND THE EXIT BY EAR
+
+  Walls answer your clicks, and the doorway doesn't. Face north, east, south or
+  west, and the wall ahead makes a tall spike in both ears. Try that from other
+  places along the wall, and look for where the spike goes missing. A quiet
+  direction is only a hint, since a far or slanting wall is quiet too.
+  Each click is sketched here, and saved in echo.wav for your headphones.
+
+    c  click    click your tongue, and hear what comes back
+    l  left     turn left by 45 degrees
+    r  right    turn right by 45 degrees
+    f  forward  step forward
+    b  back     step back
+       light    give up on this room, and see it
+    ?  help     show this list
+    q  quit     end the game
+  Type one or several, as in rrc, and press Enter.
+
+  Room 1 of 5 is a small cellar with a wide doorway. It's pitch dark.
+
+  """
+
+test "the welcome says to look for a missing spike, and that quiet is only a hint" with scenarios {
+  ending = "facing north> \nYou scored 0 of 500. For the same rooms again, use --seed 84.\n"
+  with_tool(() => {
+    run = run_command("--seed 84", input: "q\n")
+    expect run.exit_code == 0 and run.stdout == opening + ending
+  })
+}
+
 test "a click saves five seconds of stereo sound, and sketches it" with scenarios {
   with_tool(() => {
     run = run_command("--seed 7", input: "c\nq\n")
