@@ -52,3 +52,45 @@ test "the same position in the next room has that room's sound" {
   expect used.click(position) == fresh.click(position)
   expect plain.file(used.wav) == plain.file(fresh.wav)
 }
+
+// Returns how many cells of floor are straight ahead, and whether the doorway comes after them.
+fn look_ahead(room: Room, position: Position) -> (Int, Bool) {
+  var cells = 0, cell = position.cell.next(position.heading)
+  while room.is_floor(cell) { (cells, cell) = (cells + 1, cell.next(position.heading)) }
+  (cells, room.is_doorway(cell))
+}
+
+// Returns the height of a chart's bar, in eighths of a line.
+fn bar_height(chart: [Str], column: Int) -> Int {
+  bars = " ▁▂▃▄▅▆▇█".char_list()
+  chart.sum(line => bars.find(line.char_list().get(column) else ' ') else panic("it isn't a bar"))
+}
+
+// Reads a sketch at the distance where the floor ends, and returns the spike that both ears have.
+fn spike(sketch: Str, cells_ahead: Int) -> Int {
+  lines = sketch.lines()
+  edge = "metres  ".size + 4 * cells_ahead + 2
+  min(
+    max(bar_height(lines[0..4], edge - 1), bar_height(lines[0..4], edge)),
+    max(bar_height(lines[4..8], edge - 1), bar_height(lines[4..8], edge)),
+  )
+}
+
+test "as the welcome says, a wall ahead makes a spike in both ears that drops at the doorway" (
+  seed: u64,
+  stage: stages.Stage,
+) {
+  set_time_limit(120s)
+  var rng = random.new(seed)
+  room = stages.invent_room(edit rng, stage)
+  positions = room.floor().flat_map(cell => grid.sides.map(heading => Position { cell, heading }))
+  facing_door = rng.choice(positions.filter(at => look_ahead(room, at).1)) else panic("no door")
+  (cells, _) = look_ahead(room, facing_door)
+  facing_wall = rng.choice(positions.filter(at => look_ahead(room, at) == (cells, false)))
+    else panic("the wall opposite the doorway can be faced from as far off")
+
+  var sonar = Sonar.new(room, 4, 1, rng)
+  wall = spike(sonar.click(facing_wall), cells)
+  expect wall > 8
+  expect spike(sonar.click(facing_door), cells) < wall
+}
