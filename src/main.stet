@@ -81,9 +81,10 @@ fn welcome(sound_path: Str) -> Text {
   """
     FIND THE EXIT BY EAR
 
-    Walls answer your clicks, and the doorway doesn't. A wall straight ahead makes
-    a tall spike in both ears. Turn and listen for the quietest way, and for the
-    place where that spike goes missing.
+    Walls answer your clicks, and the doorway doesn't. Face north, east, south or
+    west, and the wall ahead makes a tall spike in both ears. Try that from other
+    places along the wall, and look for where the spike goes missing. A quiet
+    direction is only a hint, since a far or slanting wall is quiet too.
     Each click is sketched here, and saved in {sound_path} for your headphones.
 
     {commands.help()}

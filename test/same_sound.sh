@@ -1,6 +1,7 @@
 #!/bin/sh
-# A seed and its commands give the same text and sound in every version of the game. Apart from
-# each sketch's last line, this is what the first version gave, which was written plainly.
+# A seed and its commands give the same text and sound in every version of the game. Apart from the
+# welcome and each sketch's last line, this is what the first version gave, which was written
+# plainly.
 set -eu
 
 # Prints a checksum of a game's text and its last sound. The lines lead up to walls, and back
@@ -16,9 +17,9 @@ play() {
 for room in 0 1 2 3 4; do
   for slow in 1 2 3 4; do play "$((room * 4 + slow))" "$slow" "$room"; done
 done | cksum > sum
-[ "$(cat sum)" = "3918030214 355" ]
+[ "$(cat sum)" = "2837143241 351" ]
 
 # This game ends where an echo is louder than the click, so the whole sound is turned down.
 turns='rc rc rc rc rc rc rc rc'
 printf '%s\n' ffffffffffffff $turns rr ffffffffffffff $turns | "$PROGRAM" --seed 7 --slow 1 > out
-[ "$(cat out echo.wav | cksum)" = "3866582320 895652" ]
+[ "$(cat out echo.wav | cksum)" = "2878134266 895758" ]
