@@ -22,6 +22,16 @@ pub fn draw(visit: Visit) -> Text {
 
 // A cell is two characters wide, which makes it about square.
 fn picture(visit: Visit, way_out: [Cell], cell: Cell) -> Text {
+  proved require every passed in way_out { visit.room.is_open(passed) }
+  claim result.char_count() == 2
+
+  // Only the player's arrow hides a mark, and no cell has one that it shouldn't.
+  claim if cell != visit.position.cell {
+    result.has('S') == (cell == visit.start)
+      and result.has('o') == (visit.trail.has(cell) and cell != visit.start)
+      and result.has('*') == way_out.has(cell)
+  }
+
   if not visit.room.is_open(cell) { return "██" }
   if cell == visit.position.cell { return "{arrows[Int(visit.position.heading)]} " }
   if way_out.has(cell) { return "* " }

@@ -17,8 +17,9 @@ pub type Visit {
   pub readonly clicks: Size = 0,
   pub readonly bumps: Size = 0,
 }
-  // The player is never inside a wall.
+  // The player is never inside a wall, and never has been.
   claim @room.is_open(@position.cell)
+  claim @room.is_open(@start) and every cell in @trail { @room.is_open(cell) }
 
 pub type Step = moved | bumped
 
@@ -39,6 +40,8 @@ pub fn Visit.step(edit self, way: Heading) -> Step {
   claim (result == :moved) == @room.is_open((old @position.cell).next(way))
   claim @position.cell
     == if result == :moved { (old @position.cell).next(way) } else { old @position.cell }
+  claim @start == old @start
+  claim @trail == if result == :moved { old @trail + [@position.cell] } else { old @trail }
 
   target = @position.cell.next(way)
   if not @room.is_open(target) {
