@@ -17,6 +17,9 @@
 5. The echoes tell the truth: a wall sounds as far off as it is and on the side where it is, and the
    doorway leaves a gap.
 6. A click's sound is ready almost at once, and it's the sound of where I stand now.
+7. The map shows my start, every cell that I stepped onto and the whole way out, except under my own
+   arrow, and its columns line up.
+8. Every seed gives the same rooms, sounds, sketches and scores as it did before.
 
 ## Other rules
 - A step goes to the next cell of a one-metre grid, even diagonally, and can slip past a corner. Only
@@ -24,7 +27,8 @@
 - A bump, or leaving a room, drops the rest of the line that was typed. A line with an unknown word
   does nothing at all.
 - The end of the input ends the game as `quit` does. An unfinished room scores nothing.
-- The map has one mark in each cell. The way out hides the start and the steps that it passes over.
+- Where the way out passes over it, the map shows the start as `S*`, and any other cell that was stepped
+  onto as `o*`. The start is never an `o`. The player's cell has the arrow alone, even if it's the start.
 - A seed gives the same rooms however they're played. Each train of clicks differs a little from the
   last, but the same seed and commands give the same sound.
 - The click plays equally loudly everywhere, unless an echo would clip. Then both ears are turned

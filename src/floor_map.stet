@@ -20,7 +20,7 @@ pub fn draw(visit: Visit) -> Text {
     + if visit.has_escaped() { "\n" } else { "   * the way out\n" }
 }
 
-// A cell is two characters wide, which makes it about square.
+// A cell is two characters wide, which makes it about square and leaves space for two marks.
 fn picture(visit: Visit, way_out: [Cell], cell: Cell) -> Text {
   proved require every passed in way_out { visit.room.is_open(passed) }
   claim result.char_count() == 2
@@ -34,8 +34,16 @@ fn picture(visit: Visit, way_out: [Cell], cell: Cell) -> Text {
 
   if not visit.room.is_open(cell) { return "██" }
   if cell == visit.position.cell { return "{arrows[Int(visit.position.heading)]} " }
-  if way_out.has(cell) { return "* " }
-  if cell == visit.start { return "S " }
-  if visit.trail.has(cell) { return "o " }
+
+  is_way_out = way_out.has(cell)
+  if cell == visit.start {
+    return if is_way_out { "S*" } else { "S " }
+  }
+
+  if visit.trail.has(cell) {
+    return if is_way_out { "o*" } else { "o " }
+  }
+
+  if is_way_out { return "* " }
   if visit.room.is_doorway(cell) { "  " } else { "· " }
 }
