@@ -1,12 +1,7 @@
 # Notes
 
 ## Open questions
-- SPEC.md says that the partitions' transforms are "computed once per position". Turning moves the
-  ears, so a position here is a place and a heading. The transforms are kept for as long as the
-  player stays in it, and are computed again if they leave and come back.
-- How clear should the doorway's gap be from far off? The walls beside it scatter sound back, and
-  with `--slow 1`, from 7.5 m or more, that's now and then as loud in both ears as a faint wall.
-  A narrower beam or smoother walls would deepen the gap, and change every seed's sound.
+None.
 
 ## Rules that must always hold
 1. What I hear is exactly my clicks convolved with the room's echoes: every sample, across block
@@ -22,13 +17,16 @@
 8. Every seed gives the same rooms, sounds, sketches and scores as it did before.
 
 ## Other rules
+- A position is a place and a heading. Its transforms are kept while the player stays there, and may
+  be computed again on a return.
+- The doorway's gap is clear enough, within the limit that README.md gives for `--slow 1`.
 - A step goes to the next cell of a one-metre grid, even diagonally, and can slip past a corner. Only
   a wall in that cell stops it.
 - A bump, or leaving a room, drops the rest of the line that was typed. A line with an unknown word
   does nothing at all.
 - The end of the input ends the game as `quit` does. An unfinished room scores nothing.
-- Where the way out passes over it, the map shows the start as `S*`, and any other cell that was stepped
-  onto as `o*`. The start is never an `o`. The player's cell has the arrow alone, even if it's the start.
+- Where the way out passes over them, the map shows the start as `S*`, and any other cell that was
+  stepped onto as `o*`. The start is never an `o`. The player's own cell has the arrow alone.
 - A seed gives the same rooms however they're played. Each train of clicks differs a little from the
   last, but the same seed and commands give the same sound.
 - The click plays equally loudly everywhere, unless an echo would clip. Then both ears are turned

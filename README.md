@@ -45,7 +45,8 @@ A room is worth 100 points, less 1 for each click, 2 for each step more than you
 each bump. Getting out always earns at least 10.
 
 Echoes take four times as long as in real air, so that a beginner can tell them apart. `--slow 1` is
-true to life. `--seed N` repeats a game, and `--out FILE` saves the sound elsewhere.
+true to life, but then, from 7.5 m or more, a doorway can look like a faint wall. `--seed N` repeats a
+game, and `--out FILE` saves the sound elsewhere.
 
 ## How it works
 
