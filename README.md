@@ -94,20 +94,27 @@ file is saved.
   at least 10 points, and leads to the next room or ends the game after the last (`Game.walk_out`).
   This starts from the commands, and not from the typed line.
 
+**The map**
+- Each step that you take is recorded, and doesn't move your start (`Visit.step`).
+- Each cell's picture is two characters. Except where you stand, it has `S` just if it's your start,
+  `o` just if it's another cell that you stepped onto, and `*` just if it's on the way out that it's
+  given (`floor_map.picture`). Putting the pictures together into the map is only tested.
+
 The mathematics is in src/fourier.stet and src/passes.stet, and the longer lemmas are in src/proofs/.
 
 ## What's only tested
 
 - That the fast rays give the same taps as the plain ones in src/plain_acoustics.tests, and that some
   whole games print and save just what they did before.
-- That echoes come at the right time and in the right ear, and that the doorway leaves a gap.
+- That echoes come at the right time and in the right ear, and that the doorway leaves a gap, which
+  shows in the sketch as the welcome says.
 - That a response stores each echo that's added to it, keeps nothing of the one whose memory it
   reuses, and is scaled no further down than it has to be.
 - That kept transforms and responses are reused at all.
 - That a doorway has its full width and is in the outer wall, that the start is a real walk from it,
   and that the way out is a shortest one.
-- The click's own level, the WAV header, saving, the sketch, the map, reading the commands, the rest
-  of the score, and the speed.
+- The click's own level, the WAV header, saving, the sketch, the rest of the map, reading the
+  commands, the rest of the score, and the speed.
 
 ## What's checked as it runs
 
