@@ -1,7 +1,9 @@
 # Notes
 
 ## Open questions
-None.
+- With `--play`, "however the game ends, it prints its score". That's taken to include a sound that
+  can't be saved, but not Ctrl-C. Without `--play`, a failed save prints no score, as before. Should
+  it print one there too?
 
 ## Rules that must always hold
 1. What I hear is exactly my clicks convolved with the room's echoes: every sample, across block
@@ -15,6 +17,12 @@ None.
 7. The map shows my start, every cell that I stepped onto and the whole way out, except under my own
    arrow, and its columns line up.
 8. Every seed gives the same rooms, sounds, sketches and scores as it did before.
+9. Each half of a comparison is exactly that click convolved with the echoes of where I made it, and
+   only then scaled. Neither half clips, or is turned down more than the other.
+10. Replaying, marking, comparing, `--play` and `--ears` never change my position, my score or any
+    later click's sound.
+11. Two sounds never play at once, and no player outlives the game. Without `--play`, no program is
+    ever started.
 
 ## Other rules
 - A position is a place and a heading. Its transforms are kept while the player stays there, and may
@@ -31,6 +39,14 @@ None.
   last, but the same seed and commands give the same sound.
 - The click plays equally loudly everywhere, unless an echo would clip. Then both ears are turned
   down together.
+- A comparison's charts show each click at its usual level, even if the sound is turned down.
+- A command that makes no sound, such as a refused `versus`, neither waits for the player nor stops
+  it. Nor does a sound that can't be saved stop it.
+- A line that's typed while an earlier line's sounds are taking turns is read once the last of them
+  has started.
+- A player is stopped by killing it, along with whatever it started. Each of its failures is
+  reported, and it's tried again for the next sound.
+- `--ears` still shows the map.
 - The sound file is replaced in one step, so a player never sees a part of it. It isn't synced, so a
   power cut may leave it empty or silent. A kill may leave a hidden draft, which the next save removes.
 - If the sound file is a link, the file that it leads to is replaced. A folder, a named pipe, or a
