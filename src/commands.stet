@@ -6,6 +6,7 @@ pub table Command | letter: Str | meaning: Str {
   right           | "r"         | "turn right by 45 degrees"
   forward         | "f"         | "step forward"
   back            | "b"         | "step back"
+  replay          | "p"         | "hear your last click again"
   light           | ""          | "give up on this room, and see it"
   help            | "?"         | "show this list"
   quit            | "q"         | "end the game"

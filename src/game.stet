@@ -13,6 +13,8 @@ import ./sonar { Sonar }
 import ./stages { Stage }
 import ./visit { Visit }
 
+const no_click = "You haven't clicked in this room.\n"
+
 pub type Game { seed: u64, stage: Stage, visit: Visit, sonar: Sonar, score: Int }
   // The player hears the room that they're in.
   claim @sonar.is_in(@visit.room)
@@ -51,6 +53,15 @@ pub fn Game.introduce_room(self) -> Text {
 }
 
 pub fn Game.heading(self) -> Heading { @visit.position.heading }
+
+// Says whether obeying this command now would leave a new `sound` to be heard.
+pub fn Game.would_sound(self, command: Command) -> Bool {
+  match command {
+    :click => true
+    :replay => @sonar.last is not none
+    :left | :right | :forward | :back | :light | :help | :quit => false
+  }
+}
 
 // Returns the sound of the latest click.
 pub fn Game.sound(self) -> read Wav { @sonar.wav }
@@ -119,6 +130,7 @@ pub fn Game.obey(edit self, command: Command) -> Reply {
     :right => @turn(1)
     :forward => @step(@heading())
     :back => @step(@heading().opposite())
+    :replay => @replay()
     :light => @leave_room("You switch on the light.")
     :help => say(commands.help())
     :quit => say(@farewell(), :game_over)
@@ -129,6 +141,11 @@ fn Game.click(edit self) -> Reply {
   @visit.count_click()
   sketch = @sonar.click(@visit.position)
   say("You click, facing {@heading().name}.\n{sketch}")
+}
+
+fn Game.replay(self) -> Reply {
+  last = @sonar.last else return say(no_click, :surprise)
+  say("Your last click again, facing {last.position.heading.name}.\n{last.draw()}")
 }
 
 fn Game.turn(edit self, eighths: Int) -> Reply {

@@ -23,3 +23,21 @@ test "stepping back keeps the heading, and left undoes right" {
 
   expect game.visit.position == before and game.visit.trail.size == 2
 }
+
+fn Game.obey_all(edit self, line: Str) {
+  for command in commands.parse(line) { _ = @obey(command) }
+}
+
+test "a replay has the click's own heading and sketch, wherever the player has gone" {
+  var game = Game.new(3, 4)
+  clicked = game.obey(:click).text
+  game.obey_all("rrf")
+  expect game.obey(:replay).text == clicked.replace("You click,", "Your last click again,")
+}
+
+test "there's no last click before the first in each room" {
+  var game = Game.new(3, 4)
+  game.obey_all(each("", "rf", "c light"))
+  expect not game.would_sound(:replay)
+  expect game.obey(:replay) == say("You haven't clicked in this room.\n", :surprise)
+}

@@ -6,13 +6,13 @@ import parallel
 import printf
 import system
 import ./acoustics { Slowdown }
-import ./commands
+import ./commands { Command }
 import ./game { Game, Outcome, Reply }
 import ./sound_file { SoundFile }
 
 const name = "exit-by-ear"
 
-// Replies wait for the next click or prompt, unless there are more than this many bytes of them.
+// Replies wait for the next sound or prompt, unless there are more than this many bytes of them.
 const max_waiting = 4096
 
 // Find your way out of five dark rooms by clicking your tongue.
@@ -61,8 +61,14 @@ fn obey_line(edit game: Game, line: Str, edit file: SoundFile, edit output: Text
   }
 
   for command in typed {
-    if command == :click or output.size > max_waiting { flush(edit output) }
-    reply = if command == :click { click(edit game, edit file) } else { game.obey(command) }
+    has_sound = game.would_sound(command)
+    if has_sound or output.size > max_waiting { flush(edit output) }
+    reply = if has_sound {
+      obey_and_save(edit game, command, edit file)
+    } else {
+      game.obey(command)
+    }
+
     output.add(reply.text)
     if reply.outcome != :as_expected { return reply.outcome }
   }
@@ -71,8 +77,8 @@ fn obey_line(edit game: Game, line: Str, edit file: SoundFile, edit output: Text
 }
 
 // The sound is saved first, so that it's there to be played as soon as its sketch appears.
-fn click(edit game: Game, edit file: SoundFile) -> Reply {
-  (_, reply) = parallel.both_complete(() => file.prepare(), () => game.obey(:click))
+fn obey_and_save(edit game: Game, command: Command, edit file: SoundFile) -> Reply {
+  (_, reply) = parallel.both_complete(() => file.prepare(), () => game.obey(command))
   file.save(game.sound().bytes, game.sound().size)
   reply
 }

@@ -18,6 +18,7 @@ const opening = """
     r  right    turn right by 45 degrees
     f  forward  step forward
     b  back     step back
+    p  replay   hear your last click again
        light    give up on this room, and see it
     ?  help     show this list
     q  quit     end the game
@@ -208,6 +209,18 @@ test "the map has no way out once the player has found it" with scenarios {
 
       """,
   )
+}
+
+test "a replay saves the click's sound again, even if the file has been spoiled" with scenarios {
+  with_tool(() => {
+    game = scenarios.start_command("--seed 3")
+    game.type_text("c\n")
+    expect scenarios.becomes_true(1s, () => game.stdout().contains("You click"))
+    clicked = read_file_bytes("echo.wav")
+    scenarios.write_file("echo.wav", "spoiled")
+    game.type_text("rrfpq\n")
+    expect game.wait_for_exit(1s) == 0 and read_file_bytes("echo.wav") == clicked
+  })
 }
 
 test "a bump drops the rest of the line" with scenarios {

@@ -62,7 +62,7 @@ pub proof fn never_clips(source: Source, filter: Filter, direct_level: Int, slot
 }
 
 // Records the convolution in place of the last one, and returns its sketch.
-pub fn Wav.record(edit self, source: Source, filter: Filter, settings: Settings) -> Text {
+pub fn Wav.record(edit self, source: Source, filter: Filter, settings: Settings) -> Sketch {
   claim @plays(source, filter, settings.direct_level)
 
   frames = convolution.output_length(source, filter)
@@ -88,7 +88,7 @@ pub fn Wav.record(edit self, source: Source, filter: Filter, settings: Settings)
 
     whole = record_parts(source, filter, bounds, full_scale, blank, edit @bytes[header_bytes..])
     proof peak_is_least(source, filter, 2 * frames, whole.peak)
-    if whole.peak <= full_scale { return whole.sketch.draw(settings.direct_level) }
+    if whole.peak <= full_scale { return whole.sketch }
     full_scale = whole.peak
   }
 }

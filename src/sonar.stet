@@ -9,6 +9,7 @@ import ./grid { Position }
 import ./levels { Response }
 import ./recording { Settings, Wav }
 import ./room { Room }
+import ./sketch { Sketch }
 
 pub type Sonar {
   echoes: EchoCache,
@@ -18,9 +19,15 @@ pub type Sonar {
   tuned: Tuning? = none,
   source: ProofOnly<Source?> = proof_only(none),       // The latest train of clicks.
   pub readonly wav: Wav = Wav { bytes: [], size: 0 },  // The sound of the latest click.
+  pub readonly last: Click? = none,                    // The latest click, if it was in this room.
 }
   // A filter that's kept is the one for its position, in this room.
   claim if @tuned is some(tuning) { tuning.is_right(@filter, @echoes.scene, @echoes.slowdown) }
+
+// `direct_level` is the most that the click itself adds to a sum, without its echoes.
+pub data Click { position: Position, direct_level: Int, sketch: Sketch }
+
+pub fn Click.draw(self) -> Text { @sketch.draw(@direct_level) }
 
 // The position that the filter is for.
 type Tuning { position: Position, direct_gain: Int }
@@ -58,7 +65,7 @@ pub fn Sonar.enter(edit self, room: Room, rng: Rng) {
   claim @is_in(room)
 
   @echoes.enter(room)
-  (@rng, @tuned) = (rng, none)
+  (@rng, @tuned, @last) = (rng, none, none)
 }
 
 // Records a click's sound, and returns its sketch.
@@ -74,7 +81,10 @@ pub fn Sonar.click(edit self, position: Position) -> Text {
   settings = Settings { direct_level, slowdown: @echoes.slowdown, cores: @cores }
   transformed = Source.new(clicks.train(edit @rng))
   @source = proof_only(transformed)
-  @wav.record(transformed, @filter, settings)
+  click = Click { position, direct_level, sketch: @wav.record(transformed, @filter, settings) }
+  drawing = click.draw()
+  @last = click
+  drawing
 }
 
 fn Sonar.tune(edit self, position: Position) {

@@ -4,6 +4,9 @@
 # plainly.
 set -eu
 
+# Prints a game's text and its last sound, without the commands that have joined the list since.
+transcript() { grep -v -e '^  p  replay ' out; cat echo.wav; }
+
 # Prints a checksum of a game's text and its last sound. The lines lead up to walls, and back
 # to earlier positions.
 play() {
@@ -11,7 +14,7 @@ play() {
     for _ in $(seq "$3"); do echo light; done
     printf '%s\n' c c rc lc lc fc bc rrc ffffffffffff c rc llllc fc rrrc ffffffffffff c
   } | "$PROGRAM" --seed "$1" --slow "$2" > out
-  cat out echo.wav | cksum
+  transcript | cksum
 }
 
 for room in 0 1 2 3 4; do
@@ -22,4 +25,4 @@ done | cksum > sum
 # This game ends where an echo is louder than the click, so the whole sound is turned down.
 turns='rc rc rc rc rc rc rc rc'
 printf '%s\n' ffffffffffffff $turns rr ffffffffffffff $turns | "$PROGRAM" --seed 7 --slow 1 > out
-[ "$(cat out echo.wav | cksum)" = "2878134266 895758" ]
+[ "$(transcript | cksum)" = "2878134266 895758" ]
