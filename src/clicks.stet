@@ -26,6 +26,11 @@ pub fn train(edit rng: Rng) -> Signal {
   Signal { length: train_length, bursts }
 }
 
+// Returns a train's first click alone, with no silence after it.
+pub fn first_of(whole: Signal) -> Signal {
+  Signal { length: click_length, bursts: [whole.bursts[0]] }
+}
+
 // A click is the mouth ringing for an instant, at about 3 kHz and more faintly at about 10.
 fn click_sample(seconds: F64, pitch: F64) -> Sample {
   phase = tau * pitch * seconds

@@ -7,6 +7,8 @@ pub table Command | letter: Str | meaning: Str {
   forward         | "f"         | "step forward"
   back            | "b"         | "step back"
   replay          | "p"         | "hear your last click again"
+  mark            | "m"         | "keep your last click, to compare with others"
+  versus          | "v"         | "hear the marked click, and then the last one"
   light           | ""          | "give up on this room, and see it"
   help            | "?"         | "show this list"
   quit            | "q"         | "end the game"

@@ -4,20 +4,33 @@ part proofs/game
 import random
 import ./acoustics { Slowdown }
 import ./commands { Command }
+import ./comparison { Half }
 import ./flight
 import ./floor_map
 import ./grid { Cell, Heading, Position }
 import ./recording { Wav }
 import ./room
-import ./sonar { Sonar }
+import ./sketch
+import ./sonar { Click, Sonar }
 import ./stages { Stage }
 import ./visit { Visit }
 
 const no_click = "You haven't clicked in this room.\n"
 
-pub type Game { seed: u64, stage: Stage, visit: Visit, sonar: Sonar, score: Int }
+pub type Game {
+  seed: u64,
+  stage: Stage,
+  visit: Visit,
+  sonar: Sonar,
+  score: Int,
+  marked: Mark? = none,
+  compared: Wav? = none,  // The latest sound, if it was a comparison.
+}
   // The player hears the room that they're in.
   claim @sonar.is_in(@visit.room)
+
+// A mark has its own sums, so that it can outlast its room.
+type Mark { stage: Stage, click: Click, half: Half }
 
 // After a surprise, such as a wall or a new room, the rest of the player's line no longer applies.
 pub type Outcome = as_expected | surprise | game_over
@@ -59,12 +72,15 @@ pub fn Game.would_sound(self, command: Command) -> Bool {
   match command {
     :click => true
     :replay => @sonar.last is not none
-    :left | :right | :forward | :back | :light | :help | :quit => false
+    :versus => @sonar.last is not none and @marked is not none
+    :left | :right | :forward | :back | :mark | :light | :help | :quit => false
   }
 }
 
-// Returns the sound of the latest click.
-pub fn Game.sound(self) -> read Wav { @sonar.wav }
+// Returns the sound of the latest click, replay or comparison.
+pub fn Game.sound(self) -> read Wav {
+  if @compared is some(wav) { wav } else { @sonar.wav }
+}
 
 spec fn Game.is_in_same_room(self, before: Game) -> Bool {
   identical(@visit.room, before.visit.room) and @stage == before.stage and @score == before.score
@@ -131,6 +147,8 @@ pub fn Game.obey(edit self, command: Command) -> Reply {
     :forward => @step(@heading())
     :back => @step(@heading().opposite())
     :replay => @replay()
+    :mark => @mark()
+    :versus => @versus()
     :light => @leave_room("You switch on the light.")
     :help => say(commands.help())
     :quit => say(@farewell(), :game_over)
@@ -139,13 +157,30 @@ pub fn Game.obey(edit self, command: Command) -> Reply {
 
 fn Game.click(edit self) -> Reply {
   @visit.count_click()
-  sketch = @sonar.click(@visit.position)
-  say("You click, facing {@heading().name}.\n{sketch}")
+  @compared = none
+  drawing = @sonar.click(@visit.position)
+  say("You click, facing {@heading().name}.\n{drawing}")
 }
 
-fn Game.replay(self) -> Reply {
+fn Game.replay(edit self) -> Reply {
   last = @sonar.last else return say(no_click, :surprise)
+  @compared = none
   say("Your last click again, facing {last.position.heading.name}.\n{last.draw()}")
+}
+
+fn Game.mark(edit self) -> Reply {
+  last = @sonar.last else return say(no_click, :surprise)
+  @marked = Mark { stage: @stage, click: last, half: @sonar.last_half() }
+  say("You mark your last click, facing {last.position.heading.name}.\n")
+}
+
+fn Game.versus(edit self) -> Reply {
+  last = @sonar.last else return say(no_click, :surprise)
+  mark = @marked else return say("You haven't marked a click.\n", :surprise)
+  @compared = comparison.record(mark.half, @sonar.last_half())
+  first = "The mark (room {Int(mark.stage) + 1}, facing {mark.click.position.heading.name})"
+  charts = mark.click.draw_echoes("mark") + last.draw_echoes("last") + sketch.ruler
+  say("{first}, then your last click (facing {last.position.heading.name}).\n{charts}")
 }
 
 fn Game.turn(edit self, eighths: Int) -> Reply {

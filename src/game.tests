@@ -1,3 +1,5 @@
+import ./plain
+
 test "every room of any game can be left by turning and stepping, for full marks" (seed: u64) {
   var game = Game.new(seed, 4)
   for _ in 0..4 { expect game.walk_out().outcome == :surprise }
@@ -37,7 +39,23 @@ test "a replay has the click's own heading and sketch, wherever the player has g
 
 test "there's no last click before the first in each room" {
   var game = Game.new(3, 4)
-  game.obey_all(each("", "rf", "c light"))
-  expect not game.would_sound(:replay)
-  expect game.obey(:replay) == say("You haven't clicked in this room.\n", :surprise)
+  game.obey_all(each("", "rf", "c light", "cm light"))
+  command = each(Command.replay, :mark, :versus)
+  expect not game.would_sound(command)
+  expect game.obey(command) == say("You haven't clicked in this room.\n", :surprise)
+}
+
+test "a comparison needs a mark" {
+  var game = Game.new(3, 4)
+  game.obey_all("c")
+  expect not game.would_sound(:versus)
+  expect game.obey(:versus) == say("You haven't marked a click.\n", :surprise)
+}
+
+test "a replay or a click after a comparison has the click's sound" {
+  var game = Game.new(3, 4), idle = Game.new(3, 4)
+  (busy_line, idle_line) = each(("cmrcvp", "crc"), ("cmrcvc", "crcc"))
+  game.obey_all(busy_line)
+  idle.obey_all(idle_line)
+  expect plain.file(game.sound()) == plain.file(idle.sound())
 }

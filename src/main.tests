@@ -19,6 +19,8 @@ const opening = """
     f  forward  step forward
     b  back     step back
     p  replay   hear your last click again
+    m  mark     keep your last click, to compare with others
+    v  versus   hear the marked click, and then the last one
        light    give up on this room, and see it
     ?  help     show this list
     q  quit     end the game
@@ -220,6 +222,23 @@ test "a replay saves the click's sound again, even if the file has been spoiled"
     scenarios.write_file("echo.wav", "spoiled")
     game.type_text("rrfpq\n")
     expect game.wait_for_exit(1s) == 0 and read_file_bytes("echo.wav") == clicked
+  })
+}
+
+test "only a click or a comparison that's allowed saves anything" with scenarios {
+  with_tool(() => {
+    _ = run_command("--seed 3", input: "p\nm\nv\n")
+    expect read_file_bytes("echo.wav") is none
+
+    game = scenarios.start_command("--seed 3")
+    game.type_text("c\n")
+    expect scenarios.becomes_true(1s, () => game.stdout().contains("You click"))
+    scenarios.write_file("echo.wav", "kept")
+    game.type_text("v\nm light\np\nv\nq\n")
+    expect game.wait_for_exit(1s) == 0 and scenarios.read_file("echo.wav") == "kept"
+
+    _ = run_command("--seed 3", input: "cmv\n")
+    expect read_file_bytes("echo.wav")?.size == 44 + 4 * 2 * 88_375
   })
 }
 

@@ -6,7 +6,7 @@ const columns_per_metre = 4
 const columns = 16 * columns_per_metre
 const bars: List<Char> = [' ', '▁', '▂', '▃', '▄', '▅', '▆', '▇', '█']
 const margin = 7
-const ruler = draw_ruler()
+pub const ruler = draw_ruler()
 
 // A chart's height in lines, and the loudness at its top and bottom, in decibels against the click.
 data Scale { rows: Size, top: F64, bottom: F64 }
@@ -57,6 +57,10 @@ fn Meter.merge(edit self, other: Meter) {
   }
 }
 
+fn Meter.louder_ear(self) -> List<u32> {
+  List.filled_by(columns, column => max(@peaks[0][column], @peaks[1][column]))
+}
+
 fn Meter.edge(self, column: Size) -> Int { whole_number(F64(column) * @step) }
 
 fn whole_number(x: F64) -> Int {
@@ -79,12 +83,18 @@ simd fn peaks(sums: [i32]) -> [u32; 2] {
 // `reference` is the level that counts as 0 decibels.
 pub fn Sketch.draw(self, reference: Int) -> Text {
   seconds = F64(@frames) / F64(hearing.sample_rate)
-  louder = List.filled_by(columns, column => max(@whole.peaks[0][column], @whole.peaks[1][column]))
   var text = ""
   add_chart(edit text, "left", @echoes.peaks[0], reference, echo_scale)
   add_chart(edit text, "right", @echoes.peaks[1], reference, echo_scale)
   text.add(ruler)
-  add_chart(edit text, "all {seconds.to_fixed(0)}s", louder, reference, whole_scale)
+  add_chart(edit text, "all {seconds.to_fixed(0)}s", @whole.louder_ear(), reference, whole_scale)
+  text
+}
+
+// Draws both ears' echoes as one chart, which the `ruler` fits.
+pub fn Sketch.draw_echoes(self, label: Str, reference: Int) -> Text {
+  var text = ""
+  add_chart(edit text, label, @echoes.louder_ear(), reference, echo_scale)
   text
 }
 

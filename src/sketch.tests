@@ -64,3 +64,18 @@ test "that line draws the louder ear at each moment, whichever ear it is" (seed:
   louder = List.filled_by(sums.size, slot => i32(max(sums[slot].abs(), sums[slot ^ 1].abs())))
   expect last_line(sums, 1 << 19) == last_line(louder, 1 << 19)
 }
+
+test "one chart for both ears has the taller of their columns" {
+  var sums = List.filled(2 * 220_500, i32(0)), sketch = Sketch.new(220_500, 4)
+  (sums[0], sums[1]) = (1000, 1000)
+  (sums[2 * 2100], sums[2 * 2100 + 1]) = (-100, 30)
+  (sums[2 * 6200], sums[2 * 6200 + 1]) = (20, 30)
+  sketch.add(0, sums)
+  expect sketch.draw_echoes("mark", 1000) == """
+           │█
+           │█       ▁
+           │█       █
+    mark   │█       █               ▅
+
+    """
+}

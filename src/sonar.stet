@@ -2,6 +2,7 @@
 import random { Rng }
 import ./acoustics { Slowdown }
 import ./clicks
+import ./comparison { Half }
 import ./convolution { Filter, Source }
 import ./echo_cache { EchoCache }
 import ./flight { Scene }
@@ -24,10 +25,13 @@ pub type Sonar {
   // A filter that's kept is the one for its position, in this room.
   claim if @tuned is some(tuning) { tuning.is_right(@filter, @echoes.scene, @echoes.slowdown) }
 
-// `direct_level` is the most that the click itself adds to a sum, without its echoes.
-pub data Click { position: Position, direct_level: Int, sketch: Sketch }
+// `first` is the first click of its train, and `direct_level` is the most that this adds to a sum,
+// without its echoes.
+pub data Click { position: Position, first: Source, direct_level: Int, sketch: Sketch }
 
 pub fn Click.draw(self) -> Text { @sketch.draw(@direct_level) }
+
+pub fn Click.draw_echoes(self, label: Str) -> Text { @sketch.draw_echoes(label, @direct_level) }
 
 // The position that the filter is for.
 type Tuning { position: Position, direct_gain: Int }
@@ -79,12 +83,21 @@ pub fn Sonar.click(edit self, position: Position) -> Text {
 
   direct_level = tuning.direct_gain * clicks.loudest
   settings = Settings { direct_level, slowdown: @echoes.slowdown, cores: @cores }
-  transformed = Source.new(clicks.train(edit @rng))
+  signal = clicks.train(edit @rng)
+  (transformed, first) = (Source.new(signal), Source.new(clicks.first_of(signal)))
   @source = proof_only(transformed)
-  click = Click { position, direct_level, sketch: @wav.record(transformed, @filter, settings) }
+  sketch = @wav.record(transformed, @filter, settings)
+  click = Click { position, first, direct_level, sketch }
   drawing = click.draw()
   @last = click
   drawing
+}
+
+// Returns the last click's half of a comparison. Only a click changes the filter, so it still has
+// the echoes of where that was made.
+pub fn Sonar.last_half(self) -> Half {
+  last = @last else panic("there has been a click in this room")
+  Half.new(last.first, @filter, last.direct_level)
 }
 
 fn Sonar.tune(edit self, position: Position) {

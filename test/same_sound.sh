@@ -5,7 +5,7 @@
 set -eu
 
 # Prints a game's text and its last sound, without the commands that have joined the list since.
-transcript() { grep -v -e '^  p  replay ' out; cat echo.wav; }
+transcript() { grep -v -e '^  p  replay ' -e '^  m  mark ' -e '^  v  versus ' out; cat echo.wav; }
 
 # Prints a checksum of a game's text and its last sound. The lines lead up to walls, and back
 # to earlier positions.
