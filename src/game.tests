@@ -1,4 +1,6 @@
+import ./clicks
 import ./plain
+import ./plain_acoustics
 
 test "every room of any game can be left by turning and stepping, for full marks" (seed: u64) {
   var game = Game.new(seed, 4)
@@ -58,4 +60,67 @@ test "a replay or a click after a comparison has the click's sound" {
   game.obey_all(busy_line)
   idle.obey_all(idle_line)
   expect plain.file(game.sound()) == plain.file(idle.sound())
+}
+
+// Returns the first click of a room's train number `count`, as it's heard where the player stands.
+fn Game.plain_side(self, count: Int, slowdown: Slowdown) -> plain.Side {
+  var tongue = start_visit(@seed, @stage).1
+  for _ in 1..count { _ = clicks.train(edit tongue) }
+  click = copy plain.samples(clicks.train(edit tongue))[..176]
+  echoes = plain_acoustics.echoes(@visit.room, @visit.position, slowdown)
+  plain.Side {
+    left: plain.convolve(click, echoes.left),
+    right: plain.convolve(click, echoes.right),
+    usual: echoes.direct_gain * 127,
+  }
+}
+
+fn would_clip(side: plain.Side) -> Bool {
+  (side.left + side.right).any(sum => sum.abs() > side.usual)
+}
+
+test "each half is that click with the echoes of where it was made, even in an earlier room" {
+  set_time_limit(120s)
+  var game = Game.new(3, 4)
+  game.obey_all("cmrc")
+  mark = game.plain_side(2, 4)
+  game.obey_all("rfm light ccc")
+  last = game.plain_side(3, 4)
+  game.obey_all("lbv")
+  expect mark.left.size == 88_375 and not would_clip(mark) and not would_clip(last)
+  expect plain.file(game.sound()) == plain.versus([mark, last])
+}
+
+test "an echo that would clip turns down the whole comparison, whichever half it's in" {
+  set_time_limit(120s)
+  var game = Game.new(73, 1)
+  game.obey_all("cm")
+  quiet = game.plain_side(1, 1)
+  game.obey_all("rrfllcv")
+  loud = game.plain_side(2, 1)
+  expect would_clip(loud) and not would_clip(quiet)
+  expect plain.file(game.sound()) == plain.versus([quiet, loud])
+
+  game.obey_all("mrrbllcv")
+  expect plain.file(game.sound()) == plain.versus([loud, game.plain_side(3, 1)])
+}
+
+test "replaying, marking and comparing change nothing about the rest of any game" (seed: u64) {
+  set_time_limit(120s)
+  var rng = random.new(seed), busy = Game.new(seed, 1), idle = Game.new(seed, 1)
+  moves = [Command.click, :click, :left, :right, :forward, :back, :light]
+  for _ in 0..5 {
+    for _ in 0..rng.below(3) {
+      extra = [Command.replay, :mark, :versus][rng.below(3)]
+      has_sound = busy.would_sound(extra)
+      expect has_sound == (busy.obey(extra).outcome == :as_expected and extra != :mark)
+    }
+
+    move = moves[rng.below(moves.size)]
+    expect busy.obey(move) == idle.obey(move)
+    expect busy.visit.position == idle.visit.position and busy.score == idle.score
+    if move == :click { expect busy.sound() == idle.sound() }
+  }
+
+  expect busy.walk_out() == idle.walk_out()
 }

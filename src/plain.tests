@@ -78,3 +78,28 @@ pub fn fast_sums(source: Source, filter: Filter, from: Size, to: Size) -> List<i
 
   sums
 }
+
+// One side of a comparison: each ear's sums, and the sum that usually plays at full volume.
+pub data Side { left: List<Int>, right: List<Int>, usual: Int }
+
+// Returns the file that has these sides in turn. All are turned down by the same fraction, which is
+// lowered for each sum that would clip.
+pub fn versus(sides: [Side]) -> List<u8> {
+  var kept: i128 = 1, out_of: i128 = 1
+  for side in sides {
+    for sum in side.left + side.right {
+      if sum.abs() * kept > side.usual * out_of { (kept, out_of) = (side.usual, sum.abs()) }
+    }
+  }
+
+  var bytes = playback.header(sides.sum(side => side.left.size), 44_100)
+  for side in sides {
+    for i in 0..side.left.size {
+      for sum in [side.left[i], side.right[i]] {
+        bytes.put_le16(u16.wrap(i16(sum * kept * 32_767 / (side.usual * out_of))))
+      }
+    }
+  }
+
+  bytes
+}
