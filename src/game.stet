@@ -35,9 +35,14 @@ type Mark { stage: Stage, click: Click, half: Half }
 // After a surprise, such as a wall or a new room, the rest of the player's line no longer applies.
 pub type Outcome = as_expected | surprise | game_over
 
-pub data Reply { text: Text, outcome: Outcome }
+// The drawing is a sketch or some charts, which may be shown after the text.
+pub data Reply { text: Text, outcome: Outcome, drawing: Text = "" }
 
 fn say(take text: Text, outcome: Outcome = :as_expected) -> Reply { Reply { text, outcome } }
+
+fn show(take text: Text, take drawing: Text) -> Reply {
+  Reply { text, outcome: :as_expected, drawing }
+}
 
 pub fn Game.new(seed: u64, slowdown: Slowdown, cores: Size = 1) -> Game {
   claim not result.visit.has_escaped()
@@ -159,13 +164,13 @@ fn Game.click(edit self) -> Reply {
   @visit.count_click()
   @compared = none
   drawing = @sonar.click(@visit.position)
-  say("You click, facing {@heading().name}.\n{drawing}")
+  show("You click, facing {@heading().name}.\n", drawing)
 }
 
 fn Game.replay(edit self) -> Reply {
   last = @sonar.last else return say(no_click, :surprise)
   @compared = none
-  say("Your last click again, facing {last.position.heading.name}.\n{last.draw()}")
+  show("Your last click again, facing {last.position.heading.name}.\n", last.draw())
 }
 
 fn Game.mark(edit self) -> Reply {
@@ -180,7 +185,7 @@ fn Game.versus(edit self) -> Reply {
   @compared = comparison.record(mark.half, @sonar.last_half())
   first = "The mark (room {Int(mark.stage) + 1}, facing {mark.click.position.heading.name})"
   charts = mark.click.draw_echoes("mark") + last.draw_echoes("last") + sketch.ruler
-  say("{first}, then your last click (facing {last.position.heading.name}).\n{charts}")
+  show("{first}, then your last click (facing {last.position.heading.name}).\n", charts)
 }
 
 fn Game.turn(edit self, eighths: Int) -> Reply {

@@ -34,9 +34,9 @@ fn Game.obey_all(edit self, line: Str) {
 
 test "a replay has the click's own heading and sketch, wherever the player has gone" {
   var game = Game.new(3, 4)
-  clicked = game.obey(:click).text
+  clicked = game.obey(:click)
   game.obey_all("rrf")
-  expect game.obey(:replay).text == clicked.replace("You click,", "Your last click again,")
+  expect game.obey(:replay) == show("Your last click again, facing east.\n", clicked.drawing)
 }
 
 test "there's no last click before the first in each room" {

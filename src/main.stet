@@ -20,9 +20,12 @@ data Options {
   seed: u64?,          // play the rooms of an earlier game
   out: cli.File?,      // save each click's sound here, and not in echo.wav
   slow: Slowdown = 4,  // stretch the echoes in time, where 1 is true to life
+  ears: Bool,          // leave out every sketch and chart, to test your ears alone
 }
 
-Options is cli.Cli { seed as "--seed N", out as "--out FILE", slow as "--slow N" }
+Options is cli.Cli {
+  seed as "--seed N", out as "--out FILE", slow as "--slow N", ears as "--ears"
+}
 
 fn main() -> u8 {
   options = cli.read<Options>(name) catch e { return cli.report(e) }
@@ -30,46 +33,62 @@ fn main() -> u8 {
   0
 }
 
+// A game, and the places that its replies go.
+type Session {
+  game: Game,
+  file: SoundFile,
+  shows_drawings: Bool,
+  output: Text,  // What's waiting to be printed.
+}
+
 fn play(options: Options) {
   sound_path: Path = if options.out is some(out) { out.path() } else { "echo.wav" }
-  var file = SoundFile.new(sound_path)
-  var game = Game.new(options.seed else u64(Random.below(1_000_000)), options.slow, cores.count())
-  var output = welcome(options.out?.text() else "echo.wav") + game.introduce_room()
+  game = Game.new(options.seed else u64(Random.below(1_000_000)), options.slow, cores.count())
+  output = welcome(options.out?.text() else "echo.wav", options.ears) + game.introduce_room()
+  var session = Session {
+    game,
+    file: SoundFile.new(sound_path),
+    shows_drawings: not options.ears,
+    output,
+  }
 
+  session.obey_input()
+}
+
+fn Session.obey_input(edit self) {
   is_typed = Terminal.is_terminal(:input)
   var input = io.stdin()
   loop {
-    output.add("facing {game.heading().name}> ")
-    flush(edit output)
+    @output.add("facing {@game.heading().name}> ")
+    @flush()
     line = input.read_line() else break
-    if not is_typed { output.push('\n') }
-    if obey_line(edit game, line.utf8_lossy(), edit file, edit output) == :game_over {
-      return flush(edit output)
-    }
+    if not is_typed { @output.push('\n') }
+    if @obey_line(line.utf8_lossy()) == :game_over { return @flush() }
   }
 
-  io.write_stdout("\n{game.obey(:quit).text}")
+  io.write_stdout("\n{@game.obey(:quit).text}")
 }
 
-fn flush(edit output: Text) { io.write_stdout(replace(edit output, "")) }
+fn Session.flush(edit self) { io.write_stdout(replace(edit @output, "")) }
 
-fn obey_line(edit game: Game, line: Str, edit file: SoundFile, edit output: Text) -> Outcome {
+fn Session.obey_line(edit self, line: Str) -> Outcome {
   typed = commands.parse(line) catch unknown {
     word = printf.replace_control_chars(unknown.word)
-    output.add("I don't know \"{word}\", so you stay still. Type ? for the commands.\n")
+    @output.add("I don't know \"{word}\", so you stay still. Type ? for the commands.\n")
     return :surprise
   }
 
   for command in typed {
-    has_sound = game.would_sound(command)
-    if has_sound or output.size > max_waiting { flush(edit output) }
+    has_sound = @game.would_sound(command)
+    if has_sound or @output.size > max_waiting { @flush() }
     reply = if has_sound {
-      obey_and_save(edit game, command, edit file)
+      obey_and_save(edit @game, command, edit @file)
     } else {
-      game.obey(command)
+      @game.obey(command)
     }
 
-    output.add(reply.text)
+    @output.add(reply.text)
+    if @shows_drawings { @output.add(reply.drawing) }
     if reply.outcome != :as_expected { return reply.outcome }
   }
 
@@ -83,7 +102,8 @@ fn obey_and_save(edit game: Game, command: Command, edit file: SoundFile) -> Rep
   reply
 }
 
-fn welcome(sound_path: Str) -> Text {
+fn welcome(sound_path: Str, is_by_ear: Bool) -> Text {
+  fate = if is_by_ear { "saved" } else { "sketched here, and saved" }
   """
     FIND THE EXIT BY EAR
 
@@ -91,7 +111,7 @@ fn welcome(sound_path: Str) -> Text {
     west, and the wall ahead makes a tall spike in both ears. Try that from other
     places along the wall, and look for where the spike goes missing. A quiet
     direction is only a hint, since a far or slanting wall is quiet too.
-    Each click is sketched here, and saved in {sound_path} for your headphones.
+    Each click is {fate} in {sound_path} for your headphones.
 
     {commands.help()}
 

@@ -61,9 +61,15 @@ test "the file holds the sound of the latest click" with scenarios {
 
 // `expected` is all that follows the opening, without the space after each prompt.
 fn expect_game(input: Str, expected: Str, options: Str = "--seed 3") {
+  start = if options.contains("--ears") {
+    opening.replace("is sketched here, and saved", "is saved")
+  } else {
+    copy opening
+  }
+
   with_tool(() => {
     run = run_command(options, input: input)
-    expect run.exit_code == 0 and run.stdout == opening + expected.replace(">\n", "> \n")
+    expect run.exit_code == 0 and run.stdout == start + expected.replace(">\n", "> \n")
   })
 }
 
@@ -572,6 +578,48 @@ test "only a click or a comparison that's allowed saves anything" with scenarios
 
     _ = run_command("--seed 3", input: "cmv\n")
     expect read_file_bytes("echo.wav")?.size == 44 + 4 * 2 * 88_375
+  })
+}
+
+test "--ears leaves out every sketch and chart, but not the map" with scenarios {
+  expect_game(
+    "cmllcvp\nlight\n",
+    """
+      facing east>
+      You click, facing east.
+      You mark your last click, facing east.
+      You click, facing north.
+      The mark (room 1, facing east), then your last click (facing north).
+      Your last click again, facing north.
+      facing north>
+      You switch on the light.
+        ████████*     ████
+        ██· · · * · · · ██
+        ██· · · * · · · ██
+        ██· · · * · · · ██
+        ██· · · * · · · ██
+        ██· · · ↑ · · · ██
+        ██· · · · · · · ██
+        ██████████████████
+        S start   o your steps   ↑ you   * the way out
+      2 clicks, 0 bumps and 0 steps where 5 would do: 0 points.
+
+      Room 2 of 5 is a bare hall. It's pitch dark.
+      facing south>
+      You scored 0 of 500. For the same rooms again, use --seed 3.
+
+      """,
+    options: "--seed 3 --ears",
+  )
+}
+
+test "--ears changes neither the sound nor the score" with scenarios {
+  input = each("cmllc\n", "cmllcv\n", "cmllcvp\n") + "fffff\n"
+  with_tool(() => {
+    expect run_command("--seed 3", input: input).stdout.contains("You scored 98 ")
+    expect run_command("--seed 3 --ears --out ears.wav", input: input).stdout
+      .contains("You scored 98 ")
+    expect read_file_bytes("ears.wav") is some(sound) and read_file_bytes("echo.wav") == sound
   })
 }
 
