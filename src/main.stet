@@ -9,6 +9,7 @@ import ./acoustics { Slowdown }
 import ./commands { Command }
 import ./game { Game, Outcome, Reply }
 import ./sound_file { SoundFile }
+import ./speaker { Speaker }
 
 const name = "exit-by-ear"
 
@@ -20,11 +21,16 @@ data Options {
   seed: u64?,          // play the rooms of an earlier game
   out: cli.File?,      // save each click's sound here, and not in echo.wav
   slow: Slowdown = 4,  // stretch the echoes in time, where 1 is true to life
+  play: cli.Setting?,  // play each sound aloud with this program, such as aplay
   ears: Bool,          // leave out every sketch and chart, to test your ears alone
 }
 
 Options is cli.Cli {
-  seed as "--seed N", out as "--out FILE", slow as "--slow N", ears as "--ears"
+  seed as "--seed N",
+  out as "--out FILE",
+  slow as "--slow N",
+  play as "--play PROGRAM",
+  ears as "--ears"
 }
 
 fn main() -> u8 {
@@ -37,6 +43,7 @@ fn main() -> u8 {
 type Session {
   game: Game,
   file: SoundFile,
+  speaker: Speaker,
   shows_drawings: Bool,
   output: Text,  // What's waiting to be printed.
 }
@@ -48,11 +55,13 @@ fn play(options: Options) {
   var session = Session {
     game,
     file: SoundFile.new(sound_path),
+    speaker: Speaker.new(name, options.play?.setting(), sound_path),
     shows_drawings: not options.ears,
     output,
   }
 
   session.obey_input()
+  session.speaker.finish()
 }
 
 fn Session.obey_input(edit self) {
@@ -78,15 +87,15 @@ fn Session.obey_line(edit self, line: Str) -> Outcome {
     return :surprise
   }
 
+  var has_sounded = false
   for command in typed {
     has_sound = @game.would_sound(command)
     if has_sound or @output.size > max_waiting { @flush() }
-    reply = if has_sound {
-      obey_and_save(edit @game, command, edit @file)
-    } else {
-      @game.obey(command)
-    }
 
+    // One line's sounds take turns, but its first cuts off any from an earlier line.
+    if has_sound and has_sounded { @speaker.finish() }
+    reply = if has_sound { @obey_aloud(command) } else { @game.obey(command) }
+    has_sounded = has_sounded or has_sound
     @output.add(reply.text)
     if @shows_drawings { @output.add(reply.drawing) }
     if reply.outcome != :as_expected { return reply.outcome }
@@ -96,9 +105,10 @@ fn Session.obey_line(edit self, line: Str) -> Outcome {
 }
 
 // The sound is saved first, so that it's there to be played as soon as its sketch appears.
-fn obey_and_save(edit game: Game, command: Command, edit file: SoundFile) -> Reply {
-  (_, reply) = parallel.both_complete(() => file.prepare(), () => game.obey(command))
-  file.save(game.sound().bytes, game.sound().size)
+fn Session.obey_aloud(edit self, command: Command) -> Reply {
+  (_, reply) = parallel.both_complete(() => @file.prepare(), () => @game.obey(command))
+  @file.save(@game.sound().bytes, @game.sound().size)
+  @speaker.play()
   reply
 }
 

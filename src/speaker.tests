@@ -1,0 +1,113 @@
+// These tests run the real main with --play, and a player that follows a script in simulated time.
+import exec { Script }
+import server/scenarios { HostProcess, read_file_bytes, run_command, start_command }
+import ./main
+
+fn with_tool(scene: fn()) { scenarios.run(main.main, autostart: false, scene) }
+
+const five_seconds = Script { steps: [:stdout("noise"), :stderr("noise"), :sleep(5s)] }
+const endless = Script { steps: [:sleep(1h)], ignores_signals: true }
+
+// Types the text, and returns all that's been printed after a time.
+fn answer(game: HostProcess, text: Str, time: Duration = 100ms) -> Text {
+  game.type_text(text)
+  _ = tasks.sleep(time)
+  game.stdout()
+}
+
+test "each sound is played from the file, and the game prints and saves what it always does"
+    with scenarios {
+  input = "cmllcv\nf\np\nq\n"
+  with_tool(() => {
+    Exec.register("aplay", five_seconds)
+    silent = run_command("--seed 3 --out silent.wav", input: input)
+    expect Exec.calls == []
+
+    run = run_command("--seed 3 --play aplay", input: input)
+    expect run.exit_code == 0 and run.stderr == ""
+    expect run.stdout == silent.stdout.replace("silent.wav", "echo.wav")
+    expect read_file_bytes("echo.wav") == read_file_bytes("silent.wav")
+    expect Exec.calls.size == 4 and Exec.calls.all(words => words == ["aplay", "echo.wav"])
+  })
+}
+
+test "a file whose name begins with a dash isn't passed as an option" with scenarios {
+  with_tool(() => {
+    Exec.register("aplay", five_seconds)
+    _ = run_command("--play aplay '--out=-a b.wav'", input: "c\n")
+    expect Exec.calls == [["aplay", "./-a b.wav"]]
+  })
+}
+
+test "one line's sounds are each saved and printed after the one before has ended" with scenarios {
+  with_tool(() => {
+    Exec.register("aplay", five_seconds)
+    game = start_command("--seed 3 --play aplay")
+    expect answer(game, "cmrc\n").ends_with("You mark your last click, facing east.\n")
+    first = read_file_bytes("echo.wav")
+    expect answer(game, "", 4.8s).count("You click") == 1
+    expect read_file_bytes("echo.wav") == first and Exec.calls.size == 1
+
+    expect answer(game, "", 200ms).ends_with("facing southeast> ")
+    expect read_file_bytes("echo.wav") != first and Exec.calls.size == 2
+  })
+}
+
+test "only a sound from a later line stops the one that's playing, and does so at once"
+    with scenarios {
+  with_tool(() => {
+    Exec.register("aplay", endless)
+    game = start_command("--seed 3 --play aplay")
+    expect answer(game, "c\nf\nv\nm\noops\n").count("> ") == 6 and Exec.signals == []
+    expect answer(game, each("c\n", "p\n", "v\n")).count("> ") == 7
+    expect Exec.signals.has(:kill) and Exec.calls.size == 2 and game.stderr() == ""
+  })
+}
+
+test "however the game ends, it prints its score and then lets the last sound finish"
+    with scenarios {
+  input = each("c\n", "cq\n", "c\nq\n", "c light\n" + "light\n".repeat(4))
+  with_tool(() => {
+    Exec.register("aplay", five_seconds)
+    game = start_command("--seed 3 --play aplay", piped_input: input.bytes)
+    expect game.wait_for_exit(4.9s) is none and game.stdout().count("You scored") == 1
+    expect game.wait_for_exit(200ms) == 0 and game.stderr() == ""
+  })
+}
+
+test "no wait lasts over 8 seconds, and being stopped isn't a failure" with scenarios {
+  with_tool(() => {
+    Exec.register("aplay", endless)
+    game = start_command("--seed 3 --play aplay")
+    expect answer(game, "ccq\n", 7.9s).count("You click") == 1
+    expect answer(game, "", 200ms).count("You click") == 2
+    expect game.wait_for_exit(7.8s) is none
+    expect game.wait_for_exit(200ms) == 0 and game.stderr() == ""
+  })
+}
+
+test "a player that fails is named by the next sound or the exit, and the game goes on"
+    with scenarios {
+  message = "exit-by-ear: the player \"aplay\" failed with exit code 3\n"
+  with_tool(() => {
+    Exec.register("aplay", Script { code: 3, steps: [:sleep(10ms)] })
+    game = start_command("--seed 3 --play aplay")
+    _ = answer(game, "c\n")
+    expect answer(game, "c\n").count("You click") == 2 and game.stderr() == message
+    game.close_input()
+    expect game.wait_for_exit(1s) == 0 and game.stderr() == message + message
+  })
+}
+
+test "a player that can't start is named, and the game goes on" with scenarios {
+  (program, why) =
+    each(("no-such-player", "no such file or folder"), ("aplay", "it isn't a program"))
+  with_tool(() => {
+    Exec.register("aplay", Script { runnable: false })
+    Exec.only_scripts = true
+    run = run_command("--seed 3 --ears --play {program}", input: "c\nf\nq\n")
+    expect run.exit_code == 0
+    expect run.stdout == run_command("--seed 3 --ears", input: "c\nf\nq\n").stdout
+    expect run.stderr == "exit-by-ear: the player \"{program}\" couldn't start: {why}\n"
+  })
+}
