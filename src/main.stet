@@ -4,7 +4,9 @@ import cores
 import io
 import parallel
 import printf
+import sockets
 import system
+import tasks
 import ./acoustics { Slowdown }
 import ./commands { Command }
 import ./game { Game, Outcome, Reply }
@@ -35,8 +37,13 @@ Options is cli.Cli {
 
 fn main() -> u8 {
   options = cli.read<Options>(name) catch e { return cli.report(e) }
-  play(options) catch e { return io.report(1, "{system.unquoted_line(name)}: {e}") }
-  0
+  if options.play is none { return play(options) }
+
+  // A signal cancels the game, which then stops its player. If the signal were only passed on, a
+  // script's background jobs would ignore it and play on.
+  (code, received) = sockets.until_signal([:int, :term, :hup, :quit], 5s, () => play(options))
+  if received is some(signal) { Signals.exit_with_signal(signal) }
+  code
 }
 
 // A game, and the places that its replies go.
@@ -48,7 +55,7 @@ type Session {
   output: Text,  // What's waiting to be printed.
 }
 
-fn play(options: Options) {
+fn play(options: Options) -> u8 {
   sound_path: Path = if options.out is some(out) { out.path() } else { "echo.wav" }
   game = Game.new(options.seed else u64(Random.below(1_000_000)), options.slow, cores.count())
   output = welcome(options.out?.text() else "echo.wav", options.ears) + game.introduce_room()
@@ -60,8 +67,20 @@ fn play(options: Options) {
     output,
   }
 
-  session.obey_input()
+  var code: u8 = 0
+  session.obey_input() catch e {
+    if not tasks.is_canceled() {
+      code = io.report(1, "{system.unquoted_line(name)}: {e}")
+
+      // If it's the output that failed, this fails too, and that has just been reported.
+      if options.play is not none {
+        io.write_stdout(session.game.obey(:quit).text) catch _ {}
+      }
+    }
+  }
+
   session.speaker.finish()
+  code
 }
 
 fn Session.obey_input(edit self) {

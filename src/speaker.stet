@@ -25,11 +25,12 @@ pub fn Speaker.play(edit self) {
   match exec.start("{program} {exec.any_argument(@sound_path)}", options) {
     :started(child) => @playing = child
     :not_runnable => @report("couldn't start: it isn't a program")
+    :failed(:canceled) => {}
     :failed(cause) => @report("couldn't start: {cause}")
   }
 }
 
-// Lets any sound that's playing end, but stops it if that takes too long.
+// Lets any sound that's playing end, but stops it if that takes too long or the task is canceled.
 pub fn Speaker.finish(edit self) {
   if @playing is some(child) {
     _ = tasks.limit_waits(longest_wait, () => Exec.wait_without_reaping(child))

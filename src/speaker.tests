@@ -1,5 +1,6 @@
 // These tests run the real main with --play, and a player that follows a script in simulated time.
 import exec { Script }
+import unix
 import server/scenarios { HostProcess, read_file_bytes, run_command, start_command }
 import ./main
 
@@ -109,5 +110,34 @@ test "a player that can't start is named, and the game goes on" with scenarios {
     expect run.exit_code == 0
     expect run.stdout == run_command("--seed 3 --ears", input: "c\nf\nq\n").stdout
     expect run.stderr == "exit-by-ear: the player \"{program}\" couldn't start: {why}\n"
+  })
+}
+
+test "a signal stops the game and the player at once, whatever the game is waiting for"
+    with scenarios {
+  (line, signal) = (each("c\n", "cc\n", "cq\n"), each(unix.SignalKind.int, :term, :hup))
+  with_tool(() => {
+    Exec.register("aplay", endless)
+    game = start_command("--seed 3 --play aplay")
+    printed = answer(game, line)
+    sound = read_file_bytes("echo.wav")
+    game.signal(signal)
+    expect game.wait_for_exit(100ms) == Int(signal.exit_code())
+    expect game.stdout() == printed and game.stderr() == ""
+    expect Exec.signals.has(:kill) and Exec.calls.size == 1 and read_file_bytes("echo.wav") == sound
+  })
+}
+
+test "a sound that can't be saved ends the game, with its score and after the last sound"
+    with scenarios {
+  with_tool(() => {
+    Exec.register("aplay", five_seconds)
+    game = start_command("--seed 3 --play aplay")
+    _ = answer(game, "c\n")
+    scenarios.main_host().edit_disk(disk => { disk.free_bytes = 0 })
+    expect answer(game, "c\n")
+      .ends_with("> \nYou scored 0 of 500. For the same rooms again, use --seed 3.\n")
+    expect game.stderr().starts_with("exit-by-ear: \"echo.wav\": ") and Exec.calls.size == 1
+    expect game.wait_for_exit(4.7s) is none and game.wait_for_exit(200ms) == 1
   })
 }
