@@ -112,7 +112,11 @@ fn Session.obey_line(edit self, line: Str) -> Outcome {
     if has_sound or @output.size > max_waiting { @flush() }
 
     // One line's sounds take turns, but its first cuts off any from an earlier line.
-    if has_sound and has_sounded { @speaker.finish() }
+    if has_sound and has_sounded {
+      @speaker.finish()
+      if tasks.is_canceled() { return :game_over }
+    }
+
     reply = if has_sound { @obey_aloud(command) } else { @game.obey(command) }
     has_sounded = has_sounded or has_sound
     @output.add(reply.text)

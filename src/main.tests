@@ -647,6 +647,13 @@ test "the game ends once, after the last room or at the end of the input" with s
   })
 }
 
+test "--help lists --play and --ears" with scenarios {
+  with_tool(() => {
+    help = run_command("--help").stdout
+    expect help.contains("--play PROGRAM  play each sound") and help.contains("--ears  ")
+  })
+}
+
 test "a bad option exits with 2, and a sound that can't be saved with 1" with scenarios {
   with_tool(() => {
     expect run_command(each("--slow 0", "--slow 5", "--seed x")).exit_code == 2

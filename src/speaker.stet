@@ -21,7 +21,7 @@ pub fn Speaker.play(edit self) {
 
   // The program may be a script that leaves the playing to another. In a tree, that one counts as
   // part of the sound, and is killed with it. Its three streams are /dev/null.
-  options = exec.Start { group: :tree(longest_wait) }
+  options = exec.Start { group: :tree(forever) }
   match exec.start("{program} {exec.any_argument(@sound_path)}", options) {
     :started(child) => @playing = child
     :not_runnable => @report("couldn't start: it isn't a program")
