@@ -2,10 +2,10 @@
 //
 // Each response has a scale of its own, so the halves' sums can't be compared as they are. Each is
 // measured against its own direct level, and the halves share only the volume.
-import ./convolution { Convolver, Filter, Source, block_size }
+import ./convolution { Convolver, Filter, Source, block_size, exact_length, exact_sum }
 import ./hearing
 import ./playback { bytes_per_frame, header_bytes }
-import ./recording { Wav }
+import ./recording { Wav, sample_in }
 
 // The exact sums of one convolution. At the usual volume, a sum of `direct_level` plays at full
 // scale.
@@ -14,11 +14,62 @@ pub data Half { sums: List<i32>, direct_level: Int } where direct_level > 0
 // A fraction of the usual volume.
 data Volume { numerator: Int, divisor: Int } where 0 < numerator <= divisor
 
+// Says that the sums are the direct convolution's, in both ears and to the end of the tail.
+pub spec fn Half.is_exact(self, source: Source, filter: Filter) -> Bool {
+  @sums.size == 2 * exact_length(source, filter)
+    and every slot, sum in @sums { sum == exact_sum(source, filter, slot) }
+}
+
+// Says that no sum is past full scale at this volume.
+spec fn Half.fits(self, volume: Volume) -> Bool {
+  every sum in @sums {
+    Int(sum).abs() * volume.numerator <= @direct_level * volume.divisor
+  }
+}
+
+// Says that some sum is exactly at full scale, so that any more volume would clip it.
+spec fn Half.fills(self, volume: Volume) -> Bool {
+  any sum in @sums {
+    Int(sum).abs() * volume.numerator == @direct_level * volume.divisor
+  }
+}
+
+spec fn Volume.is_usual(self) -> Bool { @numerator == @divisor }
+
+spec fn scaled(sum: Int, direct_level: Int, volume: Volume) -> Int {
+  sum * (32_767 * volume.numerator) / max(direct_level * volume.divisor, 1)
+}
+
+// Says that the samples from the slot `first` on are this half's, at this volume.
+spec fn Half.is_in(self, samples: [u8], first: Int, volume: Volume) -> Bool {
+  every slot, sum in @sums {
+    sample_in(samples, first + slot) == scaled(sum, @direct_level, volume)
+  }
+}
+
+// The sound is the two halves in turn, both at one volume. Neither clips, and the volume is the
+// usual one unless any more would clip.
+pub spec fn compares(wav: Wav, first: Half, second: Half) -> Bool {
+  wav.size == wav.bytes.size == header_bytes + 2 * (first.sums.size + second.sums.size)
+    and any volume: Volume {
+      first.is_in(wav.bytes[header_bytes..], 0, volume)
+        and second.is_in(wav.bytes[header_bytes..], first.sums.size, volume)
+        and first.fits(volume)
+        and second.fits(volume)
+        and (volume.is_usual() or first.fills(volume) or second.fills(volume))
+    }
+}
+
 pub fn Half.new(source: Source, filter: Filter, direct_level: Int) -> Half {
+  claim result.is_exact(source, filter) and result.direct_level == direct_level
+
   frames = convolution.output_length(source, filter)
   var convolver = Convolver.new(source, filter, 0), sums = List.filled(2 * frames, i32(0))
   var done: Size = 0
   while done < frames {
+    invariant done == frames or (done < frames and convolver.is_at(source, filter, done))
+    invariant every slot in 0..2 * done { sums[slot] == exact_sum(source, filter, slot) }
+
     count = min(block_size, frames - done)
     convolver.convolve(source, filter, done, edit sums[2 * done..2 * (done + count)])
     done += count
@@ -28,7 +79,9 @@ pub fn Half.new(source: Source, filter: Filter, direct_level: Int) -> Half {
 }
 
 pub fn record(first: Half, second: Half) -> Wav {
-  volume = quieter(first.loudest_volume(), second.loudest_volume())
+  claim compares(result, first, second)
+
+  volume = shared_volume(first, second)
   frames = (first.sums.size + second.sums.size) / 2
   size = header_bytes + frames * bytes_per_frame
   middle = header_bytes + 2 * first.sums.size
@@ -40,8 +93,17 @@ pub fn record(first: Half, second: Half) -> Wav {
   Wav { bytes, size }
 }
 
+fn shared_volume(first: Half, second: Half) -> Volume {
+  claim first.fits(result) and second.fits(result)
+  claim result.is_usual() or first.fills(result) or second.fills(result)
+
+  quieter(first.loudest_volume(), second.loudest_volume())
+}
+
 // Returns the usual volume, or else the one at which this half just reaches full scale.
 fn Half.loudest_volume(self) -> Volume {
+  claim @fits(result) and (result.is_usual() or @fills(result))
+
   Volume { numerator: @direct_level, divisor: max(@direct_level, Int(playback.peak(@sums))) }
 }
 
@@ -52,6 +114,7 @@ fn quieter(a: Volume, b: Volume) -> Volume {
 // Each sample is rounded only once, so that neither half loses more than the other.
 fn Half.write(self, volume: Volume, edit samples: [u8]) {
   require samples.size == 2 * @sums.size
+  claim @is_in(samples, 0, volume)
 
   gain = i128(playback.loudest) * volume.numerator
   full_scale = i128(@direct_level) * volume.divisor

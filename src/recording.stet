@@ -36,7 +36,7 @@ spec fn scaled(source: Source, filter: Filter, slot: Int, full_scale: Int) -> In
 }
 
 // A 16-bit sample, or silence after the end of the bytes.
-spec fn sample_in(bytes: [u8], slot: Int) -> Int {
+pub spec fn sample_in(bytes: [u8], slot: Int) -> Int {
   if 0 <= slot < bytes.size / 2 { i16.wrap(bytes[2 * slot] + 256 * bytes[2 * slot + 1]) } else { 0 }
 }
 
