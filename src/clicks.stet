@@ -26,8 +26,14 @@ pub fn train(edit rng: Rng) -> Signal {
   Signal { length: train_length, bursts }
 }
 
+pub spec fn is_first_of(first: Signal, whole: Signal) -> Bool {
+  first.length == click_length and whole.bursts.first() is some(burst) and first.bursts == [burst]
+}
+
 // Returns a train's first click alone, with no silence after it.
 pub fn first_of(whole: Signal) -> Signal {
+  claim is_first_of(result, whole)
+
   Signal { length: click_length, bursts: [whole.bursts[0]] }
 }
 

@@ -134,8 +134,38 @@ pub fn Game.obey(edit self, command: Command) -> Reply {
   // A click leaves the sound of where the player stands, and doesn't move them.
   claim if command == :click {
     @sonar.has_clicked_at(@visit.position)
+      and @sonar.last?.position == @visit.position
       and @is_in_same_room(old self)
       and @visit.position == old @visit.position
+  }
+
+  // Only a click changes the last click, and a new room has none. Only marking changes the mark.
+  claim if command != :click {
+    if @stage == old @stage { identical(@sonar, old @sonar) } else { @sonar.last is none }
+  }
+
+  claim if command != :mark or old @sonar.last is none { identical(@marked, old @marked) }
+
+  // Replaying, marking and comparing change nothing that a later click, step or score depends on.
+  claim if command is :replay | :mark | :versus {
+    identical(self, Game { ..old self, marked: @marked, compared: @compared })
+  }
+
+  claim if command is :click | :replay and (old self).would_sound(command) {
+    identical(@sound(), @sonar.wav)
+  }
+
+  claim if command == :mark and @sonar.last is some(last) {
+    @marked is some(mark)
+      and mark.stage == @stage
+      and identical(mark.click, last)
+      and @sonar.is_last_half(mark.half)
+  }
+
+  claim if command == :versus and @sonar.last is not none and @marked is some(mark) {
+    any half: Half {
+      @sonar.is_last_half(half) and comparison.compares(@sound(), mark.half, half)
+    }
   }
 
   claim if command == :left { @has_turned(old self, -1, result) }

@@ -1,6 +1,7 @@
 // The command itself. It reads lines, passes their commands to the game, and delivers the replies.
 import cli
 import cores
+import exec
 import io
 import parallel
 import printf
@@ -56,6 +57,8 @@ type Session {
 }
 
 fn play(options: Options) -> u8 {
+  claim if options.play is none { exec.start never called }
+
   sound_path: Path = if options.out is some(out) { out.path() } else { "echo.wav" }
   game = Game.new(options.seed else u64(Random.below(1_000_000)), options.slow, cores.count())
   output = welcome(options.out?.text() else "echo.wav", options.ears) + game.introduce_room()

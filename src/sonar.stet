@@ -24,6 +24,15 @@ pub type Sonar {
 }
   // A filter that's kept is the one for its position, in this room.
   claim if @tuned is some(tuning) { tuning.is_right(@filter, @echoes.scene, @echoes.slowdown) }
+  // Until the next click or room, the sound and the filter are still the last click's.
+  claim if @last is some(click) {
+    @source is some(train)
+      and @tuned is some(used)
+      and used.position == click.position
+      and click.direct_level == used.direct_gain * clicks.loudest
+      and clicks.is_first_of(click.first.signal, train.signal)
+      and @wav.plays(train, @filter, click.direct_level)
+  }
 
 // `first` is the first click of its train, and `direct_level` is the most that this adds to a sum,
 // without its echoes.
@@ -55,10 +64,19 @@ pub spec fn Sonar.has_clicked_at(self, position: Position) -> Bool {
     and @wav.plays(source, @filter, used.direct_gain * clicks.loudest)
 }
 
+// Says that this is the first click of the latest train, convolved with the response of where it
+// was made, and with that response's level.
+pub spec fn Sonar.is_last_half(self, half: Half) -> Bool {
+  @last is some(click)
+    and @has_clicked_at(click.position)
+    and half.is_exact(click.first, @filter)
+    and half.direct_level == click.direct_level
+}
+
 // The number of cores changes only how soon a sound is ready.
 pub fn Sonar.new(room: Room, slowdown: Slowdown, cores: Size, rng: Rng) -> Sonar {
   proved require room.fits(flight.max_size)
-  claim result.is_in(room)
+  claim result.is_in(room) and result.last is none
 
   Sonar { echoes: EchoCache.new(room, slowdown, cores), cores, rng }
 }
@@ -66,7 +84,7 @@ pub fn Sonar.new(room: Room, slowdown: Slowdown, cores: Size, rng: Rng) -> Sonar
 // Keeps its memory for the new room, but nothing that could be heard there.
 pub fn Sonar.enter(edit self, room: Room, rng: Rng) {
   proved require room.fits(flight.max_size)
-  claim @is_in(room)
+  claim @is_in(room) and @last is none
 
   @echoes.enter(room)
   (@rng, @tuned, @last) = (rng, none, none)
@@ -75,9 +93,10 @@ pub fn Sonar.enter(edit self, room: Room, rng: Rng) {
 // Records a click's sound, and returns its sketch.
 pub fn Sonar.click(edit self, position: Position) -> Text {
   claim any clicks.train(_) returned train { @source is some(latest) and latest.signal == train }
-  claim @has_clicked_at(position)
+  claim @has_clicked_at(position) and @last?.position == position
   claim identical(@echoes.scene, old @echoes.scene)
 
+  @last = none
   if @tuned?.position != position { @tune(position) }
   tuning = @tuned else panic("it was just tuned")
 
@@ -96,11 +115,15 @@ pub fn Sonar.click(edit self, position: Position) -> Text {
 // Returns the last click's half of a comparison. Only a click changes the filter, so it still has
 // the echoes of where that was made.
 pub fn Sonar.last_half(self) -> Half {
+  claim @is_last_half(result)
+
   last = @last else panic("there has been a click in this room")
   Half.new(last.first, @filter, last.direct_level)
 }
 
 fn Sonar.tune(edit self, position: Position) {
+  proved require @last is none
+
   @echoes.move_to(position)
   echoes = @echoes.latest()
   @filter.set(echoes)
