@@ -16,10 +16,14 @@ Type commands and press Enter. Letters can be run together, so `rrc` turns right
 | `c` | click |
 | `l`, `r` | turn left or right by 45 degrees |
 | `f`, `b` | step forward or back |
+| `p` | replay your last click |
+| `m` | mark your last click, to compare with others |
+| `v` | hear the marked click versus the last one |
 | `light` | give up on this room, and see its map |
 | `?`, `q` | list the commands, or quit |
 
-Play `echo.wav` in any audio player, with headphones. You can also go by the sketch alone:
+Play `echo.wav` in any audio player, with headphones, or have the game do it with `--play`. You can
+also go by the sketch alone:
 
     echo c | out/exit-by-ear --seed 3
 
@@ -45,8 +49,60 @@ A room is worth 100 points, less 1 for each click, 2 for each step more than you
 each bump. Getting out always earns at least 10.
 
 Echoes take four times as long as in real air, so that a beginner can tell them apart. `--slow 1` is
-true to life, but then, from 7.5 m or more, a doorway can look like a faint wall. `--seed N` repeats a
-game, and `--out FILE` saves the sound elsewhere.
+true to life, but then, from about 5.5 m, a doorway can look like a faint wall. `--seed N` repeats a
+game, and `--out FILE` saves the sound elsewhere. `--ears` leaves out every sketch and chart, to test
+your ears alone. The scores and sounds stay the same.
+
+## Replaying and comparing
+
+These three commands are free, and never change your position or a later click's sound. Each names a
+click by its own heading, wherever you've since gone.
+
+- `replay` saves your last click's sound again, byte for byte, and repeats its sketch. Only `click`
+  changes the last click, and a new room has none.
+- `mark` keeps your last click in place of any earlier mark, and saves nothing. A mark lasts into
+  later rooms.
+- `versus` saves one sound in two halves of 88,375 frames, or about two seconds, with the mark's
+  first. Each is the first click of its train alone, with its echoes to their end. The click is at
+  its usual level in both, unless an echo in either would clip. Then both are turned down together,
+  no further than needed.
+
+So you can mark a known wall, and hear it beside a suspected doorway. `echo cmllcv | out/exit-by-ear
+--seed 3` compares the wall above with the doorway to the north. Each column is the taller of that
+click's left and right columns:
+
+    The mark (room 1, facing east), then your last click (facing north).
+           │█
+           │█             ▇▄
+           │█             ██▃▇▁▂        ▆█▁           ▃▃
+    mark   │█    █▇█▅     ██████▅▅▂▄    ████▁▆█▆▅▃▃▆ ▅██▆▇▅▂▇  ▂▅ ▂ ▅▅▅▂▃▂▅▁
+           │█
+           │█
+           │█                 ▂▃      ▃
+    last   │█     ▂▂▁    ▄▅▃▁ ██▁   ▄▇█▅▅▄▄▄ ▃        ▄▃▅▄▂▂  ▂ ▁
+    metres  0       2       4       6       8       10      12      14
+
+Before a click in this room, all three say `You haven't clicked in this room.` Otherwise `versus`
+with no mark says `You haven't marked a click.` Either saves nothing, and drops the rest of the line.
+
+## Playing aloud
+
+    out/exit-by-ear --play aplay
+
+`--play PROGRAM` plays each sound once it's saved. PROGRAM is a player's name or path, and never a
+shell line, so to give a player options, name a script that does. Its only argument is the sound
+file, with `./` in front if that could be mistaken for an option. It can't read your typing, and what
+it prints isn't shown. Without `--play`, no program is ever started.
+
+- The sketch and the prompt don't wait for the sound to end.
+- Sounds from one line, as in `crcrc`, play in turn: each is saved and printed after the one before
+  has ended. A sound from a later line stops the one that's playing, at once. So two never play at
+  the same time.
+- However the game ends, it prints its score and lets the last sound finish. Ctrl-C stops both the
+  game and the sound, and no player outlives the game.
+- No wait lasts over 8 seconds. The player is then stopped.
+- If the player can't start, or fails by itself, standard error says so and names it, by the next
+  sound or the exit. The game goes on, and its exit code is unaffected. Being stopped isn't a failure.
 
 ## How it works
 
@@ -85,6 +141,19 @@ These proofs start from the clicks' samples and the levels that a response has s
 the samples in memory. They don't say that `acoustics.listen` gets the echoes right, or that the
 file is saved.
 
+**Replaying and comparing**
+- Each half of a comparison is exactly the first click of its train, convolved with the response of
+  where that was made (`Sonar.last_half`, `Game.obey`). The mark's half comes first.
+- Each half is then scaled by its own click's usual factor, times one volume for both. Neither clips,
+  and that volume is the usual one unless any more would clip (`comparison.record`).
+- A replay's sound is the last click's. Only a click changes the last click, a new room has none, and
+  only marking changes the mark (`Game.obey`).
+- Replaying, marking and comparing change nothing in the game but the mark and which sound is the
+  latest. So they can't change your position, your score or a later click's sound (`Game.obey`).
+- Without `--play`, playing the game starts no program (`play` in src/main.stet).
+
+These too stop at the samples in memory. That the right sound is then saved is only tested.
+
 **The rooms**
 - Every invented room has an open doorway, and starts you on the floor outside it (`invent_room`,
   `choose_start`).
@@ -113,6 +182,11 @@ The mathematics is in src/fourier.stet and src/passes.stet, and the longer lemma
 - That kept transforms and responses are reused at all.
 - That a doorway has its full width and is in the outer wall, that the start is a real walk from it,
   and that the way out is a shortest one.
+- That `--play` and `--ears` change no score or sound.
+- All else about `--play`, including that two sounds never play at once and that no player outlives
+  the game. That's tested in simulated time, and with real processes in test/real_player.sh, but not
+  with a sound card.
+- That a half is 88,375 frames long, and what the three commands print.
 - The click's own level, the WAV header, saving, the sketch, the rest of the map, reading the
   commands, the rest of the score, and the speed.
 
