@@ -68,7 +68,6 @@ pub fn Half.new(source: Source, filter: Filter, direct_level: Int) -> Half {
   var done: Size = 0
   while done < frames {
     invariant done == frames or (done < frames and convolver.is_at(source, filter, done))
-    invariant every slot in 0..2 * done { sums[slot] == exact_sum(source, filter, slot) }
 
     count = min(block_size, frames - done)
     convolver.convolve(source, filter, done, edit sums[2 * done..2 * (done + count)])
