@@ -1,28 +1,34 @@
 # Notes
 
 ## Open questions
-- With `--play`, "however the game ends, it prints its score". That's taken to include a sound that
-  can't be saved, but not Ctrl-C. Without `--play`, a failed save prints no score, as before. Should
-  it print one there too?
+- `--volume 150` asks for samples one and a half times their usual size, but near a wall those would
+  clip. Rule 3 wins, so such a sound is turned down until it just fits, and may be no louder than at
+  100. Is that loud enough for a noisy room?
+- `--volume` is taken to set the click's usual level, before any turning down. So a sound that's
+  turned down at 100 has its click at half the usual level at 50, which is more than half of what it
+  was there. Should it be half of the turned-down sound instead?
 
 ## Rules that must always hold
 1. What I hear is exactly my clicks convolved with the room's echoes: every sample, across block
    boundaries and to the end of the tail.
 2. No sum ever wraps around the modulus, however loud the room is.
-3. The sound is scaled for playback only afterwards, by one factor for both ears, and never clips.
+3. The sound is scaled for playback only afterwards, by one factor for both ears, and never clips,
+   at any volume.
 4. I can always walk to the exit, wherever I've wandered, and I'm never inside a wall.
 5. The echoes tell the truth: a wall sounds as far off as it is and on the side where it is, and the
    doorway leaves a gap.
 6. A click's sound is ready almost at once, and it's the sound of where I stand now.
 7. The map shows my start, every cell that I stepped onto and the whole way out, except under my own
    arrow, and its columns line up.
-8. Every seed gives the same rooms, sounds, sketches and scores as it did before.
+8. Every seed gives the same rooms, sketches and scores as it did before. Without `--volume`, or at
+   100, every sound is byte for byte what it was.
 9. Each half of a comparison is exactly that click convolved with the echoes of where I made it, and
    only then scaled. Neither half clips, or is turned down more than the other.
 10. Replaying, marking, comparing, `--play` and `--ears` never change my position, my score or any
     later click's sound.
 11. Two sounds never play at once, and no player outlives the game. Without `--play`, no program is
     ever started.
+12. The volume changes nothing that a game prints, and no score.
 
 ## Other rules
 - A position is a place and a heading. Its transforms are kept while the player stays there, and may
@@ -37,8 +43,8 @@
   stepped onto as `o*`. The start is never an `o`. The player's own cell has the arrow alone.
 - A seed gives the same rooms however they're played. Each train of clicks differs a little from the
   last, but the same seed and commands give the same sound.
-- The click plays equally loudly everywhere, unless an echo would clip. Then both ears are turned
-  down together.
+- The click plays equally loudly everywhere, at the level that `--volume` sets, unless the sound would
+  clip. Then both ears are turned down together, no further than needed.
 - A comparison's charts show each click at its usual level, even if the sound is turned down.
 - A command that makes no sound, such as a refused `versus`, neither waits for the player nor stops
   it. Nor does a sound that can't be saved stop it.
@@ -51,4 +57,7 @@
   power cut may leave it empty or silent. A kill may leave a hidden draft, which the next save removes.
 - If the sound file is a link, the file that it leads to is replaced. A folder, a named pipe, or a
   path that ends in a slash can't be saved to.
-- If the sound can't be saved, the game says why and exits with 1. A bad option exits with 2.
+- If the sound can't be saved, the game says why, prints its score and exits with 1. Ctrl-C prints no
+  score. A bad option exits with 2.
+- If the input can't be read, the game says why and exits with 1. It prints its score only with
+  `--play`.
