@@ -53,6 +53,9 @@ true to life, but then, from about 5.5 m, a doorway can look like a faint wall. 
 game, and `--out FILE` saves the sound elsewhere. `--ears` leaves out every sketch and chart, to test
 your ears alone. The scores and sounds stay the same.
 
+If a sound can't be saved, the game says why, prints your score with the seed to try again, and exits
+with 1.
+
 ## Replaying and comparing
 
 These three commands are free, and never change your position or a later click's sound. Each names a

@@ -56,6 +56,12 @@ type Session {
   output: Text,  // What's waiting to be printed.
 }
 
+type SaveError { cause: io.Error }
+
+SaveError is Shown {
+  fn text(self) -> LogLine { "{@cause}" }
+}
+
 fn play(options: Options) -> u8 {
   claim if options.play is none { exec.start never called }
 
@@ -75,8 +81,9 @@ fn play(options: Options) -> u8 {
     if not tasks.is_canceled() {
       code = io.report(1, "{system.unquoted_line(name)}: {e}")
 
-      // If it's the output that failed, this fails too, and that has just been reported.
-      if options.play is not none {
+      // The score's line has the seed, which is needed to try again. If it's the output that
+      // failed, this fails too, and that has just been reported.
+      if e is SaveError(_) or options.play is not none {
         io.write_stdout(session.game.obey(:quit).text) catch _ {}
       }
     }
@@ -133,7 +140,7 @@ fn Session.obey_line(edit self, line: Str) -> Outcome {
 // The sound is saved first, so that it's there to be played as soon as its sketch appears.
 fn Session.obey_aloud(edit self, command: Command) -> Reply {
   (_, reply) = parallel.both_complete(() => @file.prepare(), () => @game.obey(command))
-  @file.save(@game.sound().bytes, @game.sound().size)
+  @file.save(@game.sound().bytes, @game.sound().size) catch cause { fail SaveError { cause } }
   @speaker.play()
   reply
 }

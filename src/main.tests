@@ -663,6 +663,30 @@ test "a bad option exits with 2, and a sound that can't be saved with 1" with sc
   })
 }
 
+test "a sound that can't be saved ends the game with its score and seed" with scenarios {
+  ending = "facing east> \nfacing southeast> \n"
+    + "You scored 0 of 500. For the same rooms again, use --seed 3.\n"
+  with_tool(() => {
+    run = run_command("--seed 3 --out no/such/x.wav", input: "r\nc\n")
+    expect run.stdout == opening.replace("echo.wav", "no/such/x.wav") + ending
+    expect run.exit_code == 1 and run.stderr.contains("x.wav")
+  })
+}
+
+test "that score has the rooms that were won, whichever command's sound can't be saved"
+    with scenarios {
+  with_tool(() => {
+    game = scenarios.start_command("--seed 3")
+    game.type_text("llfffff\ncm\n")
+    expect scenarios.becomes_true(1s, () => game.stdout().contains("You mark"))
+    scenarios.main_host().edit_disk(disk => { disk.free_bytes = 0 })
+    game.type_text(each("c\n", "p\n", "v\n", "cq\n"))
+    expect game.wait_for_exit(1s) == 1 and game.stderr().starts_with("exit-by-ear: \"echo.wav\": ")
+    expect game.stdout()
+      .ends_with("> \nYou scored 100 of 500. For the same rooms again, use --seed 3.\n")
+  })
+}
+
 test "--out with a slash at its end names a folder, so no file is made or replaced" with scenarios {
   with_tool(() => {
     scenarios.write_file("notes", "keep me")

@@ -20,6 +20,12 @@ cmp again.wav - <&3
 if cmp -s again.wav echo.wav; then exit 1; fi
 [ -n "$(find echo.wav -perm 640)" ]
 
+# Without --play, input that can't be read ends the game with no score, unlike a failed save.
+"$PROGRAM" --seed 7 < . > out 2> errors || echo $? > code
+[ "$(cat code)" -eq 1 ]
+grep -q 'standard input' errors
+if grep -q 'You scored' out; then exit 1; fi
+
 # A hundred clicks in the largest room, each from a new position, take under a second. The limit
 # leaves room for a slow machine.
 {
