@@ -1,15 +1,15 @@
 // Two single clicks in one sound, one after the other.
 //
 // Each response has a scale of its own, so the halves' sums can't be compared as they are. Each is
-// measured against its own direct level, and the halves share only the volume.
+// measured against its own usual scale, and the halves share only the volume.
 import ./convolution { Convolver, Filter, Source, block_size, exact_length, exact_sum }
 import ./hearing
 import ./playback { bytes_per_frame, header_bytes }
 import ./recording { Wav, sample_in }
 
-// The exact sums of one convolution. At the usual volume, a sum of `direct_level` plays at full
+// The exact sums of one convolution. At the usual volume, a sum of `usual_scale` plays at full
 // scale.
-pub data Half { sums: List<i32>, direct_level: Int } where direct_level > 0
+pub data Half { sums: List<i32>, usual_scale: Int } where usual_scale > 0
 
 // A fraction of the usual volume.
 data Volume { numerator: Int, divisor: Int } where 0 < numerator <= divisor
@@ -23,27 +23,27 @@ pub spec fn Half.is_exact(self, source: Source, filter: Filter) -> Bool {
 // Says that no sum is past full scale at this volume.
 spec fn Half.fits(self, volume: Volume) -> Bool {
   every sum in @sums {
-    Int(sum).abs() * volume.numerator <= @direct_level * volume.divisor
+    Int(sum).abs() * volume.numerator <= @usual_scale * volume.divisor
   }
 }
 
 // Says that some sum is exactly at full scale, so that any more volume would clip it.
 spec fn Half.fills(self, volume: Volume) -> Bool {
   any sum in @sums {
-    Int(sum).abs() * volume.numerator == @direct_level * volume.divisor
+    Int(sum).abs() * volume.numerator == @usual_scale * volume.divisor
   }
 }
 
 spec fn Volume.is_usual(self) -> Bool { @numerator == @divisor }
 
-spec fn scaled(sum: Int, direct_level: Int, volume: Volume) -> Int {
-  sum * (32_767 * volume.numerator) / max(direct_level * volume.divisor, 1)
+spec fn scaled(sum: Int, usual_scale: Int, volume: Volume) -> Int {
+  sum * (32_767 * volume.numerator) / max(usual_scale * volume.divisor, 1)
 }
 
 // Says that the samples from the slot `first` on are this half's, at this volume.
 spec fn Half.is_in(self, samples: [u8], first: Int, volume: Volume) -> Bool {
   every slot, sum in @sums {
-    sample_in(samples, first + slot) == scaled(sum, @direct_level, volume)
+    sample_in(samples, first + slot) == scaled(sum, @usual_scale, volume)
   }
 }
 
@@ -60,8 +60,8 @@ pub spec fn compares(wav: Wav, first: Half, second: Half) -> Bool {
     }
 }
 
-pub fn Half.new(source: Source, filter: Filter, direct_level: Int) -> Half {
-  claim result.is_exact(source, filter) and result.direct_level == direct_level
+pub fn Half.new(source: Source, filter: Filter, usual_scale: Int) -> Half {
+  claim result.is_exact(source, filter) and result.usual_scale == usual_scale
 
   frames = convolution.output_length(source, filter)
   var convolver = Convolver.new(source, filter, 0), sums = List.filled(2 * frames, i32(0))
@@ -74,7 +74,7 @@ pub fn Half.new(source: Source, filter: Filter, direct_level: Int) -> Half {
     done += count
   }
 
-  Half { sums, direct_level }
+  Half { sums, usual_scale }
 }
 
 pub fn record(first: Half, second: Half) -> Wav {
@@ -103,7 +103,7 @@ fn shared_volume(first: Half, second: Half) -> Volume {
 fn Half.loudest_volume(self) -> Volume {
   claim @fits(result) and (result.is_usual() or @fills(result))
 
-  Volume { numerator: @direct_level, divisor: max(@direct_level, Int(playback.peak(@sums))) }
+  Volume { numerator: @usual_scale, divisor: max(@usual_scale, Int(playback.peak(@sums))) }
 }
 
 fn quieter(a: Volume, b: Volume) -> Volume {
@@ -116,7 +116,7 @@ fn Half.write(self, volume: Volume, edit samples: [u8]) {
   claim @is_in(samples, 0, volume)
 
   gain = i128(playback.loudest) * volume.numerator
-  full_scale = i128(@direct_level) * volume.divisor
+  full_scale = i128(@usual_scale) * volume.divisor
   for slot, sum in @sums {
     samples.store_le16(2 * slot, u16.wrap(i16(sum * gain / full_scale)))
   }

@@ -7,7 +7,7 @@ fn samples(first: Half, second: Half) -> List<Int> {
   plain.file(record(first, second))[header_bytes..].load_le16s(sample => Int(i16.wrap(sample)))
 }
 
-fn half(direct_level: Int, take sums: List<i32>) -> Half { Half { sums, direct_level } }
+fn half(usual_scale: Int, take sums: List<i32>) -> Half { Half { sums, usual_scale } }
 
 test "a half has the direct convolution's sums, to the end of the tail" {
   var rng = random.new(1), filter = Filter.empty()

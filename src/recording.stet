@@ -12,9 +12,9 @@ import ./sketch { Sketch }
 // The file is `size` bytes long, and is silent after the end of `bytes`.
 pub data Wav { bytes: List<u8>, size: Size }
 
-// `direct_level` is the most that the click itself can add to a sample, without its echoes.
-pub data Settings { direct_level: Int, slowdown: Slowdown, cores: Size }
-  where direct_level > 0 and cores > 0
+// `usual_scale` is the sum that plays at full scale, unless the sound would then clip.
+pub data Settings { usual_scale: Int, slowdown: Slowdown, cores: Size }
+  where usual_scale > 0 and cores > 0
 
 // The largest magnitude of any sum of the direct convolution, in either ear.
 pub spec fn true_peak(source: Source, filter: Filter) -> Int {
@@ -41,10 +41,10 @@ pub spec fn sample_in(bytes: [u8], slot: Int) -> Int {
 }
 
 // Every sample of both ears is the direct convolution's, scaled by one factor. The full scale is
-// the click's own level or else the true peak, so nothing clips or is turned down needlessly.
-pub spec fn Wav.plays(self, source: Source, filter: Filter, direct_level: Int) -> Bool {
+// the usual one or else the true peak, so nothing clips or is turned down needlessly.
+pub spec fn Wav.plays(self, source: Source, filter: Filter, usual_scale: Int) -> Bool {
   frames = exact_length(source, filter)
-  full_scale = max(direct_level, true_peak(source, filter))
+  full_scale = max(usual_scale, true_peak(source, filter))
   header_bytes <= @bytes.size <= @size
     and @size == header_bytes + frames * bytes_per_frame
     and every slot in 0..2 * frames {
@@ -53,17 +53,17 @@ pub spec fn Wav.plays(self, source: Source, filter: Filter, direct_level: Int) -
 }
 
 // No sample is past full volume, or has wrapped around to the other sign.
-pub proof fn never_clips(source: Source, filter: Filter, direct_level: Int, slot: Int) {
+pub proof fn never_clips(source: Source, filter: Filter, usual_scale: Int, slot: Int) {
   require 0 <= slot < 2 * exact_length(source, filter)
 
-  spec sample = scaled(source, filter, slot, max(direct_level, true_peak(source, filter)))
+  spec sample = scaled(source, filter, slot, max(usual_scale, true_peak(source, filter)))
   claim sample.abs() <= 32_767
   claim if exact_sum(source, filter, slot) >= 0 { sample >= 0 } else { sample <= 0 }
 }
 
 // Records the convolution in place of the last one, and returns its sketch.
 pub fn Wav.record(edit self, source: Source, filter: Filter, settings: Settings) -> Sketch {
-  claim @plays(source, filter, settings.direct_level)
+  claim @plays(source, filter, settings.usual_scale)
 
   frames = convolution.output_length(source, filter)
   bounds = convolution.share_out(source, filter, settings.cores)
@@ -79,12 +79,12 @@ pub fn Wav.record(edit self, source: Source, filter: Filter, settings: Settings)
   // The click plays equally loudly everywhere, unless the echo of a close wall would clip. Then
   // it's all done again, with that peak as the full scale.
   blank = Sketch.new(frames, settings.slowdown)
-  var full_scale = settings.direct_level
+  var full_scale = settings.usual_scale
   loop {
     invariant @bytes.size == used
-    invariant settings.direct_level
+    invariant settings.usual_scale
       <= full_scale
-      <= max(settings.direct_level, true_peak(source, filter))
+      <= max(settings.usual_scale, true_peak(source, filter))
 
     whole = record_parts(source, filter, bounds, full_scale, blank, edit @bytes[header_bytes..])
     proof peak_is_least(source, filter, 2 * frames, whole.peak)

@@ -8,7 +8,7 @@ fn Wav.record_echo(edit self, delay: Size, echo: i32, cores: Size) {
   (shape[0], shape[1], shape[2 * delay + 1]) = (1000, 1000, 1000 * echo)
   filter.set(plain.response(shape, levels.max_weight))
   source = Source.new(Signal { length: 2, bursts: [Burst { start: 0, samples: [100, -50] }] })
-  _ = @record(source, filter, Settings { direct_level: 200_000, slowdown: 1, cores })
+  _ = @record(source, filter, Settings { usual_scale: 200_000, slowdown: 1, cores })
 }
 
 fn Wav.frame(self, at: Size) -> (i16, i16) {

@@ -70,7 +70,7 @@ pub spec fn Sonar.is_last_half(self, half: Half) -> Bool {
   @last is some(click)
     and @has_clicked_at(click.position)
     and half.is_exact(click.first, @filter)
-    and half.direct_level == click.direct_level
+    and half.usual_scale == click.direct_level
 }
 
 // The number of cores changes only how soon a sound is ready.
@@ -101,7 +101,7 @@ pub fn Sonar.click(edit self, position: Position) -> Text {
   tuning = @tuned else panic("it was just tuned")
 
   direct_level = tuning.direct_gain * clicks.loudest
-  settings = Settings { direct_level, slowdown: @echoes.slowdown, cores: @cores }
+  settings = Settings { usual_scale: direct_level, slowdown: @echoes.slowdown, cores: @cores }
   signal = clicks.train(edit @rng)
   (transformed, first) = (Source.new(signal), Source.new(clicks.first_of(signal)))
   @source = proof_only(transformed)
