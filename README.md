@@ -53,6 +53,11 @@ true to life, but then, from about 5.5 m, a doorway can look like a faint wall. 
 game, and `--out FILE` saves the sound elsewhere. `--ears` leaves out every sketch and chart, to test
 your ears alone. The scores and sounds stay the same.
 
+`--volume PERCENT` sets the click's usual level in the saved sound, and the echoes follow. It's a
+whole number from 10 to 150, and 100 by default. It applies to `click`, `replay` and `versus`, with
+or without `--play`, and changes nothing that's printed and no score. A sound never clips: if it
+would, it's turned down until it just fits. So near a wall, 150 may be no louder than 100.
+
 If a sound can't be saved, the game says why, prints your score with the seed to try again, and exits
 with 1.
 

@@ -8,6 +8,7 @@ import ./comparison { Half }
 import ./flight
 import ./floor_map
 import ./grid { Cell, Heading, Position }
+import ./playback { Percent }
 import ./recording { Wav }
 import ./room
 import ./sketch
@@ -44,12 +45,13 @@ fn show(take text: Text, take drawing: Text) -> Reply {
   Reply { text, outcome: :as_expected, drawing }
 }
 
-pub fn Game.new(seed: u64, slowdown: Slowdown, cores: Size = 1) -> Game {
+pub fn Game.new(seed: u64, slowdown: Slowdown, cores: Size = 1, volume: Percent = 100) -> Game {
   claim not result.visit.has_escaped()
 
   stage = Stage.all[0]
   (first, rng) = start_visit(seed, stage)
-  Game { seed, stage, sonar: Sonar.new(first.room, slowdown, cores, rng), visit: first, score: 0 }
+  sonar = Sonar.new(first.room, slowdown, cores, rng, volume)
+  Game { seed, stage, sonar, visit: first, score: 0 }
 }
 
 // Each room has random numbers of its own, so a seed gives the same rooms however they're played.

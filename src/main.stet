@@ -11,6 +11,7 @@ import tasks
 import ./acoustics { Slowdown }
 import ./commands { Command }
 import ./game { Game, Outcome, Reply }
+import ./playback { Percent }
 import ./sound_file { SoundFile }
 import ./speaker { Speaker }
 
@@ -21,17 +22,19 @@ const max_waiting = 4096
 
 // Find your way out of five dark rooms by clicking your tongue.
 data Options {
-  seed: u64?,          // play the rooms of an earlier game
-  out: cli.File?,      // save each click's sound here, and not in echo.wav
-  slow: Slowdown = 4,  // stretch the echoes in time, where 1 is true to life
-  play: cli.Setting?,  // play each sound aloud with this program, such as aplay
-  ears: Bool,          // leave out every sketch and chart, to test your ears alone
+  seed: u64?,             // play the rooms of an earlier game
+  out: cli.File?,         // save each click's sound here, and not in echo.wav
+  slow: Slowdown = 4,     // stretch the echoes in time, where 1 is true to life
+  volume: Percent = 100,  // make each sound quieter or louder
+  play: cli.Setting?,     // play each sound aloud with this program, such as aplay
+  ears: Bool,             // leave out every sketch and chart, to test your ears alone
 }
 
 Options is cli.Cli {
   seed as "--seed N",
   out as "--out FILE",
   slow as "--slow N",
+  volume as "--volume PERCENT",
   play as "--play PROGRAM",
   ears as "--ears"
 }
@@ -66,7 +69,8 @@ fn play(options: Options) -> u8 {
   claim if options.play is none { exec.start never called }
 
   sound_path: Path = if options.out is some(out) { out.path() } else { "echo.wav" }
-  game = Game.new(options.seed else u64(Random.below(1_000_000)), options.slow, cores.count())
+  seed = options.seed else u64(Random.below(1_000_000))
+  game = Game.new(seed, options.slow, cores.count(), options.volume)
   output = welcome(options.out?.text() else "echo.wav", options.ears) + game.introduce_room()
   var session = Session {
     game,

@@ -623,6 +623,37 @@ test "--ears changes neither the sound nor the score" with scenarios {
   })
 }
 
+fn largest_sample() -> Int {
+  file = read_file_bytes("echo.wav") else panic("a sound was saved")
+  file[44..].load_le16s(sample => Int(i16.wrap(sample)).abs()).max() else panic("it has samples")
+}
+
+test "--volume sets the level of a click, a replay or a comparison, and changes nothing printed"
+    with scenarios {
+  (options, volume, input, largest) = each(
+    ("--seed 3", 100, "c\n", 21_746),
+    ("--seed 3", 50, "c\n", 10_873),
+    ("--seed 3", 150, "crp\n", 32_619),
+    ("--seed 3", 10, "cmllcv\n", 2167),
+    ("--seed 3 --ears", 10, "cmllcv\n", 2167),
+  )
+
+  with_tool(() => {
+    usual = run_command(options, input: input)
+    expect run_command("{options} --volume {volume}", input: input) == usual
+    expect usual.exit_code == 0 and (largest_sample() - largest).abs() <= 2
+  })
+}
+
+test "a volume that isn't a whole number from 10 to 150 is a bad option" with scenarios {
+  value = each("9", "151", "50.5", "0", "-50", "50%", "loud", "''", "", "--ears", "9".repeat(30))
+  with_tool(() => {
+    run = run_command("--seed 3 --volume {value}", input: "c\n")
+    expect run.exit_code == 2 and run.stdout == "" and run.stderr.contains("--volume")
+    expect read_file_bytes("echo.wav") is none
+  })
+}
+
 test "a bump drops the rest of the line" with scenarios {
   with_tool(() => {
     output = run_command("--seed 7", input: "ffffffffffffc\n").stdout
@@ -647,10 +678,11 @@ test "the game ends once, after the last room or at the end of the input" with s
   })
 }
 
-test "--help lists --play and --ears" with scenarios {
+test "--help lists --volume, --play and --ears" with scenarios {
   with_tool(() => {
     help = run_command("--help").stdout
-    expect help.contains("--play PROGRAM  play each sound") and help.contains("--ears  ")
+    expect help.contains("--volume PERCENT  make each") and help.contains("(10 to 150) (100 by")
+    expect help.contains("--play PROGRAM    play each sound") and help.contains("--ears  ")
   })
 }
 

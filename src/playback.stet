@@ -5,6 +5,16 @@ pub const loudest = 32_767
 pub const bytes_per_frame = 4
 pub const header_bytes = 44
 
+// The click's level in a saved sound, against its level by default.
+pub type Percent = Int where 10 <= it <= 150
+
+// Returns the sum that plays at full scale at this volume, unless the sound would then clip.
+// `direct_level` is the one that does so at 100. That's in the millions, so rounding it is never
+// heard, and a whole number keeps the scaling in vector lanes.
+pub fn usual_scale(direct_level: Int, volume: Percent) -> Int {
+  (direct_level * 100).ceil_div(volume)
+}
+
 pub simd fn peak(sums: [i32]) -> u32 {
   claim every sum in sums { Int(sum).abs() <= result }
   claim result == 0 or any sum in sums { Int(sum).abs() == result }

@@ -8,6 +8,7 @@ import ./echo_cache { EchoCache }
 import ./flight { Scene }
 import ./grid { Position }
 import ./levels { Response }
+import ./playback { Percent, usual_scale }
 import ./recording { Settings, Wav }
 import ./room { Room }
 import ./sketch { Sketch }
@@ -15,6 +16,7 @@ import ./sketch { Sketch }
 pub type Sonar {
   echoes: EchoCache,
   cores: Size,
+  pub readonly volume: Percent,
   rng: Rng,
   filter: Filter = Filter.empty(),
   tuned: Tuning? = none,
@@ -31,7 +33,7 @@ pub type Sonar {
       and used.position == click.position
       and click.direct_level == used.direct_gain * clicks.loudest
       and clicks.is_first_of(click.first.signal, train.signal)
-      and @wav.plays(train, @filter, click.direct_level)
+      and @wav.plays(train, @filter, usual_scale(click.direct_level, @volume))
   }
 
 // `first` is the first click of its train, and `direct_level` is the most that this adds to a sum,
@@ -61,24 +63,30 @@ pub spec fn Sonar.has_clicked_at(self, position: Position) -> Bool {
     and @tuned is some(used)
     and used.position == position
     and used.is_right(@filter, @echoes.scene, @echoes.slowdown)
-    and @wav.plays(source, @filter, used.direct_gain * clicks.loudest)
+    and @wav.plays(source, @filter, usual_scale(used.direct_gain * clicks.loudest, @volume))
 }
 
 // Says that this is the first click of the latest train, convolved with the response of where it
-// was made, and with that response's level.
+// was made, and with that response's level at this volume.
 pub spec fn Sonar.is_last_half(self, half: Half) -> Bool {
   @last is some(click)
     and @has_clicked_at(click.position)
     and half.is_exact(click.first, @filter)
-    and half.usual_scale == click.direct_level
+    and half.usual_scale == usual_scale(click.direct_level, @volume)
 }
 
 // The number of cores changes only how soon a sound is ready.
-pub fn Sonar.new(room: Room, slowdown: Slowdown, cores: Size, rng: Rng) -> Sonar {
+pub fn Sonar.new(
+  room: Room,
+  slowdown: Slowdown,
+  cores: Size,
+  rng: Rng,
+  volume: Percent = 100,
+) -> Sonar {
   proved require room.fits(flight.max_size)
   claim result.is_in(room) and result.last is none
 
-  Sonar { echoes: EchoCache.new(room, slowdown, cores), cores, rng }
+  Sonar { echoes: EchoCache.new(room, slowdown, cores), cores, volume, rng }
 }
 
 // Keeps its memory for the new room, but nothing that could be heard there.
@@ -101,7 +109,12 @@ pub fn Sonar.click(edit self, position: Position) -> Text {
   tuning = @tuned else panic("it was just tuned")
 
   direct_level = tuning.direct_gain * clicks.loudest
-  settings = Settings { usual_scale: direct_level, slowdown: @echoes.slowdown, cores: @cores }
+  settings = Settings {
+    usual_scale: usual_scale(direct_level, @volume),
+    slowdown: @echoes.slowdown,
+    cores: @cores,
+  }
+
   signal = clicks.train(edit @rng)
   (transformed, first) = (Source.new(signal), Source.new(clicks.first_of(signal)))
   @source = proof_only(transformed)
@@ -118,7 +131,7 @@ pub fn Sonar.last_half(self) -> Half {
   claim @is_last_half(result)
 
   last = @last else panic("there has been a click in this room")
-  Half.new(last.first, @filter, last.direct_level)
+  Half.new(last.first, @filter, usual_scale(last.direct_level, @volume))
 }
 
 fn Sonar.tune(edit self, position: Position) {
