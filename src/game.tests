@@ -62,11 +62,12 @@ test "a replay or a click after a comparison has the click's sound" {
   expect plain.file(game.sound()) == plain.file(idle.sound())
 }
 
-// Returns the first click of a room's train number `count`, as it's heard where the player stands.
-fn Game.plain_side(self, count: Int, slowdown: Slowdown) -> plain.Side {
+// Returns the first `length` samples of a room's train number `count`, as they're heard where the
+// player stands. By default that's its first click.
+fn Game.plain_side(self, count: Int, slowdown: Slowdown, length: Size = 176) -> plain.Side {
   var tongue = start_visit(@seed, @stage).1
   for _ in 1..count { _ = clicks.train(edit tongue) }
-  click = copy plain.samples(clicks.train(edit tongue))[..176]
+  click = copy plain.samples(clicks.train(edit tongue))[..length]
   echoes = plain_acoustics.echoes(@visit.room, @visit.position, slowdown)
   plain.Side {
     left: plain.convolve(click, echoes.left),
@@ -123,4 +124,49 @@ test "replaying, marking and comparing change nothing about the rest of any game
   }
 
   expect busy.walk_out() == idle.walk_out()
+}
+
+fn samples_of(file: [u8]) -> List<Int> { file[44..].load_le16s(sample => Int(i16.wrap(sample))) }
+
+// The plain model doesn't round its scale to a whole number, so a sample may differ by one.
+fn expect_within_one(sound: Wav, exact: [u8]) {
+  file = plain.file(sound)
+  expect file.size == exact.size and file[..44] == exact[..44]
+  wanted = samples_of(exact)
+  for slot, sample in samples_of(file) { expect (sample - wanted[slot]).abs() <= 1 }
+}
+
+// Facing north, the corner's echo would clip from a volume of 90. Facing east, it would from 121.
+test "the volume scales a click, a comparison and a replay, which are turned down only to fit" {
+  set_time_limit(120s)
+  (line, volumes) = each(("rrfllc", [10, 89, 90, 150]), ("rrfc", [50, 120, 121, 150]))
+  var usual = Game.new(73, 1)
+  usual.obey_all("cm")
+  start = usual.plain_side(1, 1)
+  usual.obey_all(line)
+  (corner, train) = (usual.plain_side(2, 1), usual.plain_side(2, 1, clicks.train_length))
+
+  for number, volume in volumes {
+    var game = Game.new(73, 1, 3, volume)
+    game.obey_all("cm" + line)
+    whole = train.at_volume(volume)
+    expect would_clip(whole) == (number >= 2)
+    expect_within_one(game.sound(), plain.wav(whole.left, whole.right, whole.usual))
+
+    clicked = plain.file(game.sound())
+    game.obey_all("v")
+    halves = [start.at_volume(volume), corner.at_volume(volume)]
+    expect_within_one(game.sound(), plain.versus(halves))
+    game.obey_all("p")
+    expect plain.file(game.sound()) == clicked
+  }
+}
+
+test "the volume changes no reply or score in any game" (seed: u64, volume: Percent) {
+  set_time_limit(120s)
+  var rng = random.new(seed), usual = Game.new(seed, 1), other = Game.new(seed, 1, 1, volume)
+  moves = ["l", "r", "ffffffff", "b", "light"]
+  line = "cm {moves[rng.below(moves.size)]} {moves[rng.below(moves.size)]} cvp"
+  for command in commands.parse(line) { expect other.obey(command) == usual.obey(command) }
+  expect other.walk_out() == usual.walk_out()
 }

@@ -82,6 +82,15 @@ pub fn fast_sums(source: Source, filter: Filter, from: Size, to: Size) -> List<i
 // One side of a comparison: each ear's sums, and the sum that usually plays at full volume.
 pub data Side { left: List<Int>, right: List<Int>, usual: Int }
 
+// Returns the side with every sum at this percentage of its size, and nothing rounded.
+pub fn Side.at_volume(self, percent: Int) -> Side {
+  Side {
+    left: @left.map(sum => sum * percent),
+    right: @right.map(sum => sum * percent),
+    usual: @usual * 100,
+  }
+}
+
 // Returns the file that has these sides in turn. All are turned down by the same fraction, which is
 // lowered for each sum that would clip.
 pub fn versus(sides: [Side]) -> List<u8> {

@@ -32,6 +32,18 @@ test "each sound is played from the file, and the game prints and saves what it 
   })
 }
 
+test "--volume changes the sound that's played, and not the player's arguments" with scenarios {
+  with_tool(() => {
+    Exec.register("aplay", five_seconds)
+    _ = run_command("--seed 3 --out usual.wav", input: "c\n")
+    _ = run_command("--seed 3 --volume 50 --out quiet.wav", input: "c\n")
+    expect run_command("--seed 3 --volume 50 --play aplay", input: "c\n").exit_code == 0
+    expect read_file_bytes("echo.wav") == read_file_bytes("quiet.wav")
+    expect read_file_bytes("echo.wav") != read_file_bytes("usual.wav")
+    expect Exec.calls == [["aplay", "echo.wav"]]
+  })
+}
+
 test "a file whose name begins with a dash isn't passed as an option" with scenarios {
   with_tool(() => {
     Exec.register("aplay", five_seconds)

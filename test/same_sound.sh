@@ -13,16 +13,19 @@ play() {
   {
     for _ in $(seq "$3"); do echo light; done
     printf '%s\n' c c rc lc lc fc bc rrc ffffffffffff c rc llllc fc rrrc ffffffffffff c
-  } | "$PROGRAM" --seed "$1" --slow "$2" > out
+  } | "$PROGRAM" --seed "$1" --slow "$2" $volume > out
   transcript | cksum
 }
 
-for room in 0 1 2 3 4; do
-  for slow in 1 2 3 4; do play "$((room * 4 + slow))" "$slow" "$room"; done
-done | cksum > sum
-[ "$(cat sum)" = "2837143241 351" ]
+for volume in '' '--volume 100'; do
+  for room in 0 1 2 3 4; do
+    for slow in 1 2 3 4; do play "$((room * 4 + slow))" "$slow" "$room"; done
+  done | cksum > sum
+  [ "$(cat sum)" = "2837143241 351" ]
 
-# This game ends where an echo is louder than the click, so the whole sound is turned down.
-turns='rc rc rc rc rc rc rc rc'
-printf '%s\n' ffffffffffffff $turns rr ffffffffffffff $turns | "$PROGRAM" --seed 7 --slow 1 > out
-[ "$(transcript | cksum)" = "2878134266 895758" ]
+  # This game ends where an echo is louder than the click, so the whole sound is turned down.
+  turns='rc rc rc rc rc rc rc rc'
+  printf '%s\n' ffffffffffffff $turns rr ffffffffffffff $turns |
+    "$PROGRAM" --seed 7 --slow 1 $volume > out
+  [ "$(transcript | cksum)" = "2878134266 895758" ]
+done
