@@ -46,7 +46,7 @@ fn show(take text: Text, take drawing: Text) -> Reply {
 }
 
 pub fn Game.new(seed: u64, slowdown: Slowdown, cores: Size = 1, volume: Percent = 100) -> Game {
-  claim not result.visit.has_escaped()
+  claim not result.visit.has_escaped() and result.sonar.volume == volume
 
   stage = Stage.all[0]
   (first, rng) = start_visit(seed, stage)
@@ -132,6 +132,9 @@ pub fn Game.obey(edit self, command: Command) -> Reply {
   claim if not (old @visit).has_escaped() and result.outcome != :game_over {
     not @visit.has_escaped()
   }
+
+  // The volume is the same for the whole game.
+  claim @sonar.volume == old @sonar.volume
 
   // A click leaves the sound of where the player stands, and doesn't move them.
   claim if command == :click {

@@ -12,6 +12,9 @@ pub type Percent = Int where 10 <= it <= 150
 // `direct_level` is the one that does so at 100. That's in the millions, so rounding it is never
 // heard, and a whole number keeps the scaling in vector lanes.
 pub fn usual_scale(direct_level: Int, volume: Percent) -> Int {
+  claim (result - 1) * volume < direct_level * 100 <= result * volume
+  claim if volume == 100 { result == direct_level }
+
   (direct_level * 100).ceil_div(volume)
 }
 

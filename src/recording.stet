@@ -6,7 +6,7 @@ import parallel
 import ./acoustics { Slowdown }
 import ./hearing
 import ./convolution { Convolver, Filter, Source, block_size, exact_length, exact_sum }
-import ./playback { bytes_per_frame, header_bytes }
+import ./playback { Percent, bytes_per_frame, header_bytes }
 import ./sketch { Sketch }
 
 // The file is `size` bytes long, and is silent after the end of `bytes`.
@@ -59,6 +59,26 @@ pub proof fn never_clips(source: Source, filter: Filter, usual_scale: Int, slot:
   spec sample = scaled(source, filter, slot, max(usual_scale, true_peak(source, filter)))
   claim sample.abs() <= 32_767
   claim if exact_sum(source, filter, slot) >= 0 { sample >= 0 } else { sample <= 0 }
+}
+
+// Turning the volume down never makes a sample of a click louder, even where one would clip.
+pub proof fn quieter_is_never_louder(
+  source: Source,
+  filter: Filter,
+  direct_level: Int,
+  lower: Percent,
+  higher: Percent,
+  slot: Int,
+) {
+  require direct_level > 0, lower <= higher
+
+  spec peak = true_peak(source, filter)
+  spec quiet = max(playback.usual_scale(direct_level, lower), peak)
+  spec loud = max(playback.usual_scale(direct_level, higher), peak)
+  claim scaled(source, filter, slot, quiet).abs() <= scaled(source, filter, slot, loud).abs()
+
+  prove 0 < loud <= quiet
+  larger_scale_is_quieter(exact_sum(source, filter, slot) * playback.loudest, loud, quiet)
 }
 
 // Records the convolution in place of the last one, and returns its sketch.

@@ -84,7 +84,7 @@ pub fn Sonar.new(
   volume: Percent = 100,
 ) -> Sonar {
   proved require room.fits(flight.max_size)
-  claim result.is_in(room) and result.last is none
+  claim result.is_in(room) and result.last is none and result.volume == volume
 
   Sonar { echoes: EchoCache.new(room, slowdown, cores), cores, volume, rng }
 }
@@ -92,7 +92,7 @@ pub fn Sonar.new(
 // Keeps its memory for the new room, but nothing that could be heard there.
 pub fn Sonar.enter(edit self, room: Room, rng: Rng) {
   proved require room.fits(flight.max_size)
-  claim @is_in(room) and @last is none
+  claim @is_in(room) and @last is none and @volume == old @volume
 
   @echoes.enter(room)
   (@rng, @tuned, @last) = (rng, none, none)
@@ -102,7 +102,7 @@ pub fn Sonar.enter(edit self, room: Room, rng: Rng) {
 pub fn Sonar.click(edit self, position: Position) -> Text {
   claim any clicks.train(_) returned train { @source is some(latest) and latest.signal == train }
   claim @has_clicked_at(position) and @last?.position == position
-  claim identical(@echoes.scene, old @echoes.scene)
+  claim identical(@echoes.scene, old @echoes.scene) and @volume == old @volume
 
   @last = none
   if @tuned?.position != position { @tune(position) }

@@ -28,3 +28,8 @@ proof fn peak_is_least(source: Source, filter: Filter, slots: Int, limit: Int) {
 
   if slots > 0 { peak_is_least(source, filter, slots - 1, limit) }
 }
+
+proof fn larger_scale_is_quieter(level: Int, smaller: Int, larger: Int) {
+  require 0 < smaller <= larger
+  claim (level / larger).abs() <= (level / smaller).abs()
+}
