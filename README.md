@@ -139,9 +139,13 @@ that fails at run time stops the game, and doesn't give a wrong sound.
   `max_weight` (`response_is_light`). Each layer is light enough for the modulus, and the layers add
   up to the taps (`count_layers`).
 - Every sample of the recording is that convolution's, times one factor for the whole sound, on any
-  number of cores (`Wav.record`). Full volume is the click's own level or the sound's true peak,
-  whichever is larger, so nothing clips (`never_clips`). The end that's left unwritten is silent.
-- Each click leaves such a recording, of its own train of clicks (`Sonar.click`).
+  number of cores (`Wav.record`). Full scale is the usual one or the sound's true peak, whichever is
+  larger, so nothing clips at any volume (`never_clips`). The end that's left unwritten is silent.
+- The usual scale is the click's own level times 100 over the volume, rounded up to a whole number.
+  At 100 it's exactly that level (`playback.usual_scale`). A lower volume never makes any sample of
+  a click's sound louder (`quieter_is_never_louder`).
+- Each click leaves such a recording, of its own train of clicks (`Sonar.click`), at the volume that
+  the game began with (`Game.new`, `Game.obey`).
 - Its response is one that `acoustics.listen` gave for the room you're in, where you stand and the
   way you face (`Game.obey`). So a kept response or transform is never heard anywhere else.
 
@@ -152,8 +156,8 @@ file is saved.
 **Replaying and comparing**
 - Each half of a comparison is exactly the first click of its train, convolved with the response of
   where that was made (`Sonar.last_half`, `Game.obey`). The mark's half comes first.
-- Each half is then scaled by its own click's usual factor, times one volume for both. Neither clips,
-  and that volume is the usual one unless any more would clip (`comparison.record`).
+- Each half is then scaled by its own click's usual factor at the game's volume, times one fraction
+  for both. Neither clips, and that fraction is 1 unless any more would clip (`comparison.record`).
 - A replay's sound is the last click's. Only a click changes the last click, a new room has none, and
   only marking changes the mark (`Game.obey`).
 - Replaying, marking and comparing change nothing in the game but the mark and which sound is the
@@ -191,6 +195,8 @@ The mathematics is in src/fourier.stet and src/passes.stet, and the longer lemma
 - That a doorway has its full width and is in the outer wall, that the start is a real walk from it,
   and that the way out is a shortest one.
 - That `--play` and `--ears` change no score or sound.
+- That `--volume` reaches the game, and changes nothing that's printed and no score.
+- That a failed save prints the score.
 - All else about `--play`, including that two sounds never play at once and that no player outlives
   the game. That's tested in simulated time, and with real processes in test/real_player.sh, but not
   with a sound card.
