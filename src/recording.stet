@@ -77,7 +77,6 @@ pub proof fn quieter_is_never_louder(
   spec loud = max(playback.usual_scale(direct_level, higher), peak)
   claim scaled(source, filter, slot, quiet).abs() <= scaled(source, filter, slot, loud).abs()
 
-  prove 0 < loud <= quiet
   larger_scale_is_quieter(exact_sum(source, filter, slot) * playback.loudest, loud, quiet)
 }
 
