@@ -128,58 +128,55 @@ the typed line to the saved file, and a game uses 8 MB. The sound is the same on
 
 ## What's proved
 
-These are proved of the code that runs, for every input. They're about calls that return, so a check
-that fails at run time stops the game, and doesn't give a wrong sound.
+These are proved of the code that runs, for every input. They don't rule out a failed check that stops
+the game, and those checks are listed last. A *response* is the room's echoes at one place and heading.
 
 **The sound**
-- Every sum equals the direct integer convolution of the clicks with the response's taps, in both
-  ears, across block boundaries and to the end of the tail (`Convolver.convolve`). That covers the
-  residues, the vector transforms and their tables, and the pieces, partitions and layers.
-- No sum that's used wraps around the modulus. However loud a room is, its response weighs at most
-  `max_weight` (`response_is_light`). Each layer is light enough for the modulus, and the layers add
-  up to the taps (`count_layers`).
-- Every sample of the recording is that convolution's, times one factor for the whole sound, on any
-  number of cores (`Wav.record`). Full scale is the usual one or the sound's true peak, whichever is
-  larger, so nothing clips at any volume (`never_clips`). The end that's left unwritten is silent.
-- The usual scale is the click's own level times 100 over the volume, rounded up to a whole number.
-  At 100 it's exactly that level (`playback.usual_scale`). A lower volume never makes any sample of
-  a click's sound louder (`quieter_is_never_louder`).
-- Each click leaves such a recording, of its own train of clicks (`Sonar.click`), at the volume that
-  the game began with (`Game.new`, `Game.obey`).
-- Its response is one that `acoustics.listen` gave for the room you're in, where you stand and the
-  way you face (`Game.obey`). So a kept response or transform is never heard anywhere else.
-
-These proofs start from the clicks' samples and the levels that a response has stored, and stop at
-the samples in memory. They don't say that `acoustics.listen` gets the echoes right, or that the
-file is saved.
+- Before it's scaled, every sample equals the direct integer convolution of the clicks with the
+  response, in both ears, across block boundaries and to the end of the tail (`Convolver.convolve`).
+- No sum that's used wraps around the modulus, however loud the room is (`response_is_light`,
+  `count_layers`).
+- The whole sound is then scaled by one factor, on any number of cores (`Wav.record`). It never clips
+  at any volume, and is turned down only as far as it must be to fit (`never_clips`).
+- Unless a sound is turned down, its level is in proportion to the volume, apart from rounding
+  (`playback.usual_scale`). A lower volume never makes any sample of a click's sound louder
+  (`quieter_is_never_louder`).
+- Each click makes such a sound from its own train of clicks (`Sonar.click`), at the volume that the
+  game began with (`Game.new`, `Game.obey`).
+- A click uses a response that was worked out for the room you're in, where you stand and the way you
+  face, even if it was kept from earlier (`Game.obey`).
 
 **Replaying and comparing**
 - Each half of a comparison is exactly the first click of its train, convolved with the response of
   where that was made (`Sonar.last_half`, `Game.obey`). The mark's half comes first.
-- Each half is then scaled by its own click's usual factor at the game's volume, times one fraction
-  for both. Neither clips, and that fraction is 1 unless any more would clip (`comparison.record`).
+- Both halves play at the game's volume, unless either would clip. Then both are turned down by the
+  same fraction, no further than needed (`comparison.record`).
 - A replay's sound is the last click's. Only a click changes the last click, a new room has none, and
   only marking changes the mark (`Game.obey`).
-- Replaying, marking and comparing change nothing in the game but the mark and which sound is the
-  latest. So they can't change your position, your score or a later click's sound (`Game.obey`).
+- Replaying, marking and comparing never change your position, your score or a later click's sound
+  (`Game.obey`).
 - Without `--play`, playing the game starts no program (`play` in src/main.stet).
 
-These too stop at the samples in memory. That the right sound is then saved is only tested.
+All of these proofs about sound take a response as given, and stop at the samples in memory. It's only
+tested that a response has the right echoes for the room's walls, with none left over from an earlier
+position, and that the right sound is then saved.
 
 **The rooms**
-- Every invented room has an open doorway, and starts you on the floor outside it (`invent_room`,
-  `choose_start`).
-- No stage's room is too large for the fast rays (`Scene.new`).
+- Every invented room has an open doorway, and you start on its floor, never in the doorway
+  (`invent_room`, `choose_start`).
+- No room is too large for the code that traces its echoes (`Scene.new`).
 - You're never inside a wall, and only a wall stops a step (`Visit.step`).
 - Wherever you've wandered, there's a way out. Following it with the game's own turns and steps earns
-  at least 10 points, and leads to the next room or ends the game after the last (`Game.walk_out`).
-  This starts from the commands, and not from the typed line.
+  at least the minimum score, and leads to the next room or ends the game after the last
+  (`Game.walk_out`). That the minimum is 10 points is only tested, as is reading what you type.
 
 **The map**
-- Each step that you take is recorded, and doesn't move your start (`Visit.step`).
-- Each cell's picture is two characters. Except where you stand, it has `S` just if it's your start,
-  `o` just if it's another cell that you stepped onto, and `*` just if it's on the way out that it's
-  given (`floor_map.picture`). Putting the pictures together into the map is only tested.
+- A step adds its cell to your trail, and doesn't move your start (`Visit.step`).
+- Each cell is drawn as two characters. Except under your arrow, `S` marks your start, `o` every other
+  cell of your trail, and `*` the way out, and no other cell has those marks (`floor_map.picture`).
+
+It's only tested that the map is given your true start, your whole trail and the way out from where
+you stand, and that its cells are put together in the right order.
 
 The mathematics is in src/fourier.stet and src/passes.stet, and the longer lemmas are in src/proofs/.
 
@@ -195,7 +192,8 @@ The mathematics is in src/fourier.stet and src/passes.stet, and the longer lemma
 - That a doorway has its full width and is in the outer wall, that the start is a real walk from it,
   and that the way out is a shortest one.
 - That `--play` and `--ears` change no score or sound.
-- That `--volume` reaches the game, and changes nothing that's printed and no score.
+- That `--slow` and `--volume` reach the game, and that the volume changes nothing that's printed and
+  no score.
 - That a failed save prints the score.
 - All else about `--play`, including that two sounds never play at once and that no player outlives
   the game. That's tested in simulated time, and with real processes in test/real_player.sh, but not
