@@ -39,3 +39,38 @@ These are known gaps or fair choices, and not bugs, but a player could notice th
    of `--slow 1`. From 6.5 m or more, its spike tied with the faintest wall's at that distance in 9 of
    2,476 views. With `--seed 6 --slow 3`, in room 5, facing south from 6.5 m, it's 15 eighths of a
    line tall, where most walls are about 19 and the faintest is 15. Should README.md say so?
+
+## 2027-01-07, a second review, of adf5778: no bug found
+
+### What I tried, where the first review didn't look
+- All eight headings from every cell of 125 rooms, through a caller that isn't committed. In all
+  79,344 positions, the fast rays gave the plain ones' taps.
+- 400 saved clicks and 400 comparisons, at random rooms, `--slow` and volumes, against a separate
+  convolution of the plain rays' taps in unlimited integers. Every sample matched, even in the four
+  cases that were turned down.
+- 30,000 saved clicks at any heading, against the map alone. Each ear's first echo came from the
+  nearest wall's distance. Where one wall was nearest, it was sooner and louder on its own side.
+- 1 to 256 cores, valgrind's processor, and a release build. The text and sound were the same.
+- 245 games with a system call made to fail, as on a full, broken or limited disk. The sound file was
+  always whole, and each failed save was reported, with the score.
+- Six games saving to one file at once, directly and through a link. Paths such as `notes/.`, `..`
+  after a link, and a folder that was renamed during the game.
+- Sessions of 10,000 lines, with and without players. No files or processes piled up. Memory peaked
+  at 14 to 17 MB with `mark` and `versus`, so README.md's 8 MB is for clicks alone.
+- Ctrl-Z, `bg`, `fg`, Ctrl-S and a closed terminal, under a shell. What a player inherits, and about
+  twenty odd or broken players. I too had no sound card or real audio player.
+
+### For the owner to decide
+The five above are still open. These three are rare, and I don't count them as bugs.
+
+6. **Two games in one folder can play each other's sound, without warning.** Both save to echo.wav.
+   Run `echo c | exit-by-ear --seed 3 --play ./late`, where that script sleeps for half a second
+   before it reads the file, and meanwhile run `echo c | exit-by-ear --seed 7`. The first game's
+   player gets the second game's room. `--out` avoids it. Should README.md say so?
+7. **Killing the game's helper too lets a script's sound outlive the game.** While a sound plays,
+   `pidof` with the game's full path lists two processes. After `kill -9` of both, the script was
+   gone, but the `sleep 3` that it had started ran on. A plain `kill` of both, or `kill -9` of the
+   game alone, left nothing. README.md says that no player outlives the game. Is this exception fine?
+8. **One kind of failed player isn't reported.** With a script that runs `sleep 3 &` and then
+   `kill -KILL $$`, type `c`, and `c` again within those 3 seconds. Only the second failure is
+   reported. Both are if it ends with `exit 3` or `kill -SEGV $$`. Does that matter?
