@@ -77,6 +77,17 @@ test "only a sound from a later line stops the one that's playing, and does so a
   })
 }
 
+test "a line that's typed while the first of two clicks plays lets all three be heard"
+    with scenarios {
+  with_tool(() => {
+    Exec.register("aplay", five_seconds)
+    game = start_command("--seed 3 --play aplay", has_terminal: true)
+    _ = answer(game, "crc\n", 1s)
+    expect answer(game, "rc\n", 8.9s).count("You click") == 2 and Exec.calls.size == 2
+    expect answer(game, "", 200ms).count("You click") == 3 and Exec.calls.size == 3
+  })
+}
+
 test "however the game ends, it prints its score and then lets the last sound finish"
     with scenarios {
   input = each("c\n", "cq\n", "c\nq\n", "c light\n" + "light\n".repeat(4))
