@@ -29,6 +29,7 @@
 11. Two sounds never play at once, and no player outlives the game. Without `--play`, no program is
     ever started.
 12. The volume changes nothing that a game prints, and no score.
+13. A line that I type ahead never cuts a sound short, unless the wait runs out.
 
 ## Other rules
 - A position is a place and a heading. Its transforms are kept while the player stays there, and may
@@ -50,6 +51,8 @@
   it. Nor does a sound that can't be saved stop it.
 - A line that's typed while an earlier line's sounds are taking turns is read once the last of them
   has started.
+- Each line is judged by its own prompt. So if two are pasted after a prompt, the first can stop a
+  sound, and the second waits its turn, even if the first made no sound.
 - A player is stopped by killing it, along with whatever it started. Each of its failures is
   reported, and it's tried again for the next sound.
 - `--ears` still shows the map.

@@ -104,8 +104,12 @@ it prints isn't shown. Without `--play`, no program is ever started.
 
 - The sketch and the prompt don't wait for the sound to end.
 - Sounds from one line, as in `crcrc`, play in turn: each is saved and printed after the one before
-  has ended. A sound from a later line stops the one that's playing, at once. So two never play at
-  the same time.
+  has ended.
+- A whole line that's already waiting when its prompt appears, whether typed ahead or piped in, waits
+  its turn too, just as if its sounds were on the earlier line.
+- A line that you finish after its prompt appears stops the playing sound at once, if it makes a sound
+  of its own. One that arrives within 50 ms after its prompt may count as either. So two sounds never
+  play at the same time.
 - However the game ends, it prints its score and lets the last sound finish. Ctrl-C stops both the
   game and the sound, and no player outlives the game.
 - No wait lasts over 8 seconds. The player is then stopped.

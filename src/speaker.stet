@@ -14,6 +14,9 @@ pub fn Speaker.new(take game: Text, take program: Setting?, take sound_path: Pat
   Speaker { game, program, sound_path }
 }
 
+// A sound that has ended by itself still counts, until the next `play` or `finish`.
+pub fn Speaker.may_be_playing(self) -> Bool { @playing is not none }
+
 // Stops any sound that's playing, and starts the one in the file. It doesn't wait for that to end.
 pub fn Speaker.play(edit self) {
   program = @program else return

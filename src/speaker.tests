@@ -1,5 +1,6 @@
 // These tests run the real main with --play, and a player that follows a script in simulated time.
 import exec { Script }
+import sim
 import unix
 import server/scenarios { HostProcess, read_file_bytes, run_command, start_command }
 import ./main
@@ -66,7 +67,7 @@ test "one line's sounds are each saved and printed after the one before has ende
   })
 }
 
-test "only a sound from a later line stops the one that's playing, and does so at once"
+test "only a sound from a line that's typed after its prompt stops one, and does so at once"
     with scenarios {
   with_tool(() => {
     Exec.register("aplay", endless)
@@ -85,6 +86,19 @@ test "a line that's typed while the first of two clicks plays lets all three be 
     _ = answer(game, "crc\n", 1s)
     expect answer(game, "rc\n", 8.9s).count("You click") == 2 and Exec.calls.size == 2
     expect answer(game, "", 200ms).count("You click") == 3 and Exec.calls.size == 3
+  })
+}
+
+test "a line that's finished more than 50 ms after its prompt cuts in, however it was begun"
+    with scenarios {
+  begun = each("", "c")
+  sim.set_max_delay(0ms)
+  with_tool(() => {
+    Exec.register("aplay", endless)
+    game = start_command("--seed 3 --play aplay")
+    expect answer(game, "c\n{begun}", 1ms).count("> ") == 2
+    for _ in 0..50 { _ = answer(game, " ", 1ms) }
+    expect answer(game, "c\n", 1ms).count("You click") == 2 and Exec.calls.size == 2
   })
 }
 
@@ -138,7 +152,7 @@ test "a player that can't start is named, and the game goes on" with scenarios {
 
 test "a signal stops the game and the player at once, whatever the game is waiting for"
     with scenarios {
-  (line, signal) = (each("c\n", "cc\n", "cq\n"), each(unix.SignalKind.int, :term, :hup))
+  (line, signal) = (each("c\n", "cc\n", "c\nc\n", "cq\n"), each(unix.SignalKind.int, :term, :hup))
   with_tool(() => {
     Exec.register("aplay", endless)
     game = start_command("--seed 3 --play aplay")

@@ -18,11 +18,14 @@ chmod +x 'my player'
 
 reset() { for file in jobs overlaps stolen finished; do : > $file; done; }
 game() { "$PROGRAM" --seed 3 --play './my player' "$@" > out 2> errors; }
-await_jobs() {
+
+# Waits until this many one-click lines have started their sounds, and the next prompt is well past.
+await_prompt() {
   for _ in $(seq 200); do
-    if [ "$(wc -l < jobs)" -ge "$1" ]; then return; fi
+    if [ "$(wc -l < jobs)" -ge "$1" ] && [ "$(grep -c '> ' out)" -gt "$1" ]; then break; fi
     sleep 0.1
   done
+  sleep 0.3
 }
 
 # Checks that this many sounds started, one at a time and unseen, and that none is left.
@@ -40,10 +43,23 @@ reset
 check 4
 [ "$(grep -c -x -F '1:./-x.wav' finished)" -eq 4 ]
 
-# Each later line cuts the last sound off, and the game's end does so after 8 seconds.
+# So do those of lines that are piped in, or come from a file, even one that takes long to read.
+reset
+printf 'crc\nrc\n' | LENGTH=0.3 game
+check 3
+[ "$(wc -l < finished)" -eq 3 ]
+
+reset
+{ echo c; head -c 100000000 /dev/zero | tr '\0' ' '; printf 'c\nc'; } > moves
+LENGTH=2 game < moves
+check 3
+[ "$(wc -l < finished)" -eq 3 ]
+
+# Each line that comes after its prompt cuts the last sound off, and the game's end does so after
+# 8 seconds.
 reset
 start=$(date +%s)
-for count in 1 2 3 4; do echo c; await_jobs $count; done | LENGTH=60 game
+for count in 1 2 3 4; do echo c; await_prompt $count; done | LENGTH=60 game
 check 4
 [ $(($(date +%s) - start)) -le 20 ]
 grep -q 'You scored' out
