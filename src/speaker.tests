@@ -113,14 +113,15 @@ test "however the game ends, it prints its score and then lets the last sound fi
   })
 }
 
-test "no wait lasts over 8 seconds, and being stopped isn't a failure" with scenarios {
+test "no wait lasts over 8 seconds, and one that runs out is reported at once" with scenarios {
+  message = "exit-by-ear: the player \"./p\" didn't finish within 8 seconds, so it was stopped\n"
   with_tool(() => {
-    Exec.register("aplay", endless)
-    game = start_command("--seed 3 --play aplay")
-    expect answer(game, "ccq\n", 7.9s).count("You click") == 1
-    expect answer(game, "", 200ms).count("You click") == 2
+    Exec.register("./p", endless)
+    game = start_command("--seed 3 --play ./p")
+    expect answer(game, "ccq\n", 7.9s).count("You click") == 1 and game.stderr() == ""
+    expect answer(game, "", 200ms).count("You click") == 2 and game.stderr() == message
     expect game.wait_for_exit(7.8s) is none
-    expect game.wait_for_exit(200ms) == 0 and game.stderr() == ""
+    expect game.wait_for_exit(200ms) == 0 and game.stderr() == message + message
   })
 }
 

@@ -42,3 +42,10 @@ game.wait_for("You click")
 game.type("rc")
 assert game.quit() == ""
 assert Path("log").read_text().split() == ["start", "end"] * 3
+
+# A player that uses the terminal is suspended, and never finishes.
+game = Game("stty -echo < /dev/tty; touch played")
+game.type("c")
+errors = game.quit()
+assert errors == 'exit-by-ear: the player "./p" didn\'t finish within 8 seconds, so it was stopped\n'
+assert not Path("played").exists()
