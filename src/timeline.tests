@@ -1,5 +1,5 @@
 // These tests type drawn lines at drawn times into the real main, with --play, and compare when
-// each sound starts with a timeline that's worked out from README.md's rules.
+// each sound starts, and each report appears, with a timeline that follows README.md's rules.
 import exec { Script }
 import sim
 import tasks
@@ -10,6 +10,9 @@ import ./main
 const tick = 100ms
 const ticks_per_second = 10
 const longest_wait = 8 * ticks_per_second
+
+const report =
+  "exit-by-ear: the player \"aplay\" didn't finish within 8 seconds, so it was stopped\n"
 
 // The game opens with a click, so there's always one to replay.
 table Line    | text: Str | sounds: Int {
@@ -40,9 +43,12 @@ table Length | ticks: Int {
 // An early line is typed along with the one before, all but its Enter.
 data Entry { line: Line, pause: Pause, is_begun_early: Bool }
 
-data Timeline { starts: List<Int> = [], now: Int = 0, sound_ends: Int = 0 }
+data Timeline { starts: List<Int> = [], reports: List<Int> = [], now: Int = 0, sound_ends: Int = 0 }
 
-fn Timeline.wait_for_sound(edit self) { @now = @sound_ends.clamp(@now, @now + longest_wait) }
+fn Timeline.wait_for_sound(edit self) {
+  @now = @sound_ends.clamp(@now, @now + longest_wait)
+  if @now < @sound_ends { @reports.push(@now) }
+}
 
 // The input ends after the last line. The result's `now` is when the game exits.
 fn expected_timeline(entries: [Entry], length: Length) -> Timeline {
@@ -76,7 +82,7 @@ fn keys_by_tick(entries: [Entry]) -> List<Text> {
   keys
 }
 
-test "whenever lines are typed, only one that's finished after its prompt cuts a sound short" (
+test "a sound is cut short only by a line that's after its prompt, or with a report" (
   later: [Entry; 8],
   length: Length,
 ) with scenarios {
@@ -93,6 +99,7 @@ test "whenever lines are typed, only one that's finished after its prompt cuts a
       if now == keys.size - 1 { game.close_input() }
       _ = tasks.sleep(tick / 2)
       expect Exec.calls.size == expected.starts.count(start => start <= now)
+      expect game.stderr() == report.repeat(expected.reports.count(time => time <= now))
       expect game.exit_code() == (if now == expected.now { 0 } else { none })
       _ = tasks.sleep(tick / 2)
     }
