@@ -100,7 +100,8 @@ with no mark says `You haven't marked a click.` Either saves nothing, and drops 
 `--play PROGRAM` plays each sound once it's saved. PROGRAM is a player's name or path, and never a
 shell line, so to give a player options, name a script that does. Its only argument is the sound
 file, with `./` in front if that could be mistaken for an option. It can't read your typing, and what
-it prints isn't shown. Without `--play`, no program is ever started.
+it prints on standard output or standard error isn't shown. Without `--play`, no program is ever
+started.
 
 - The sketch and the prompt don't wait for the sound to end.
 - Sounds from one line, as in `crcrc`, play in turn: each is saved and printed after the one before
@@ -112,9 +113,13 @@ it prints isn't shown. Without `--play`, no program is ever started.
   play at the same time.
 - However the game ends, it prints its score and lets the last sound finish. Ctrl-C stops both the
   game and the sound, and no player outlives the game.
-- No wait lasts over 8 seconds. The player is then stopped.
+- No wait lasts over 8 seconds. The player is then stopped, and standard error says at once:
+  `exit-by-ear: the player "./p" didn't finish within 8 seconds, so it was stopped`. The game goes on,
+  and its exit code is unaffected. Being cut off by a later line, or by Ctrl-C, isn't reported.
 - If the player can't start, or fails by itself, standard error says so and names it, by the next
-  sound or the exit. The game goes on, and its exit code is unaffected. Being stopped isn't a failure.
+  sound or the exit. The game goes on, and its exit code is unaffected.
+- A player can't use the terminal, as for keyboard controls. One that tries may just hang.
+  What it writes straight to the terminal does show.
 
 ## How it works
 

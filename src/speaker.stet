@@ -35,11 +35,15 @@ pub fn Speaker.play(edit self) {
 
 // Lets any sound that's playing end, but stops it if that takes too long or the task is canceled.
 pub fn Speaker.finish(edit self) {
-  if @playing is some(child) {
-    _ = tasks.limit_waits(longest_wait, () => Exec.wait_without_reaping(child))
-  }
+  child = @playing else return
+  wait = tasks.limit_waits(longest_wait, () => Exec.wait_without_reaping(child))
 
+  // A sound that ends just as the wait runs out needs no stopping.
+  is_stuck = wait is :timed_out and not Exec.has_ended(child)
   @stop()
+  if is_stuck {
+    @report("didn't finish within {longest_wait.seconds()} seconds, so it was stopped")
+  }
 }
 
 // A program can neither ignore this signal nor answer it with an exit code, so it stops at once,

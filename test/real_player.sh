@@ -28,10 +28,12 @@ await_prompt() {
   sleep 0.3
 }
 
-# Checks that this many sounds started, one at a time and unseen, and that none is left.
+# Checks that this many sounds started, one at a time and unseen, and that none is left. A second
+# argument is what standard error should say.
 check() {
   [ "$(wc -l < jobs)" -eq "$1" ]
-  [ -z "$(cat overlaps stolen errors)" ]
+  [ -z "$(cat overlaps stolen)" ]
+  [ "$(cat errors)" = "${2-}" ]
   if grep -q noise out; then exit 1; fi
   for job in $(cat jobs); do if kill -0 "$job" 2> /dev/null; then exit 1; fi; done
 }
@@ -56,11 +58,11 @@ check 3
 [ "$(wc -l < finished)" -eq 3 ]
 
 # Each line that comes after its prompt cuts the last sound off, and the game's end does so after
-# 8 seconds.
+# 8 seconds. Only that is reported.
 reset
 start=$(date +%s)
 for count in 1 2 3 4; do echo c; await_prompt $count; done | LENGTH=60 game
-check 4
+check 4 "exit-by-ear: the player \"./my player\" didn't finish within 8 seconds, so it was stopped"
 [ $(($(date +%s) - start)) -le 20 ]
 grep -q 'You scored' out
 

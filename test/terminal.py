@@ -3,6 +3,8 @@
 import os
 import pty
 import select
+import signal
+import time
 from pathlib import Path
 
 
@@ -49,3 +51,13 @@ game.type("c")
 errors = game.quit()
 assert errors == 'exit-by-ear: the player "./p" didn\'t finish within 8 seconds, so it was stopped\n'
 assert not Path("played").exists()
+
+# A sound that ends while the game is suspended isn't reported, though the wait's time has passed.
+game = Game("sleep 2")
+game.type("cc")
+game.wait_for("You click")
+time.sleep(0.5)
+os.kill(game.pid, signal.SIGSTOP)
+time.sleep(8.5)
+os.kill(game.pid, signal.SIGCONT)
+assert game.quit() == ""
