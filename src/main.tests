@@ -1,4 +1,5 @@
 // These tests run the real main on a simulated machine.
+import exec { Script }
 import server/scenarios { read_file_bytes, run_command }
 import ./plain
 
@@ -60,16 +61,20 @@ test "the file holds the sound of the latest click" with scenarios {
 }
 
 // `expected` is all that follows the opening, without the space after each prompt.
-fn expect_game(input: Str, expected: Str, options: Str = "--seed 3") {
+fn transcript(expected: Str, options: Str) -> Text {
   start = if options.contains("--ears") {
     opening.replace("is sketched here, and saved", "is saved")
   } else {
     copy opening
   }
 
+  start + expected.replace(">\n", "> \n")
+}
+
+fn expect_game(input: Str, expected: Str, options: Str = "--seed 3") {
   with_tool(() => {
     run = run_command(options, input: input)
-    expect run.exit_code == 0 and run.stdout == start + expected.replace(">\n", "> \n")
+    expect run.exit_code == 0 and run.stdout == transcript(expected, options)
   })
 }
 
@@ -652,6 +657,115 @@ test "a volume that isn't a whole number from 10 to 150 is a bad option" with sc
     expect run.exit_code == 2 and run.stdout == "" and run.stderr.contains("--volume")
     expect read_file_bytes("echo.wav") is none
   })
+}
+
+test "every sound of the lines that are piped in is heard to its end" with scenarios {
+  clicks = """
+    facing east>
+    You click, facing east.
+           │█
+           │█             ▇▄
+           │█             ██            ▄▅▁            ▂
+    left   │█             ██ ▁     ▄    ███▅▁▅ ▆▁▃▃▁ ▅▅█▆▇ ▂▂  ▂  ▂ ▅▅▅▂▃▂▅▁
+           │█
+           │█             ▇
+           │█             █▆▃▇▁▂        ▆█            ▃▃
+    right  │█    █▇█▅     ██████▅▅▂     ██▇█ ▆█▅▅  ▆  ██▁▁▅ ▇   ▅    ▄  ▃
+    metres  0       2       4       6       8       10      12      14
+    all 5s │▇▆▅▅▄▄▄▃▃▇▆▅▅▄▄▄▄▃▃▇▆▅▅▅▄▄▄▃▃▇▆▅▅▄▄▄▄▃▃▃▃▂▂▁▁▁
+    You click, facing southeast.
+           │█
+           │█                 ▂
+           │█      ▂▆▇▂    ▅▆██▄▅      ▂
+    left   │█      ████▅▃▄▄██████▄█▂▅▂▂█▆▆ █▃▆▄▂ ▂▃ ▁▆▄     ▂▂▆ ▁  ▁▁
+           │█
+           │█
+           │█      ▃▇▇▂
+    right  │█    ▆█████▄ ▂▂▁▁▅▄   ▅ ▃    ▁ ▂▂██▅▄█▅▂▆▄▆▄ ▁    ▃      ▃    ▂▇
+    metres  0       2       4       6       8       10      12      14
+    all 5s │▇▅▅▄▄▄▃▃▃▂▇▅▅▄▄▄▃▃▃▇▅▅▄▄▄▄▃▃▇▅▅▄▄▄▄▃▃▃▂▂▂▁▁▁
+    facing southeast>
+    You click, facing south.
+           │█     ▂
+           │█     █▂
+           │█     ██                         ▁
+    left   │█     ██     ▃▁▃ ▇█▅▅▆  ▆▇ ▃ ▃▄▆▁█▅▃▁▇  ▂▄ ▁     ▄▃       ▁
+           │█     ▂
+           │█     █▂
+           │█     ██                          ▁
+    right  │█     ██▁    ▄▆▃▁ ▇  ▆ ▄▇▇▄ ▆▃▆▇▇▇█▁   ▄▅ ▅      ▄▃   ▁▁▁
+    metres  0       2       4       6       8       10      12      14
+    all 5s │▇▄▅▄▄▄▃▃▃▇▆▄▄▄▄▄▃▃▃▇▆▄▄▄▃▄▃▃▃▇▄▅▄▄▄▄▃▃▃▃▂▂▁▁▁
+    facing south>
+    You scored 0 of 500. For the same rooms again, use --seed 3.
+
+    """
+  comparison = """
+    facing east>
+    You click, facing east.
+    You mark your last click, facing east.
+    facing east>
+    facing north>
+    You click, facing north.
+    facing north>
+    You step north.
+    facing north>
+    The mark (room 1, facing east), then your last click (facing north).
+    facing north>
+    Your last click again, facing north.
+    facing north>
+    You scored 0 of 500. For the same rooms again, use --seed 3.
+
+    """
+  (options, input, sounds, expected) = each(
+    ("--seed 3", "crc\nrc\n", 3, clicks),
+    ("--seed 3 --ears", "cm\nll\nc\nf\nv\np\nq\n", 4, comparison),
+  )
+  with_tool(() => {
+    Exec.register("sleep", Script { steps: [:sleep(300ms)] })
+    began = Clock.monotonic()
+    run = run_command("{options} --play sleep --out 0.3", input: input)
+    expect Clock.monotonic() - began >= 300ms * sounds and Exec.calls.size == sounds
+    expect run.exit_code == 0 and run.stderr == ""
+    expect run.stdout == transcript(expected, options).replace("echo.wav", "0.3")
+  })
+}
+
+test "a player that fails is named for each piped line" with scenarios {
+  expected = """
+    facing east>
+    You click, facing east.
+    facing east>
+    You click, facing southeast.
+    facing southeast>
+    You scored 0 of 500. For the same rooms again, use --seed 3.
+
+    """
+  with_tool(() => {
+    Exec.register("false", Script { code: 1 })
+    run = run_command("--seed 3 --ears --play false", input: "c\nrc\n")
+    expect run.exit_code == 0 and run.stdout == transcript(expected, "--ears")
+    expect run.stderr == "exit-by-ear: the player \"false\" failed with exit code 1\n".repeat(2)
+  })
+}
+
+test "piped lines need no player" with scenarios {
+  expect_game(
+    "crc\nrc\np\n",
+    """
+      facing east>
+      You click, facing east.
+      You click, facing southeast.
+      facing southeast>
+      You click, facing south.
+      facing south>
+      Your last click again, facing south.
+      facing south>
+      You scored 0 of 500. For the same rooms again, use --seed 3.
+
+      """,
+    "--seed 3 --ears",
+  )
 }
 
 test "a bump drops the rest of the line" with scenarios {
