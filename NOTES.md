@@ -34,7 +34,7 @@
 ## Other rules
 - A position is a place and a heading. Its transforms are kept while the player stays there, and may
   be computed again on a return.
-- The doorway's gap is clear enough, within the limit that README.md gives for `--slow 1`.
+- The doorway's gap is clear enough, within the limits that README.md gives for `--slow 1` to `3`.
 - A step goes to the next cell of a one-metre grid, even diagonally, and can slip past a corner. Only
   a wall in that cell stops it.
 - A bump, or leaving a room, drops the rest of the line that was typed. A line with an unknown word

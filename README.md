@@ -49,9 +49,11 @@ A room is worth 100 points, less 1 for each click, 2 for each step more than you
 each bump. Getting out always earns at least 10.
 
 Echoes take four times as long as in real air, so that a beginner can tell them apart. `--slow 1` is
-true to life, but then, from about 5.5 m, a doorway can look like a faint wall. `--seed N` repeats a
-game, and `--out FILE` saves the sound elsewhere. `--ears` leaves out every sketch and chart, to test
-your ears alone. The scores and sounds stay the same.
+true to life, but then, from about 5.5 m, a doorway can look like a faint wall. At `--slow 2` and `3`
+this happens too, though rarely, from about 6.5 m. Stepping closer helps.
+
+`--seed N` repeats a game, and `--out FILE` saves the sound elsewhere. `--ears` leaves out every
+sketch and chart, to test your ears alone. The scores and sounds stay the same.
 
 `--volume PERCENT` sets the click's usual level in the saved sound, and the echoes follow. It's a
 whole number from 10 to 150, and 100 by default. It applies to `click`, `replay` and `versus`, with

@@ -768,6 +768,115 @@ test "piped lines need no player" with scenarios {
   )
 }
 
+test "at --slow 3, a far doorway's spike is like a faint wall's, until a step closer"
+    with scenarios {
+  expect_game(
+    "light\nlight\nlight\nlight\nfrfrc\nfc\n",
+    """
+      facing north>
+      You switch on the light.
+        ██████████████████
+        ██· · · · · · · ██
+        ██· · · · · · · ██
+        ██· · · · · · · ██
+        ██· ↑ · · · · · ██
+        ██· * · · · · · ██
+        ██· * · · · · · ██
+        ██· * · · · · · ██
+        ██████*     ██████
+        S start   o your steps   ↑ you   * the way out
+      0 clicks, 0 bumps and 0 steps where 4 would do: 0 points.
+
+      Room 2 of 5 is a bare hall. It's pitch dark.
+      facing north>
+      You switch on the light.
+        ████████████*   ████
+        ██· · · · · * · · ██
+        ██· · · · · * · · ██
+        ██· · · · · * · · ██
+        ██· · · · · * · · ██
+        ██· · · · · * · · ██
+        ██· · · · · * · · ██
+        ██· · · · · ↑ · · ██
+        ██· · · · · · · · ██
+        ████████████████████
+        S start   o your steps   ↑ you   * the way out
+      0 clicks, 0 bumps and 0 steps where 7 would do: 0 points.
+
+      Room 3 of 5 is a gallery that bends around a corner. It's pitch dark.
+      facing north>
+      You switch on the light.
+        ██████████████████████
+        ██· · · · · · · · · ██
+        ██↑ · · · · · · · · ██
+        ██* · · · · · · · · ██
+        ██* · · · · · · · · ██
+        ██* · · · · · · · · ██
+        ██* · · · · · · · · ██
+        ██* · · · · · ████████
+        ██* · · · · · ████████
+        ██* · · · · · ████████
+        ██* · · · · · ████████
+        ██* · · · · · ████████
+        ██*   ████████████████
+        S start   o your steps   ↑ you   * the way out
+      0 clicks, 0 bumps and 0 steps where 10 would do: 0 points.
+
+      Room 4 of 5 is a crypt with pillars. It's pitch dark.
+      facing north>
+      You switch on the light.
+        ████████████████████████████
+        ██· · · · · · · · · · · · ██
+        ██· · · · · · ██· · · · ·
+        ██· · · · · · · · · · · · *
+        ██· · · · · · · · · · · * ██
+        ██· · · · · · · · · · * · ██
+        ██· · · · · · · · · * · · ██
+        ██· · · · ↑ * * * * · · · ██
+        ██· · ██· · · · · · · · · ██
+        ██· · · · · · · · · · ██· ██
+        ██· · · · · · · · · · · · ██
+        ██· · · · · · · · · · · · ██
+        ████████████████████████████
+        S start   o your steps   ↑ you   * the way out
+      0 clicks, 0 bumps and 0 steps where 8 would do: 0 points.
+
+      Room 5 of 5 is a vault with a bend, pillars and a narrow door. It's pitch dark.
+      facing east>
+      You step east.
+      You step southeast.
+      You click, facing south.
+             │█
+             │█
+             │█                         ▇▅
+      left   │█     ▂▇▃▁    ▂          ▂██▂           ▃       ▂   ▂
+             │█
+             │█
+             │█▅▅▁                      █▅▄
+      right  │████           ▁          ███     ▁       ▅▇▇
+      metres  0       2       4       6       8       10      12      14
+      all 5s │▇▅▄▄▄▃▃▃▃▇▄▅▄▄▃▃▃▃▃▇▅▄▄▄▃▃▃▃▃▇▅▄▄▄▃▃▃▃▃▂▂▁▁▁ ▁
+      facing south>
+      You step south.
+      You click, facing south.
+             │█
+             │█
+             │█                     ▁▃
+      left   │█  ▄▂▄▆▂          ▄   ██ ▁            ▅
+             │█
+             │█
+             │█                     ▅▁  ▄
+      right  │█  ▁▅           ▁ ▃   ██  █▃    ▁ ▁▃▆▃▂           ▁▁    ▂  ▂
+      metres  0       2       4       6       8       10      12      14
+      all 5s │▇▅▄▄▃▃▃▃▃▇▄▅▄▄▃▃▃▃▂▇▅▅▄▄▃▃▃▃▂▇▅▄▄▄▃▃▃▃▂▂▂▂▁▂▂▁▁
+      facing south>
+      You scored 0 of 500. For the same rooms again, use --seed 6.
+
+      """,
+    "--seed 6 --slow 3",
+  )
+}
+
 test "a bump drops the rest of the line" with scenarios {
   with_tool(() => {
     output = run_command("--seed 7", input: "ffffffffffffc\n").stdout
