@@ -26,8 +26,8 @@
    only then scaled. Neither half clips, or is turned down more than the other.
 10. Replaying, marking, comparing, `--play` and `--ears` never change my position, my score or any
     later click's sound.
-11. Two sounds never play at once, and no player outlives the game. Without `--play`, no program is
-    ever started.
+11. Two sounds never play at once, and no player outlives the game, unless both the game and its
+    helper process are ended with `kill -9`. Without `--play`, no program is ever started.
 12. The volume changes nothing that a game prints, and no score.
 13. A line that I type ahead never cuts a sound short, unless the wait runs out.
 
@@ -53,8 +53,9 @@
   has started.
 - Each line is judged by its own prompt. So if two are pasted after a prompt, the first can stop a
   sound, and the second waits its turn, even if the first made no sound.
-- A player is stopped by killing it, along with whatever it started. Each of its failures is
-  reported, and it's tried again for the next sound.
+- Whatever a player starts is part of its sound, and is killed along with it. Each of its failures is
+  reported, within the limit that README.md gives, and it's tried again for the next sound.
+- If a player has failed, and a wait for its background job runs out too, both are reported.
 - `--ears` still shows the map.
 - The sound file is replaced in one step, so a player never sees a part of it. It isn't synced, so a
   power cut may leave it empty or silent. A kill may leave a hidden draft, which the next save removes.

@@ -114,12 +114,16 @@ started.
   of its own. One that arrives within 50 ms after its prompt may count as either. So two sounds never
   play at the same time.
 - However the game ends, it prints its score and lets the last sound finish. Ctrl-C stops both the
-  game and the sound, and no player outlives the game.
+  game and the sound.
+- No player outlives the game, with one exception. While a sound plays, the game has a helper process.
+  If you end both with `kill -9`, what the player started, such as a script's background job, runs on.
 - No wait lasts over 8 seconds. The player is then stopped, and standard error says at once:
   `exit-by-ear: the player "./p" didn't finish within 8 seconds, so it was stopped`. The game goes on,
   and its exit code is unaffected. Being cut off by a later line, or by Ctrl-C, isn't reported.
 - If the player can't start, or fails by itself, standard error says so and names it, by the next
-  sound or the exit. The game goes on, and its exit code is unaffected.
+  sound or the exit. The game goes on, and its exit code is unaffected. One failure looks just like
+  being stopped, and so isn't reported: a player dies of `kill -KILL` while its background job plays
+  on, and that job is then stopped, as by a later line.
 - A player can't use the terminal, as for keyboard controls. One that tries may just hang.
   What it writes straight to the terminal does show.
 
@@ -206,8 +210,10 @@ The mathematics is in src/fourier.stet and src/passes.stet, and the longer lemma
 - That `--slow` and `--volume` reach the game, and that the volume changes nothing that's printed and
   no score.
 - That a failed save prints the score.
-- All else about `--play`, including that two sounds never play at once and that no player outlives
-  the game. That's tested in simulated time, and with real processes in test/real_player.sh, but not
+- All else about `--play`, including that two sounds never play at once, that a line that's typed ahead
+  waits its turn, that a wait that runs out is reported, and that no player outlives the game, apart
+  from the exception above. That's tested in simulated time, with lines typed at drawn times in
+  src/timeline.tests, and with real processes in test/real_player.sh and test/terminal.py, but not
   with a sound card.
 - That a half is 88,375 frames long, and what the three commands print.
 - The click's own level, the WAV header, saving, the sketch, the rest of the map, reading the
