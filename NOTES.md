@@ -1,12 +1,7 @@
 # Notes
 
 ## Open questions
-- `--volume 150` asks for samples one and a half times their usual size, but near a wall those would
-  clip. Rule 3 wins, so such a sound is turned down until it just fits, and may be no louder than at
-  100. Is that loud enough for a noisy room?
-- `--volume` is taken to set the click's usual level, before any turning down. So a sound that's
-  turned down at 100 has its click at half the usual level at 50, which is more than half of what it
-  was there. Should it be half of the turned-down sound instead?
+None.
 
 ## Rules that must always hold
 1. What I hear is exactly my clicks convolved with the room's echoes: every sample, across block
@@ -45,7 +40,8 @@
 - A seed gives the same rooms however they're played. Each train of clicks differs a little from the
   last, but the same seed and commands give the same sound.
 - The click plays equally loudly everywhere, at the level that `--volume` sets, unless the sound would
-  clip. Then both ears are turned down together, no further than needed.
+  clip. Then both ears are turned down together, no further than needed. `--volume` sets the level
+  before that turning down.
 - A comparison's charts show each click at its usual level, even if the sound is turned down.
 - A command that makes no sound, such as a refused `versus`, neither waits for the player nor stops
   it. Nor does a sound that can't be saved stop it.
@@ -59,6 +55,7 @@
 - `--ears` still shows the map.
 - The sound file is replaced in one step, so a player never sees a part of it. It isn't synced, so a
   power cut may leave it empty or silent. A kill may leave a hidden draft, which the next save removes.
+- Two games in one folder share echo.wav, unless `--out` parts them.
 - If the sound file is a link, the file that it leads to is replaced. A folder, a named pipe, or a
   path that ends in a slash can't be saved to.
 - If the sound can't be saved, the game says why, prints its score and exits with 1. Ctrl-C prints no
