@@ -52,8 +52,9 @@ Echoes take four times as long as in real air, so that a beginner can tell them 
 true to life, but then, from about 5.5 m, a doorway can look like a faint wall. At `--slow 2` and `3`
 this happens too, though rarely, from about 6.5 m. Stepping closer helps.
 
-`--seed N` repeats a game, and `--out FILE` saves the sound elsewhere. `--ears` leaves out every
-sketch and chart, to test your ears alone. The scores and sounds stay the same.
+`--seed N` repeats a game, and `--out FILE` saves the sound elsewhere. Two games in one folder share
+`echo.wav`, unless `--out` parts them. `--ears` leaves out every sketch and chart, but not the map, to
+test your ears alone. The scores and sounds stay the same.
 
 `--volume PERCENT` sets the click's usual level in the saved sound, and the echoes follow. It's a
 whole number from 10 to 150, and 100 by default. It applies to `click`, `replay` and `versus`, with
@@ -115,6 +116,7 @@ started.
   play at the same time.
 - However the game ends, it prints its score and lets the last sound finish. Ctrl-C stops both the
   game and the sound.
+- Whatever a player starts counts as part of its sound, and is stopped with it.
 - No player outlives the game, with one exception. While a sound plays, the game has a helper process.
   If you end both with `kill -9`, what the player started, such as a script's background job, runs on.
 - No wait lasts over 8 seconds. The player is then stopped, and standard error says at once:
