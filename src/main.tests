@@ -1,35 +1,8 @@
 // These tests run the real main on a simulated machine.
 import exec { Script }
 import server/scenarios { read_file_bytes, run_command }
+import ./end_to_end/tool { answer, expect_game, opening, transcript, with_tool }
 import ./plain
-
-fn with_tool(scene: fn()) { scenarios.run(main, autostart: false, scene) }
-
-const opening = """
-  FIND THE EXIT BY EAR
-
-  Walls answer your clicks, and the doorway doesn't. Face north, east, south or
-  west, and the wall ahead makes a tall spike in both ears. Try that from other
-  places along the wall, and look for where the spike goes missing. A quiet
-  direction is only a hint, since a far or slanting wall is quiet too.
-  Each click is sketched here, and saved in echo.wav for your headphones.
-
-    c  click    click your tongue, and hear what comes back
-    l  left     turn left by 45 degrees
-    r  right    turn right by 45 degrees
-    f  forward  step forward
-    b  back     step back
-    p  replay   hear your last click again
-    m  mark     keep your last click, to compare with others
-    v  versus   hear the marked click, and then the last one
-       light    give up on this room, and see it
-    ?  help     show this list
-    q  quit     end the game
-  Type one or several, as in rrc, and press Enter.
-
-  Room 1 of 5 is a small cellar with a wide doorway. It's pitch dark.
-
-  """
 
 test "the welcome says to look for a missing spike, and that quiet is only a hint" with scenarios {
   ending = "facing north> \nYou scored 0 of 500. For the same rooms again, use --seed 84.\n"
@@ -57,24 +30,6 @@ test "the file holds the sound of the latest click" with scenarios {
     expect run_command("--seed 7 --slow 2 --out mine.wav", input: "crbc\n").exit_code == 0
     expect read_file_bytes("mine.wav") == expected
     expect read_file_bytes("echo.wav") is none
-  })
-}
-
-// `expected` is all that follows the opening, without the space after each prompt.
-fn transcript(expected: Str, options: Str) -> Text {
-  start = if options.contains("--ears") {
-    opening.replace("is sketched here, and saved", "is saved")
-  } else {
-    copy opening
-  }
-
-  start + expected.replace(">\n", "> \n")
-}
-
-fn expect_game(input: Str, expected: Str, options: Str = "--seed 3") {
-  with_tool(() => {
-    run = run_command(options, input: input)
-    expect run.exit_code == 0 and run.stdout == transcript(expected, options)
   })
 }
 
@@ -560,8 +515,7 @@ test "a comparison that's turned down is drawn at the usual level" with scenario
 test "a replay saves the click's sound again, even if the file has been spoiled" with scenarios {
   with_tool(() => {
     game = scenarios.start_command("--seed 3")
-    game.type_text("c\n")
-    expect scenarios.becomes_true(1s, () => game.stdout().contains("You click"))
+    expect answer(game, "c\n").contains("You click")
     clicked = read_file_bytes("echo.wav")
     scenarios.write_file("echo.wav", "spoiled")
     game.type_text("rrfpq\n")
@@ -575,8 +529,7 @@ test "only a click or a comparison that's allowed saves anything" with scenarios
     expect read_file_bytes("echo.wav") is none
 
     game = scenarios.start_command("--seed 3")
-    game.type_text("c\n")
-    expect scenarios.becomes_true(1s, () => game.stdout().contains("You click"))
+    expect answer(game, "c\n").contains("You click")
     scenarios.write_file("echo.wav", "kept")
     game.type_text("v\nm light\np\nv\nq\n")
     expect game.wait_for_exit(1s) == 0 and scenarios.read_file("echo.wav") == "kept"
@@ -932,8 +885,7 @@ test "that score has the rooms that were won, whichever command's sound can't be
     with scenarios {
   with_tool(() => {
     game = scenarios.start_command("--seed 3")
-    game.type_text("llfffff\ncm\n")
-    expect scenarios.becomes_true(1s, () => game.stdout().contains("You mark"))
+    expect answer(game, "llfffff\ncm\n").contains("You mark")
     scenarios.main_host().edit_disk(disk => { disk.free_bytes = 0 })
     game.type_text(each("c\n", "p\n", "v\n", "cq\n"))
     expect game.wait_for_exit(1s) == 1 and game.stderr().starts_with("exit-by-ear: \"echo.wav\": ")

@@ -2,20 +2,11 @@
 import exec { Script }
 import sim
 import unix
-import server/scenarios { HostProcess, read_file_bytes, run_command, start_command }
-import ./main
-
-fn with_tool(scene: fn()) { scenarios.run(main.main, autostart: false, scene) }
+import server/scenarios { read_file_bytes, run_command, start_command }
+import ./end_to_end/tool { answer, with_tool }
 
 const five_seconds = Script { steps: [:stdout("noise"), :stderr("noise"), :sleep(5s)] }
 const endless = Script { steps: [:sleep(1h)], ignores_signals: true }
-
-// Types the text, and returns all that's been printed after a time.
-fn answer(game: HostProcess, text: Str, time: Duration = 100ms) -> Text {
-  game.type_text(text)
-  _ = tasks.sleep(time)
-  game.stdout()
-}
 
 test "each sound is played from the file, and the game prints and saves what it always does"
     with scenarios {

@@ -4,7 +4,7 @@ import exec { Script }
 import sim
 import tasks
 import server/scenarios { read_file_bytes, run_command, start_command }
-import ./main
+import ./end_to_end/tool { with_tool }
 
 // All times here are in ticks.
 const tick = 100ms
@@ -91,7 +91,7 @@ test "a sound is cut short only by a line that's after its prompt, or with a rep
   entries.extend(later)
   expected = expected_timeline(entries, length)
   keys = keys_by_tick(entries)
-  scenarios.run(main.main, autostart: false, () => {
+  with_tool(() => {
     Exec.register("aplay", Script { steps: [:sleep(tick * length.ticks)] })
     game = start_command("--seed 3 --ears --play aplay")
     for now in 0..=expected.now {
