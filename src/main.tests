@@ -1,7 +1,8 @@
 // These tests run the real main on a simulated machine.
 import exec { Script }
 import server/scenarios { read_file_bytes, run_command }
-import ./end_to_end/tool { answer, expect_game, opening, transcript, with_tool }
+import ./end_to_end/seed_3
+import ./end_to_end/tool { answer, command_list, expect_game, opening, transcript, with_tool }
 import ./plain
 
 test "the welcome says to look for a missing spike, and that quiet is only a hint" with scenarios {
@@ -185,43 +186,14 @@ test "a replay repeats the sketch with the click's own heading, and costs nothin
     """
       facing east>
       You click, facing east.
-             │█
-             │█             ▇▄
-             │█             ██            ▄▅▁            ▂
-      left   │█             ██ ▁     ▄    ███▅▁▅ ▆▁▃▃▁ ▅▅█▆▇ ▂▂  ▂  ▂ ▅▅▅▂▃▂▅▁
-             │█
-             │█             ▇
-             │█             █▆▃▇▁▂        ▆█            ▃▃
-      right  │█    █▇█▅     ██████▅▅▂     ██▇█ ▆█▅▅  ▆  ██▁▁▅ ▇   ▅    ▄  ▃
-      metres  0       2       4       6       8       10      12      14
-      all 5s │▇▆▅▅▄▄▄▃▃▇▆▅▅▄▄▄▄▃▃▇▆▅▅▅▄▄▄▃▃▇▆▅▅▄▄▄▄▃▃▃▃▂▂▁▁▁
+      {seed_3.east}
       facing east>
       You step south.
       facing south>
       Your last click again, facing east.
-             │█
-             │█             ▇▄
-             │█             ██            ▄▅▁            ▂
-      left   │█             ██ ▁     ▄    ███▅▁▅ ▆▁▃▃▁ ▅▅█▆▇ ▂▂  ▂  ▂ ▅▅▅▂▃▂▅▁
-             │█
-             │█             ▇
-             │█             █▆▃▇▁▂        ▆█            ▃▃
-      right  │█    █▇█▅     ██████▅▅▂     ██▇█ ▆█▅▅  ▆  ██▁▁▅ ▇   ▅    ▄  ▃
-      metres  0       2       4       6       8       10      12      14
-      all 5s │▇▆▅▅▄▄▄▃▃▇▆▅▅▄▄▄▄▃▃▇▆▅▅▅▄▄▄▃▃▇▆▅▅▄▄▄▄▃▃▃▃▂▂▁▁▁
+      {seed_3.east}
       facing south>
-        c  click    click your tongue, and hear what comes back
-        l  left     turn left by 45 degrees
-        r  right    turn right by 45 degrees
-        f  forward  step forward
-        b  back     step back
-        p  replay   hear your last click again
-        m  mark     keep your last click, to compare with others
-        v  versus   hear the marked click, and then the last one
-           light    give up on this room, and see it
-        ?  help     show this list
-        q  quit     end the game
-      Type one or several, as in rrc, and press Enter.
+      {command_list}
       facing south>
       You switch on the light.
         ████████*     ████
@@ -250,29 +222,11 @@ test "a comparison draws the mark and the last click, and leaves the last click 
     """
       facing east>
       You click, facing east.
-             │█
-             │█             ▇▄
-             │█             ██            ▄▅▁            ▂
-      left   │█             ██ ▁     ▄    ███▅▁▅ ▆▁▃▃▁ ▅▅█▆▇ ▂▂  ▂  ▂ ▅▅▅▂▃▂▅▁
-             │█
-             │█             ▇
-             │█             █▆▃▇▁▂        ▆█            ▃▃
-      right  │█    █▇█▅     ██████▅▅▂     ██▇█ ▆█▅▅  ▆  ██▁▁▅ ▇   ▅    ▄  ▃
-      metres  0       2       4       6       8       10      12      14
-      all 5s │▇▆▅▅▄▄▄▃▃▇▆▅▅▄▄▄▄▃▃▇▆▅▅▅▄▄▄▃▃▇▆▅▅▄▄▄▄▃▃▃▃▂▂▁▁▁
+      {seed_3.east}
       You mark your last click, facing east.
       facing east>
       You click, facing north.
-             │█
-             │█
-             │█                 ▂▃      ▃
-      left   │█     ▂▂▁    ▄▅▃▁ ██▁    ▇█▅▅▄▁▁ ▃         ▃▅▄▂▂    ▁
-             │█
-             │█
-             │█
-      right  │█     ▂▂     ▃▁▃  ▅▇    ▄▄▅▂▄▂▄▄          ▄  ▁    ▂
-      metres  0       2       4       6       8       10      12      14
-      all 5s │▇▅▄▄▄▄▃▃▃▂▇▅▅▄▄▄▃▃▃▇▅▅▄▄▃▃▃▃▇▄▅▄▄▄▄▃▃▃▂▂▂▂▁▁▁
+      {seed_3.north}
       facing north>
       The mark (room 1, facing east), then your last click (facing north).
              │█
@@ -286,16 +240,7 @@ test "a comparison draws the mark and the last click, and leaves the last click 
       metres  0       2       4       6       8       10      12      14
       facing north>
       Your last click again, facing north.
-             │█
-             │█
-             │█                 ▂▃      ▃
-      left   │█     ▂▂▁    ▄▅▃▁ ██▁    ▇█▅▅▄▁▁ ▃         ▃▅▄▂▂    ▁
-             │█
-             │█
-             │█
-      right  │█     ▂▂     ▃▁▃  ▅▇    ▄▄▅▂▄▂▄▄          ▄  ▁    ▂
-      metres  0       2       4       6       8       10      12      14
-      all 5s │▇▅▄▄▄▄▃▃▃▂▇▅▅▄▄▄▃▃▃▇▅▅▄▄▃▃▃▃▇▄▅▄▄▄▄▃▃▃▂▂▂▂▁▁▁
+      {seed_3.north}
       facing north>
       You step north.
       You step north.
@@ -334,16 +279,7 @@ test "without a click in this room, or without a mark, the rest of the line is d
       You haven't clicked in this room.
       facing east>
       You click, facing east.
-             │█
-             │█             ▇▄
-             │█             ██            ▄▅▁            ▂
-      left   │█             ██ ▁     ▄    ███▅▁▅ ▆▁▃▃▁ ▅▅█▆▇ ▂▂  ▂  ▂ ▅▅▅▂▃▂▅▁
-             │█
-             │█             ▇
-             │█             █▆▃▇▁▂        ▆█            ▃▃
-      right  │█    █▇█▅     ██████▅▅▂     ██▇█ ▆█▅▅  ▆  ██▁▁▅ ▇   ▅    ▄  ▃
-      metres  0       2       4       6       8       10      12      14
-      all 5s │▇▆▅▅▄▄▄▃▃▇▆▅▅▄▄▄▄▃▃▇▆▅▅▅▄▄▄▃▃▇▆▅▅▄▄▄▄▃▃▃▃▂▂▁▁▁
+      {seed_3.east}
       You haven't marked a click.
       facing east>
       You switch on the light.
@@ -374,29 +310,11 @@ test "a mark lasts into the next room, until another replaces it" with scenarios
     """
       facing east>
       You click, facing east.
-             │█
-             │█             ▇▄
-             │█             ██            ▄▅▁            ▂
-      left   │█             ██ ▁     ▄    ███▅▁▅ ▆▁▃▃▁ ▅▅█▆▇ ▂▂  ▂  ▂ ▅▅▅▂▃▂▅▁
-             │█
-             │█             ▇
-             │█             █▆▃▇▁▂        ▆█            ▃▃
-      right  │█    █▇█▅     ██████▅▅▂     ██▇█ ▆█▅▅  ▆  ██▁▁▅ ▇   ▅    ▄  ▃
-      metres  0       2       4       6       8       10      12      14
-      all 5s │▇▆▅▅▄▄▄▃▃▇▆▅▅▄▄▄▄▃▃▇▆▅▅▅▄▄▄▃▃▇▆▅▅▄▄▄▄▃▃▃▃▂▂▁▁▁
+      {seed_3.east}
       You mark your last click, facing east.
       facing east>
       You click, facing north.
-             │█
-             │█
-             │█                 ▂▃      ▃
-      left   │█     ▂▂▁    ▄▅▃▁ ██▁    ▇█▅▅▄▁▁ ▃         ▃▅▄▂▂    ▁
-             │█
-             │█
-             │█
-      right  │█     ▂▂     ▃▁▃  ▅▇    ▄▄▅▂▄▂▄▄          ▄  ▁    ▂
-      metres  0       2       4       6       8       10      12      14
-      all 5s │▇▅▄▄▄▄▃▃▃▂▇▅▅▄▄▄▃▃▃▇▅▅▄▄▃▃▃▃▇▄▅▄▄▄▄▃▃▃▂▂▂▂▁▁▁
+      {seed_3.north}
       You mark your last click, facing north.
       facing north>
       You step north.
@@ -420,16 +338,7 @@ test "a mark lasts into the next room, until another replaces it" with scenarios
       You haven't clicked in this room.
       facing south>
       You click, facing south.
-             │█
-             │█                                 ▂ ▃
-             │█ ▂▃           ▂                  █▃█▇ ▁
-      left   │█ ██▄ ▂        █                  ██████▆▁▂▁▄  ▃  ▁   ▁▃▁ █▁  ▂
-             │█
-             │█                                 ▂ ▄▂
-             │█▅▇█▂                             █▂██                  ▆
-      right  │█████▄         ▂                  ████▂▇  ▁▂▃           █
-      metres  0       2       4       6       8       10      12      14
-      all 5s │▇▅▆▄▅▅▄▄▄▇▅▅▆▄▅▅▃▄▄▇▅▅▆▅▅▄▄▄▇▅▄▆▄▅▅▄▄▄▄▃▃▃▃▃▂▂▂▁▁▂ ▁
+      {seed_3.room_2_south}
       The mark (room 1, facing north), then your last click (facing south).
              │█
              │█
@@ -616,39 +525,12 @@ test "every sound of the lines that are piped in is heard to its end" with scena
   clicks = """
     facing east>
     You click, facing east.
-           │█
-           │█             ▇▄
-           │█             ██            ▄▅▁            ▂
-    left   │█             ██ ▁     ▄    ███▅▁▅ ▆▁▃▃▁ ▅▅█▆▇ ▂▂  ▂  ▂ ▅▅▅▂▃▂▅▁
-           │█
-           │█             ▇
-           │█             █▆▃▇▁▂        ▆█            ▃▃
-    right  │█    █▇█▅     ██████▅▅▂     ██▇█ ▆█▅▅  ▆  ██▁▁▅ ▇   ▅    ▄  ▃
-    metres  0       2       4       6       8       10      12      14
-    all 5s │▇▆▅▅▄▄▄▃▃▇▆▅▅▄▄▄▄▃▃▇▆▅▅▅▄▄▄▃▃▇▆▅▅▄▄▄▄▃▃▃▃▂▂▁▁▁
+    {seed_3.east}
     You click, facing southeast.
-           │█
-           │█                 ▂
-           │█      ▂▆▇▂    ▅▆██▄▅      ▂
-    left   │█      ████▅▃▄▄██████▄█▂▅▂▂█▆▆ █▃▆▄▂ ▂▃ ▁▆▄     ▂▂▆ ▁  ▁▁
-           │█
-           │█
-           │█      ▃▇▇▂
-    right  │█    ▆█████▄ ▂▂▁▁▅▄   ▅ ▃    ▁ ▂▂██▅▄█▅▂▆▄▆▄ ▁    ▃      ▃    ▂▇
-    metres  0       2       4       6       8       10      12      14
-    all 5s │▇▅▅▄▄▄▃▃▃▂▇▅▅▄▄▄▃▃▃▇▅▅▄▄▄▄▃▃▇▅▅▄▄▄▄▃▃▃▂▂▂▁▁▁
+    {seed_3.southeast}
     facing southeast>
     You click, facing south.
-           │█     ▂
-           │█     █▂
-           │█     ██                         ▁
-    left   │█     ██     ▃▁▃ ▇█▅▅▆  ▆▇ ▃ ▃▄▆▁█▅▃▁▇  ▂▄ ▁     ▄▃       ▁
-           │█     ▂
-           │█     █▂
-           │█     ██                          ▁
-    right  │█     ██▁    ▄▆▃▁ ▇  ▆ ▄▇▇▄ ▆▃▆▇▇▇█▁   ▄▅ ▅      ▄▃   ▁▁▁
-    metres  0       2       4       6       8       10      12      14
-    all 5s │▇▄▅▄▄▄▃▃▃▇▆▄▄▄▄▄▃▃▃▇▆▄▄▄▃▄▃▃▃▇▄▅▄▄▄▄▃▃▃▃▂▂▁▁▁
+    {seed_3.south}
     facing south>
     You scored 0 of 500. For the same rooms again, use --seed 3.
 

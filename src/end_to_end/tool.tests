@@ -12,15 +12,7 @@ pub fn answer(game: HostProcess, text: Str, time: Duration = 100ms) -> Text {
   game.stdout()
 }
 
-pub const opening = """
-  FIND THE EXIT BY EAR
-
-  Walls answer your clicks, and the doorway doesn't. Face north, east, south or
-  west, and the wall ahead makes a tall spike in both ears. Try that from other
-  places along the wall, and look for where the spike goes missing. A quiet
-  direction is only a hint, since a far or slanting wall is quiet too.
-  Each click is sketched here, and saved in echo.wav for your headphones.
-
+pub const command_list = """
     c  click    click your tongue, and hear what comes back
     l  left     turn left by 45 degrees
     r  right    turn right by 45 degrees
@@ -33,6 +25,18 @@ pub const opening = """
     ?  help     show this list
     q  quit     end the game
   Type one or several, as in rrc, and press Enter.
+  """
+
+pub const opening = """
+  FIND THE EXIT BY EAR
+
+  Walls answer your clicks, and the doorway doesn't. Face north, east, south or
+  west, and the wall ahead makes a tall spike in both ears. Try that from other
+  places along the wall, and look for where the spike goes missing. A quiet
+  direction is only a hint, since a far or slanting wall is quiet too.
+  Each click is sketched here, and saved in echo.wav for your headphones.
+
+  {command_list}
 
   Room 1 of 5 is a small cellar with a wide doorway. It's pitch dark.
 
