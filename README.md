@@ -215,7 +215,7 @@ The mathematics is in src/fourier.stet and src/passes.stet, and the longer lemma
 - All else about `--play`, including that two sounds never play at once, that a line that's typed ahead
   waits its turn, that a wait that runs out is reported, and that no player outlives the game, apart
   from the exception above. That's tested in simulated time, with lines typed at drawn times in
-  src/timeline.tests, and with real processes in test/real_player.sh and test/terminal.py, but not
+  src/end_to_end/aloud.tests, and with real processes in test/real_player.sh and test/terminal.py, but not
   with a sound card.
 - That a half is 88,375 frames long, and what the three commands print.
 - The click's own level, the WAV header, saving, the sketch, the rest of the map, reading the

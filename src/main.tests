@@ -1,5 +1,4 @@
 // These tests run the real main on a simulated machine.
-import exec { Script }
 import server/scenarios { read_file_bytes, run_command }
 import ./end_to_end/seed_3
 import ./end_to_end/tool { answer, command_list, expect_game, opening, transcript, with_tool }
@@ -518,69 +517,6 @@ test "a volume that isn't a whole number from 10 to 150 is a bad option" with sc
     run = run_command("--seed 3 --volume {value}", input: "c\n")
     expect run.exit_code == 2 and run.stdout == "" and run.stderr.contains("--volume")
     expect read_file_bytes("echo.wav") is none
-  })
-}
-
-test "every sound of the lines that are piped in is heard to its end" with scenarios {
-  clicks = """
-    facing east>
-    You click, facing east.
-    {seed_3.east}
-    You click, facing southeast.
-    {seed_3.southeast}
-    facing southeast>
-    You click, facing south.
-    {seed_3.south}
-    facing south>
-    You scored 0 of 500. For the same rooms again, use --seed 3.
-
-    """
-  comparison = """
-    facing east>
-    You click, facing east.
-    You mark your last click, facing east.
-    facing east>
-    facing north>
-    You click, facing north.
-    facing north>
-    You step north.
-    facing north>
-    The mark (room 1, facing east), then your last click (facing north).
-    facing north>
-    Your last click again, facing north.
-    facing north>
-    You scored 0 of 500. For the same rooms again, use --seed 3.
-
-    """
-  (options, input, sounds, expected) = each(
-    ("--seed 3", "crc\nrc\n", 3, clicks),
-    ("--seed 3 --ears", "cm\nll\nc\nf\nv\np\nq\n", 4, comparison),
-  )
-  with_tool(() => {
-    Exec.register("sleep", Script { steps: [:sleep(300ms)] })
-    began = Clock.monotonic()
-    run = run_command("{options} --play sleep --out 0.3", input: input)
-    expect Clock.monotonic() - began >= 300ms * sounds and Exec.calls.size == sounds
-    expect run.exit_code == 0 and run.stderr == ""
-    expect run.stdout == transcript(expected, options).replace("echo.wav", "0.3")
-  })
-}
-
-test "a player that fails is named for each piped line" with scenarios {
-  expected = """
-    facing east>
-    You click, facing east.
-    facing east>
-    You click, facing southeast.
-    facing southeast>
-    You scored 0 of 500. For the same rooms again, use --seed 3.
-
-    """
-  with_tool(() => {
-    Exec.register("false", Script { code: 1 })
-    run = run_command("--seed 3 --ears --play false", input: "c\nrc\n")
-    expect run.exit_code == 0 and run.stdout == transcript(expected, "--ears")
-    expect run.stderr == "exit-by-ear: the player \"false\" failed with exit code 1\n".repeat(2)
   })
 }
 

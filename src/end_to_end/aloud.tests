@@ -1,9 +1,12 @@
-// These tests run the real main with --play, and a player that follows a script in simulated time.
+// Games with --play, whose player follows a script in simulated time.
 import exec { Script }
 import sim
+import tasks
 import unix
 import server/scenarios { read_file_bytes, run_command, start_command }
-import ./end_to_end/tool { answer, with_tool }
+import ./seed_3
+import ./timeline { Entry, Length, tick }
+import ./tool { answer, transcript, with_tool }
 
 const five_seconds = Script { steps: [:stdout("noise"), :stderr("noise"), :sleep(5s)] }
 const endless = Script { steps: [:sleep(1h)], ignores_signals: true }
@@ -80,6 +83,51 @@ test "a line that's typed while the first of two clicks plays lets all three be 
   })
 }
 
+test "every sound of the lines that are piped in is heard to its end" with scenarios {
+  clicks = """
+    facing east>
+    You click, facing east.
+    {seed_3.east}
+    You click, facing southeast.
+    {seed_3.southeast}
+    facing southeast>
+    You click, facing south.
+    {seed_3.south}
+    facing south>
+    You scored 0 of 500. For the same rooms again, use --seed 3.
+
+    """
+  comparison = """
+    facing east>
+    You click, facing east.
+    You mark your last click, facing east.
+    facing east>
+    facing north>
+    You click, facing north.
+    facing north>
+    You step north.
+    facing north>
+    The mark (room 1, facing east), then your last click (facing north).
+    facing north>
+    Your last click again, facing north.
+    facing north>
+    You scored 0 of 500. For the same rooms again, use --seed 3.
+
+    """
+  (options, input, sounds, expected) = each(
+    ("--seed 3", "crc\nrc\n", 3, clicks),
+    ("--seed 3 --ears", "cm\nll\nc\nf\nv\np\nq\n", 4, comparison),
+  )
+  with_tool(() => {
+    Exec.register("sleep", Script { steps: [:sleep(300ms)] })
+    began = Clock.monotonic()
+    run = run_command("{options} --play sleep --out 0.3", input: input)
+    expect Clock.monotonic() - began >= 300ms * sounds and Exec.calls.size == sounds
+    expect run.exit_code == 0 and run.stderr == ""
+    expect run.stdout == transcript(expected, options).replace("echo.wav", "0.3")
+  })
+}
+
 test "a line that's finished more than 50 ms after its prompt cuts in, however it was begun"
     with scenarios {
   begun = each("", "c")
@@ -90,6 +138,35 @@ test "a line that's finished more than 50 ms after its prompt cuts in, however i
     expect answer(game, "c\n{begun}", 1ms).count("> ") == 2
     for _ in 0..50 { _ = answer(game, " ", 1ms) }
     expect answer(game, "c\n", 1ms).count("You click") == 2 and Exec.calls.size == 2
+  })
+}
+
+test "a sound is cut short only by a line that's after its prompt, or with a report" (
+  later: [Entry; 8],
+  length: Length,
+) with scenarios {
+  sim.set_max_delay(0ms)  // The timeline leaves out the time that a save or a print takes.
+  var entries: List<Entry> = [Entry { line: :click, pause: :together, is_begun_early: false }]
+  entries.extend(later)
+  expected = timeline.expected(entries, length)
+  keys = timeline.keys_by_tick(entries)
+  report = "exit-by-ear: the player \"aplay\" didn't finish within 8 seconds, so it was stopped\n"
+  with_tool(() => {
+    Exec.register("aplay", Script { steps: [:sleep(tick * length.ticks)] })
+    game = start_command("--seed 3 --ears --play aplay")
+    for now in 0..=expected.now {
+      if now < keys.size { game.type_text(keys[now]) }
+      if now == keys.size - 1 { game.close_input() }
+      _ = tasks.sleep(tick / 2)
+      expect Exec.calls.size == expected.starts.count(start => start <= now)
+      expect game.stderr() == report.repeat(expected.reports.count(time => time <= now))
+      expect game.exit_code() == (if now == expected.now { 0 } else { none })
+      _ = tasks.sleep(tick / 2)
+    }
+
+    sound = read_file_bytes("echo.wav")
+    expect game.stdout() == run_command("--seed 3 --ears", input: keys.join("")).stdout
+    expect sound == read_file_bytes("echo.wav")
   })
 }
 
@@ -126,6 +203,24 @@ test "a player that fails is named by the next sound or the exit, and the game g
     expect answer(game, "c\n").count("You click") == 2 and game.stderr() == message
     game.close_input()
     expect game.wait_for_exit(1s) == 0 and game.stderr() == message + message
+  })
+}
+
+test "a player that fails is named for each piped line" with scenarios {
+  expected = """
+    facing east>
+    You click, facing east.
+    facing east>
+    You click, facing southeast.
+    facing southeast>
+    You scored 0 of 500. For the same rooms again, use --seed 3.
+
+    """
+  with_tool(() => {
+    Exec.register("false", Script { code: 1 })
+    run = run_command("--seed 3 --ears --play false", input: "c\nrc\n")
+    expect run.exit_code == 0 and run.stdout == transcript(expected, "--ears")
+    expect run.stderr == "exit-by-ear: the player \"false\" failed with exit code 1\n".repeat(2)
   })
 }
 
