@@ -56,12 +56,17 @@ fn direct(signal: Signal, response: Response) -> Ears {
 expect convolved(unbroken([1, 2, 3]), plain.response([1, 0, 0, 1, -1, 0], levels.max_weight))
   == ([1, 2, 2, -2, -3], [0, 1, 2, 3, 0])
 
-test "equals direct convolution" (samples: List<Sample>, shape: List<(i32, i32)>) {
+test "the output equals direct convolution for any signal and response" (
+  samples: List<Sample>,
+  shape: List<(i32, i32)>,
+) {
   response = loudest(shape.flat_map(((left, right)) => [left, right]))
   expect convolved(unbroken(samples), response) == direct(unbroken(samples), response)
 }
 
-test "equals it for bursts at any time, and in any stretch of the output" (seed: u64) {
+test "the output equals direct convolution for bursts at any time, and in any stretch of the output" (
+  seed: u64,
+) {
   var rng = random.new(seed), bursts = List<Burst>(), length = 0
   for _ in 0..1 + rng.below(4) {
     burst = Burst { start: length + rng.below(1500), samples: noise(edit rng, rng.below(200)) }
@@ -80,7 +85,7 @@ test "equals it for bursts at any time, and in any stretch of the output" (seed:
     == (left[from..to].list(), right[from..to].list())
 }
 
-test "equals it for every pair of lengths around the boundaries of pieces and partitions" {
+test "the output equals direct convolution for lengths around the ends of pieces and partitions" {
   set_time_limit(120s)
   var rng = random.new(2), signal_sizes: List<Size> = [0, 1], response_sizes: List<Size> = [0, 1]
   for count in 1..=3 {
@@ -99,7 +104,7 @@ test "equals it for every pair of lengths around the boundaries of pieces and pa
   }
 }
 
-test "equals it for every length of signal, up to three pieces" {
+test "the output equals direct convolution for every length of signal, up to three pieces" {
   set_time_limit(120s)
   var rng = random.new(3)
   for size in 0..=3 * max_piece + 1 {
@@ -109,7 +114,7 @@ test "equals it for every length of signal, up to three pieces" {
 }
 
 // The signal is a whole piece that sounds only at its ends, which keeps the direct sums quick.
-test "equals it for every length of response, up to three partitions" {
+test "the output equals direct convolution for every length of response, up to three partitions" {
   set_time_limit(300s)
   var rng = random.new(4)
   signal = unbroken([i8(-128)] + List.filled(max_piece - 2, i8(0)) + [i8(127)])
@@ -136,7 +141,7 @@ test "the loudest possible sum comes back with the right sign" {
   expect output == direct(signal, response)
 }
 
-test "so does the loudest sum that one layer can have, and one that just needs two" {
+test "the loudest sum that one layer can have is exact, and so is one that just needs two" {
   tap = i32(levels.max_layer_weight + each(0, 1))
   signal = unbroken([-128, 127])
   response = plain.response([tap, -tap], levels.max_weight)
@@ -156,7 +161,7 @@ test "a filter and a source can each be used again, and a filter forgets its las
 }
 
 // The whole direct convolution would take ten billion steps, so this works out only some samples.
-test "at the game's size and with no silence, it's exact on each side of block boundaries" {
+test "at the game's size and with no silence, the output is exact around block boundaries" {
   set_time_limit(120s)
   var rng = random.new(6)
   signal = noise(edit rng, 132_300)

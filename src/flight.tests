@@ -48,7 +48,7 @@ test "a ray lands just where the plain walk does" (seed: u64, stage: stages.Stag
   }
 }
 
-test "so does one that's aimed at a grid point, or just beside it" (
+test "a ray that's aimed at or just beside a grid point lands where the plain walk does" (
   seed: u64,
   stage: stages.Stage,
 ) {
@@ -70,7 +70,7 @@ const maze = """
   #########
   """
 
-test "so does every diagonal one in a room that no stage would make" {
+test "every diagonal ray lands where the plain walk does, in a room that no stage would make" {
   room = drawn.room(maze)
   for cell in Walls.new(room).floor() {
     for (x, y) in [(1.0, 1.0), (-1.0, 1.0), (3.0, -1.0), (-1.0, -3.0), (0.7, 0.2), (1e-9, 1.0)] {

@@ -58,7 +58,7 @@ test "the line for the whole sound shows an echo that only the right ear hears" 
   expect last_line(sums, 1000) == "all 5s │█ █"
 }
 
-test "that line draws the louder ear at each moment, whichever ear it is" (seed: u64) {
+test "the line for the whole sound draws whichever ear is louder at each moment" (seed: u64) {
   var rng = random.new(seed)
   sums = List.filled_by(2 * rng.between(1, 200), _ => i32.wrap(rng.next()) >> rng.between(12, 31))
   louder = List.filled_by(sums.size, slot => i32(max(sums[slot].abs(), sums[slot ^ 1].abs())))

@@ -1,0 +1,210 @@
+// The command line. The tests of --out are in saving.tests, and those of --play in aloud.tests.
+import server/scenarios { read_file_bytes, run_command }
+import ./tool { expect_game, with_tool }
+
+test "--help lists --volume, --play and --ears" with scenarios {
+  with_tool(() => {
+    help = run_command("--help").stdout
+    expect help.contains("--volume PERCENT  make each") and help.contains("(10 to 150) (100 by")
+    expect help.contains("--play PROGRAM    play each sound") and help.contains("--ears  ")
+  })
+}
+
+test "a volume that isn't a whole number from 10 to 150 is a bad option" with scenarios {
+  value = each("9", "151", "50.5", "0", "-50", "50%", "loud", "''", "", "--ears", "9".repeat(30))
+  with_tool(() => {
+    run = run_command("--seed 3 --volume {value}", input: "c\n")
+    expect run.exit_code == 2 and run.stdout == "" and run.stderr.contains("--volume")
+    expect read_file_bytes("echo.wav") is none
+  })
+}
+
+test "a bad option exits with 2, and a sound that can't be saved with 1" with scenarios {
+  with_tool(() => {
+    expect run_command(each("--slow 0", "--slow 5", "--seed x")).exit_code == 2
+    run = run_command("--out missing/a.wav", input: "c\n")
+    expect run.exit_code == 1 and run.stderr.contains("no such file or folder")
+    expect not run.stdout.contains("You click")
+  })
+}
+
+test "an error begins with the game's name, as a bad option's message does" with scenarios {
+  with_tool(() => {
+    expect run_command("--slow 0").stderr.starts_with("exit-by-ear: ")
+    expect run_command("--out missing/a.wav", input: "c\n").stderr
+      == "exit-by-ear: \"missing/a.wav\": no such file or folder\n"
+  })
+}
+
+test "--ears leaves out every sketch and chart, but not the map" with scenarios {
+  expect_game(
+    "cmllcvp\nlight\n",
+    """
+      facing east>
+      You click, facing east.
+      You mark your last click, facing east.
+      You click, facing north.
+      The mark (room 1, facing east), then your last click (facing north).
+      Your last click again, facing north.
+      facing north>
+      You switch on the light.
+        ████████*     ████
+        ██· · · * · · · ██
+        ██· · · * · · · ██
+        ██· · · * · · · ██
+        ██· · · * · · · ██
+        ██· · · ↑ · · · ██
+        ██· · · · · · · ██
+        ██████████████████
+        S start   o your steps   ↑ you   * the way out
+      2 clicks, 0 bumps and 0 steps where 5 would do: 0 points.
+
+      Room 2 of 5 is a bare hall. It's pitch dark.
+      facing south>
+      You scored 0 of 500. For the same rooms again, use --seed 3.
+
+      """,
+    options: "--seed 3 --ears",
+  )
+}
+
+test "--ears changes neither the sound nor the score" with scenarios {
+  input = each("cmllc\n", "cmllcv\n", "cmllcvp\n") + "fffff\n"
+  with_tool(() => {
+    expect run_command("--seed 3", input: input).stdout.contains("You scored 98 ")
+    expect run_command("--seed 3 --ears --out ears.wav", input: input).stdout
+      .contains("You scored 98 ")
+    expect read_file_bytes("ears.wav") is some(sound) and read_file_bytes("echo.wav") == sound
+  })
+}
+
+fn largest_sample() -> Int {
+  file = read_file_bytes("echo.wav") else panic("a sound was saved")
+  file[44..].load_le16s(sample => Int(i16.wrap(sample)).abs()).max() else panic("it has samples")
+}
+
+test "--volume sets the level of a click, a replay or a comparison, and changes nothing printed"
+    with scenarios {
+  (options, volume, input, largest) = each(
+    ("--seed 3", 100, "c\n", 21_746),
+    ("--seed 3", 50, "c\n", 10_873),
+    ("--seed 3", 150, "crp\n", 32_619),
+    ("--seed 3", 10, "cmllcv\n", 2167),
+    ("--seed 3 --ears", 10, "cmllcv\n", 2167),
+  )
+
+  with_tool(() => {
+    usual = run_command(options, input: input)
+    expect run_command("{options} --volume {volume}", input: input) == usual
+    expect usual.exit_code == 0 and (largest_sample() - largest).abs() <= 2
+  })
+}
+
+test "at --slow 3, a far doorway's spike is like a faint wall's, until a step closer"
+    with scenarios {
+  expect_game(
+    "light\nlight\nlight\nlight\nfrfrc\nfc\n",
+    """
+      facing north>
+      You switch on the light.
+        ██████████████████
+        ██· · · · · · · ██
+        ██· · · · · · · ██
+        ██· · · · · · · ██
+        ██· ↑ · · · · · ██
+        ██· * · · · · · ██
+        ██· * · · · · · ██
+        ██· * · · · · · ██
+        ██████*     ██████
+        S start   o your steps   ↑ you   * the way out
+      0 clicks, 0 bumps and 0 steps where 4 would do: 0 points.
+
+      Room 2 of 5 is a bare hall. It's pitch dark.
+      facing north>
+      You switch on the light.
+        ████████████*   ████
+        ██· · · · · * · · ██
+        ██· · · · · * · · ██
+        ██· · · · · * · · ██
+        ██· · · · · * · · ██
+        ██· · · · · * · · ██
+        ██· · · · · * · · ██
+        ██· · · · · ↑ · · ██
+        ██· · · · · · · · ██
+        ████████████████████
+        S start   o your steps   ↑ you   * the way out
+      0 clicks, 0 bumps and 0 steps where 7 would do: 0 points.
+
+      Room 3 of 5 is a gallery that bends around a corner. It's pitch dark.
+      facing north>
+      You switch on the light.
+        ██████████████████████
+        ██· · · · · · · · · ██
+        ██↑ · · · · · · · · ██
+        ██* · · · · · · · · ██
+        ██* · · · · · · · · ██
+        ██* · · · · · · · · ██
+        ██* · · · · · · · · ██
+        ██* · · · · · ████████
+        ██* · · · · · ████████
+        ██* · · · · · ████████
+        ██* · · · · · ████████
+        ██* · · · · · ████████
+        ██*   ████████████████
+        S start   o your steps   ↑ you   * the way out
+      0 clicks, 0 bumps and 0 steps where 10 would do: 0 points.
+
+      Room 4 of 5 is a crypt with pillars. It's pitch dark.
+      facing north>
+      You switch on the light.
+        ████████████████████████████
+        ██· · · · · · · · · · · · ██
+        ██· · · · · · ██· · · · ·
+        ██· · · · · · · · · · · · *
+        ██· · · · · · · · · · · * ██
+        ██· · · · · · · · · · * · ██
+        ██· · · · · · · · · * · · ██
+        ██· · · · ↑ * * * * · · · ██
+        ██· · ██· · · · · · · · · ██
+        ██· · · · · · · · · · ██· ██
+        ██· · · · · · · · · · · · ██
+        ██· · · · · · · · · · · · ██
+        ████████████████████████████
+        S start   o your steps   ↑ you   * the way out
+      0 clicks, 0 bumps and 0 steps where 8 would do: 0 points.
+
+      Room 5 of 5 is a vault with a bend, pillars and a narrow door. It's pitch dark.
+      facing east>
+      You step east.
+      You step southeast.
+      You click, facing south.
+             │█
+             │█
+             │█                         ▇▅
+      left   │█     ▂▇▃▁    ▂          ▂██▂           ▃       ▂   ▂
+             │█
+             │█
+             │█▅▅▁                      █▅▄
+      right  │████           ▁          ███     ▁       ▅▇▇
+      metres  0       2       4       6       8       10      12      14
+      all 5s │▇▅▄▄▄▃▃▃▃▇▄▅▄▄▃▃▃▃▃▇▅▄▄▄▃▃▃▃▃▇▅▄▄▄▃▃▃▃▃▂▂▁▁▁ ▁
+      facing south>
+      You step south.
+      You click, facing south.
+             │█
+             │█
+             │█                     ▁▃
+      left   │█  ▄▂▄▆▂          ▄   ██ ▁            ▅
+             │█
+             │█
+             │█                     ▅▁  ▄
+      right  │█  ▁▅           ▁ ▃   ██  █▃    ▁ ▁▃▆▃▂           ▁▁    ▂  ▂
+      metres  0       2       4       6       8       10      12      14
+      all 5s │▇▅▄▄▃▃▃▃▃▇▄▅▄▄▃▃▃▃▂▇▅▅▄▄▃▃▃▃▂▇▅▄▄▄▃▃▃▃▂▂▂▂▁▂▂▁▁
+      facing south>
+      You scored 0 of 500. For the same rooms again, use --seed 6.
+
+      """,
+    "--seed 6 --slow 3",
+  )
+}
