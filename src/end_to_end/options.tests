@@ -10,29 +10,17 @@ test "--help lists --volume, --play and --ears" with scenarios {
   })
 }
 
-test "a volume that isn't a whole number from 10 to 150 is a bad option" with scenarios {
-  value = each("9", "151", "50.5", "0", "-50", "50%", "loud", "''", "", "--ears", "9".repeat(30))
-  with_tool(() => {
-    run = run_command("--seed 3 --volume {value}", input: "c\n")
-    expect run.exit_code == 2 and run.stdout == "" and run.stderr.contains("--volume")
-    expect read_file_bytes("echo.wav") is none
-  })
-}
+test "a bad option is named and exits with 2, before anything is printed or saved" with scenarios {
+  volumes = ["9", "151", "50.5", "0", "-50", "50%", "loud", "''", "", "--ears", "9".repeat(30)]
+  (option, value) = each(
+    [("--slow", "0"), ("--slow", "5"), ("--seed", "x")] + volumes.map(bad => ("--volume", bad))
+  )
 
-test "a bad option exits with 2, and a sound that can't be saved with 1" with scenarios {
+  seed = if option == "--seed" { "" } else { "--seed 3" }
   with_tool(() => {
-    expect run_command(each("--slow 0", "--slow 5", "--seed x")).exit_code == 2
-    run = run_command("--out missing/a.wav", input: "c\n")
-    expect run.exit_code == 1 and run.stderr.contains("no such file or folder")
-    expect not run.stdout.contains("You click")
-  })
-}
-
-test "an error begins with the game's name, as a bad option's message does" with scenarios {
-  with_tool(() => {
-    expect run_command("--slow 0").stderr.starts_with("exit-by-ear: ")
-    expect run_command("--out missing/a.wav", input: "c\n").stderr
-      == "exit-by-ear: \"missing/a.wav\": no such file or folder\n"
+    run = run_command("{seed} {option} {value}", input: "c\n")
+    expect run.exit_code == 2 and run.stdout == "" and read_file_bytes("echo.wav") is none
+    expect run.stderr.starts_with("exit-by-ear: ") and run.stderr.contains(option)
   })
 }
 

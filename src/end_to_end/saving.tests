@@ -53,13 +53,18 @@ test "only a click or a comparison that's allowed saves anything" with scenarios
   })
 }
 
-test "a sound that can't be saved ends the game with its score and seed" with scenarios {
-  ending = "facing east> \nfacing southeast> \n"
-    + "You scored 0 of 500. For the same rooms again, use --seed 3.\n"
+test "a sound that can't be saved ends the game with the reason, the score and exit code 1"
+    with scenarios {
+  (path, reason, input, prompts) = each(
+    ("missing/a.wav", "no such file or folder", "c\n", "facing east> \n"),
+    ("no/such/x.wav", "no such file or folder", "r\nc\n", "facing east> \nfacing southeast> \n"),
+  )
+
+  score = "You scored 0 of 500. For the same rooms again, use --seed 3.\n"
   with_tool(() => {
-    run = run_command("--seed 3 --out no/such/x.wav", input: "r\nc\n")
-    expect run.stdout == opening.replace("echo.wav", "no/such/x.wav") + ending
-    expect run.exit_code == 1 and run.stderr.contains("x.wav")
+    run = run_command("--seed 3 --out {path}", input: input)
+    expect run.stdout == opening.replace("echo.wav", path) + prompts + score
+    expect run.exit_code == 1 and run.stderr == "exit-by-ear: \"{path}\": {reason}\n"
   })
 }
 
