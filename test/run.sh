@@ -26,6 +26,12 @@ if cmp -s again.wav echo.wav; then exit 1; fi
 grep -q 'standard input' errors
 if grep -q 'You scored' out; then exit 1; fi
 
+# With --play, it ends with the score, as it does however else it ends.
+"$PROGRAM" --seed 7 --play true < . > out 2> errors || echo $? > code_aloud
+[ "$(cat code_aloud)" -eq 1 ]
+grep -q 'standard input' errors
+grep -q 'You scored 0 of 500' out
+
 # A hundred clicks in the largest room, each from a new position, take under a second. The limit
 # leaves room for a slow machine.
 {

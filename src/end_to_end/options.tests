@@ -1,12 +1,23 @@
 // The command line. The tests of --out are in saving.tests, and those of --play in aloud.tests.
 import server/scenarios { read_file_bytes, run_command }
-import ./tool { expect_game, with_tool }
+import ./tool { expect_game, transcript, with_tool }
 
-test "--help lists --volume, --play and --ears" with scenarios {
+test "--help lists every option, with its range and its default" with scenarios {
+  help = """
+    usage: exit-by-ear [options]
+    Find your way out of five dark rooms by clicking your tongue.
+      --seed N          play the rooms of an earlier game
+      --out FILE        save each click's sound here, and not in echo.wav
+      --slow N          stretch the echoes in time, where 1 is true to life (1 to 4) (4 by default)
+      --volume PERCENT  make each sound quieter or louder (10 to 150) (100 by default)
+      --play PROGRAM    play each sound aloud with this program, such as aplay
+      --ears            leave out every sketch and chart, to test your ears alone
+      -h, --help
+
+    """
   with_tool(() => {
-    help = run_command("--help").stdout
-    expect help.contains("--volume PERCENT  make each") and help.contains("(10 to 150) (100 by")
-    expect help.contains("--play PROGRAM    play each sound") and help.contains("--ears  ")
+    run = run_command("--help")
+    expect run.exit_code == 0 and run.stdout == help
   })
 }
 
@@ -85,6 +96,31 @@ test "--volume sets the level of a click, a replay or a comparison, and changes 
     usual = run_command(options, input: input)
     expect run_command("{options} --volume {volume}", input: input) == usual
     expect usual.exit_code == 0 and (largest_sample() - largest).abs() <= 2
+  })
+}
+
+test "--slow 2 keeps each echo at its distance, and the sound at its length" with scenarios {
+  expected = """
+    facing east>
+    You click, facing east.
+           │█
+           │█             ▇▃             ▂
+           │█             ██            ██            ▂▃▂
+    left   │█             ██▄▂▂▂▁       ██▇▆▆▆▁  ▄▃▁ ▅████▆▆▆▂▁▄   ▂ ▇▄▇▃▄▆▄
+           │█
+           │█             ▇              ▁
+           │█     ▂▃      ██▃▆▆▃▂       ▆█   ▁        ▃▁
+    right  │█    ███▃     ████████▃  ▂ ▁████ ██▁▁     ██▂▂▅ ▄▄▇     ▅▇
+    metres  0       2       4       6       8       10      12      14
+    all 5s │▇▅▄▄▃▃▂▂▁▇▆▅▄▄▃▃▂▁▁▇▆▅▄▄▃▃▂▁▁▇▅▅▄▃▃▂▂▁▁
+    facing east>
+    You scored 0 of 500. For the same rooms again, use --seed 3.
+
+    """
+  with_tool(() => {
+    run = run_command("--seed 3 --slow 2", input: "c\n")
+    expect run.exit_code == 0 and run.stdout == transcript(expected, "--slow 2")
+    expect read_file_bytes("echo.wav")?.size == 882_040
   })
 }
 

@@ -58,6 +58,7 @@ test "a sound that can't be saved ends the game with the reason, the score and e
   (path, reason, input, prompts) = each(
     ("missing/a.wav", "no such file or folder", "c\n", "facing east> \n"),
     ("no/such/x.wav", "no such file or folder", "r\nc\n", "facing east> \nfacing southeast> \n"),
+    ("sounds/", "the path or the operation is invalid", "c\n", "facing east> \n"),
   )
 
   score = "You scored 0 of 500. For the same rooms again, use --seed 3.\n"
@@ -65,6 +66,7 @@ test "a sound that can't be saved ends the game with the reason, the score and e
     run = run_command("--seed 3 --out {path}", input: input)
     expect run.stdout == opening.replace("echo.wav", path) + prompts + score
     expect run.exit_code == 1 and run.stderr == "exit-by-ear: \"{path}\": {reason}\n"
+    expect read_file_bytes("echo.wav") is none and read_file_bytes(path.trim_suffix("/")) is none
   })
 }
 

@@ -37,12 +37,67 @@ test "a bump drops the rest of the line" with scenarios {
   })
 }
 
+test "a click after a bump is dropped, and so is a step after leaving a room" with scenarios {
+  expect_game(
+    "rrffc\nc\nbbbbbbf\n",
+    """
+      facing east>
+      You step south.
+      Thud. There's a wall to the south.
+      facing south>
+      You click, facing south.
+      facing south>
+      You step north.
+      You step north.
+      You step north.
+      You step north.
+      You step north.
+      Fresh air! You've found the way out.
+        ████████↓     ████
+        ██· · · o · · · ██
+        ██· · · o · · · ██
+        ██· · · o · · · ██
+        ██· · · o · · · ██
+        ██· · · S · · · ██
+        ██· · · o · · · ██
+        ██████████████████
+        S start   o your steps   ↓ you
+      1 click, 1 bump and 7 steps where 5 would do: 85 points.
+
+      Room 2 of 5 is a bare hall. It's pitch dark.
+      facing south>
+      You scored 85 of 500. For the same rooms again, use --seed 3.
+
+      """,
+    "--seed 3 --ears",
+  )
+}
+
 test "a line with an unknown word does nothing" with scenarios {
   with_tool(() => {
     output = run_command("--seed 7", input: concat(["f oops\n", [u8(255), 27], "\n"])).stdout
     expect output.contains("I don't know \"oops\"") and output.count("I don't know") == 2
     expect not output.contains("You step") and not output.has(27)
   })
+}
+
+test "capitals, CR LF and blank lines are accepted, a misspelled word isn't, and q ends its line"
+    with scenarios {
+  expect_game(
+    "f oops\nLEFT Left\r\n\nlfet c\nfqf\nc\n",
+    """
+      facing east>
+      I don't know "oops", so you stay still. Type ? for the commands.
+      facing east>
+      facing north>
+      facing north>
+      I don't know "lfet", so you stay still. Type ? for the commands.
+      facing north>
+      You step north.
+      You scored 0 of 500. For the same rooms again, use --seed 3.
+
+      """,
+  )
 }
 
 test "the game ends once, after the last room or at the end of the input" with scenarios {
