@@ -20,10 +20,6 @@ const name = "exit-by-ear"
 // Replies wait for the next sound or prompt, unless there are more than this many bytes of them.
 const max_waiting = 4096
 
-// A line counts as typed ahead unless the game is still waiting for it this long after its prompt.
-// README.md allows up to 50 ms, so this leaves room for a busy machine.
-const typed_ahead_margin = 20ms
-
 // Find your way out of five dark rooms by clicking your tongue.
 data Options {
   seed: u64?,             // play the rooms of an earlier game
@@ -107,54 +103,33 @@ fn Session.obey_input(edit self) {
   loop {
     @output.add("facing {@game.heading().name}> ")
     @flush()
-    (some(line), cuts_in) = @read_line(edit input) else break
+    line = @speaker.read_line(edit input) else break
     if not is_typed { @output.push('\n') }
-    if @obey_line(line.utf8_lossy(), cuts_in) == :game_over { return @flush() }
+    if @obey_line(line.utf8_lossy()) == :game_over { return @flush() }
   }
 
   io.write_stdout("\n{@game.obey(:quit).text}")
 }
 
-// Also says whether the line cuts in on a sound, by being finished only after its prompt. A file's
-// lines are all there from the start, however long they take to read.
-fn Session.read_line(self, edit input: io.Reader) -> (List<u8>?, Bool) {
-  if not @speaker.may_be_playing() or input.size() is not none { return (input.read_line(), false) }
-
-  var is_late = false
-  line = tasks.cancel_when_with(
-    edit is_late,
-    () => input.read_line(),
-    late => {
-      late = tasks.sleep(typed_ahead_margin) is :woke
-      _ = tasks.sleep(forever)  // Returning would cancel the read.
-    },
-  )
-
-  (line, is_late)
-}
-
 fn Session.flush(edit self) { io.write_stdout(replace(edit @output, "")) }
 
-fn Session.obey_line(edit self, line: Str, cuts_in: Bool) -> Outcome {
+fn Session.obey_line(edit self, line: Str) -> Outcome {
   typed = commands.parse(line) catch unknown {
     word = printf.replace_control_chars(unknown.word)
     @output.add("I don't know \"{word}\", so you stay still. Type ? for the commands.\n")
     return :surprise
   }
 
-  var waits_its_turn = not cuts_in
   for command in typed {
     has_sound = @game.would_sound(command)
     if has_sound or @output.size > max_waiting { @flush() }
 
-    // Sounds take turns, except for the first of a line that cuts in.
-    if has_sound and waits_its_turn {
-      @speaker.finish()
+    if has_sound {
+      @speaker.wait_for_turn()
       if tasks.is_canceled() { return :game_over }
     }
 
     reply = if has_sound { @obey_aloud(command) } else { @game.obey(command) }
-    waits_its_turn = waits_its_turn or has_sound
     @output.add(reply.text)
     if @shows_drawings { @output.add(reply.drawing) }
     if reply.outcome != :as_expected { return reply.outcome }

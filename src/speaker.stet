@@ -1,4 +1,7 @@
 // Plays the sound file aloud with the program that --play names, one sound at a time.
+//
+// Each sound waits its turn, except for the first of a line that's finished only after its prompt.
+// That one cuts in.
 import exec { Child, StopResult }
 import io
 import system
@@ -7,15 +10,47 @@ import tasks
 const longest_wait = 8s
 const kill_signal = 9
 
-// Without a program, a speaker does nothing. `game` is the name that its messages begin with.
-pub type Speaker { game: Text, program: Setting?, sound_path: Path, playing: Child? = none }
+// A line counts as typed ahead unless the game is still waiting for it this long after its prompt.
+// README.md allows up to 50 ms, so this leaves room for a busy machine.
+const typed_ahead_margin = 20ms
+
+// What a sound does if the one before is still playing.
+type Turn = waits | cuts_in
+
+// Without a program, a speaker does nothing.
+pub type Speaker {
+  game: Text,  // The name that its messages begin with.
+  program: Setting?,
+  sound_path: Path,
+  playing: Child? = none,  // This stays after the sound has ended, until the next `stop`.
+  next_turn: Turn = :waits,
+}
 
 pub fn Speaker.new(take game: Text, take program: Setting?, take sound_path: Path) -> Speaker {
   Speaker { game, program, sound_path }
 }
 
-// A sound that has ended by itself still counts, until the next `play` or `finish`.
-pub fn Speaker.may_be_playing(self) -> Bool { @playing is not none }
+// Reads the line that follows a prompt, and notes whether it came late enough to cut in. A file's
+// lines are all there from the start, however long they take to read.
+pub fn Speaker.read_line(edit self, edit input: io.Reader) -> List<u8>? {
+  @next_turn = :waits
+  if @playing is none or input.size() is not none { return input.read_line() }
+
+  tasks.cancel_when_with(
+    edit @next_turn,
+    () => input.read_line(),
+    turn => {
+      if tasks.sleep(typed_ahead_margin) is :woke { turn = :cuts_in }
+      _ = tasks.sleep(forever)  // Returning would cancel the read.
+    },
+  )
+}
+
+// Returns once the next sound may be made. Any later sound of the same line has to wait.
+pub fn Speaker.wait_for_turn(edit self) {
+  if @next_turn == :waits { @finish() }
+  @next_turn = :waits
+}
 
 // Stops any sound that's playing, and starts the one in the file. It doesn't wait for that to end.
 pub fn Speaker.play(edit self) {
