@@ -172,7 +172,7 @@ the game, and those checks are listed last. A *response* is the room's echoes at
   only marking changes the mark (`Game.obey`).
 - Replaying, marking and comparing never change your position, your score or a later click's sound
   (`Game.obey`).
-- Without `--play`, playing the game starts no program (`play` in src/main.stet).
+- Without `--play`, playing the game starts no program (`run_game` in src/main.stet).
 
 All of these proofs about sound take a response as given, and stop at the samples in memory. It's only
 tested that a response has the right echoes for the room's walls, with none left over from an earlier

@@ -255,7 +255,7 @@ fn tally(visit: Visit) -> Text {
   "{clicks}, {bumps} and {steps} where {visit.fewest_steps} would do: {visit.score()} points."
 }
 
-fn Game.farewell(self) -> Text {
+pub fn Game.farewell(self) -> Text {
   most = Stage.all.size * visit.full_marks
   "You scored {@score} of {most}. For the same rooms again, use --seed {@seed}.\n"
 }

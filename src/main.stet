@@ -1,24 +1,25 @@
-// The command itself. It reads lines, passes their commands to the game, and delivers the replies.
+// The command itself. It turns the options into a session, and decides how the program ends.
 import cli
 import cores
 import exec
 import io
-import parallel
-import printf
 import sockets
 import system
 import tasks
 import ./acoustics { Slowdown }
-import ./commands { Command }
-import ./game { Game, Outcome, Reply }
+import ./commands
+import ./game { Game }
 import ./playback { Percent }
+import ./session { SaveError, Session }
 import ./sound_file { SoundFile }
 import ./speaker { Speaker }
 
 const name = "exit-by-ear"
+const default_out: Path = "echo.wav"
 
-// Replies wait for the next sound or prompt, unless there are more than this many bytes of them.
-const max_waiting = 4096
+// After a signal, the game has this long to stop its player, and is then ended regardless. That
+// normally takes an instant, so this only matters if the game is stuck.
+const signal_grace = 5s
 
 // Find your way out of five dark rooms by clicking your tongue.
 data Options {
@@ -41,109 +42,52 @@ Options is cli.Cli {
 
 fn main() -> u8 {
   options = cli.read<Options>(name) catch e { return cli.report(e) }
-  if options.play is none { return play(options) }
+  if options.play is none { return run_game(options) }
 
   // A signal cancels the game, which then stops its player. If the signal were only passed on, a
   // script's background jobs would ignore it and play on.
-  (code, received) = sockets.until_signal([:int, :term, :hup, :quit], 5s, () => play(options))
+  (code, received) =
+    sockets.until_signal([:int, :term, :hup, :quit], signal_grace, () => run_game(options))
   if received is some(signal) { Signals.exit_with_signal(signal) }
   code
 }
 
-// A game, and the places that its replies go.
-type Session {
-  game: Game,
-  file: SoundFile,
-  speaker: Speaker,
-  shows_drawings: Bool,
-  output: Text,  // What's waiting to be printed.
-}
-
-type SaveError { cause: io.Error }
-
-SaveError is Shown {
-  fn text(self) -> LogLine { "{@cause}" }
-}
-
-fn play(options: Options) -> u8 {
+// Returns the exit code, once the last sound has finished.
+fn run_game(options: Options) -> u8 {
   claim if options.play is none { exec.start never called }
 
-  sound_path: Path = if options.out is some(out) { out.path() } else { "echo.wav" }
-  seed = options.seed else u64(Random.below(1_000_000))
-  game = Game.new(seed, options.slow, cores.count(), options.volume)
-  output = welcome(options.out?.text() else "echo.wav", options.ears) + game.introduce_room()
-  var session = Session {
-    game,
-    file: SoundFile.new(sound_path),
-    speaker: Speaker.new(name, options.play?.setting(), sound_path),
-    shows_drawings: not options.ears,
-    output,
-  }
-
-  var code: u8 = 0
-  session.obey_input() catch e {
+  var session = new_session(options), code: u8 = 0
+  session.run(welcome(options.out?.text() else default_out.display(), options.ears)) catch e {
     if not tasks.is_canceled() {
       code = io.report(1, "{system.unquoted_line(name)}: {e}")
 
-      // The score's line has the seed, which is needed to try again. If it's the output that
-      // failed, this fails too, and that has just been reported.
-      if e is SaveError(_) or options.play is not none {
-        io.write_stdout(session.game.obey(:quit).text) catch _ {}
+      // If it's the output that failed, this fails too, and that has just been reported.
+      if shows_score_after(e is SaveError(_), options) {
+        session.print_score() catch _ {}
       }
     }
   }
 
-  session.speaker.finish()
+  session.finish_sound()
   code
 }
 
-fn Session.obey_input(edit self) {
-  is_typed = Terminal.is_terminal(:input)
-  var input = io.stdin()
-  loop {
-    @output.add("facing {@game.heading().name}> ")
-    @flush()
-    line = @speaker.read_line(edit input) else break
-    if not is_typed { @output.push('\n') }
-    if @obey_line(line.utf8_lossy()) == :game_over { return @flush() }
-  }
-
-  io.write_stdout("\n{@game.obey(:quit).text}")
+fn new_session(options: Options) -> Session {
+  path: Path = if options.out is some(out) { out.path() } else { default_out }
+  seed = options.seed else u64(Random.below(1_000_000))
+  Session.new(
+    Game.new(seed, options.slow, cores.count(), options.volume),
+    SoundFile.new(path),
+    Speaker.new(name, options.play?.setting(), path),
+    shows_drawings: not options.ears,
+  )
 }
 
-fn Session.flush(edit self) { io.write_stdout(replace(edit @output, "")) }
-
-fn Session.obey_line(edit self, line: Str) -> Outcome {
-  typed = commands.parse(line) catch unknown {
-    word = printf.replace_control_chars(unknown.word)
-    @output.add("I don't know \"{word}\", so you stay still. Type ? for the commands.\n")
-    return :surprise
-  }
-
-  for command in typed {
-    has_sound = @game.would_sound(command)
-    if has_sound or @output.size > max_waiting { @flush() }
-
-    if has_sound {
-      @speaker.wait_for_turn()
-      if tasks.is_canceled() { return :game_over }
-    }
-
-    reply = if has_sound { @obey_aloud(command) } else { @game.obey(command) }
-    @output.add(reply.text)
-    if @shows_drawings { @output.add(reply.drawing) }
-    if reply.outcome != :as_expected { return reply.outcome }
-  }
-
-  :as_expected
-}
-
-// The sound is saved first, so that it's there to be played as soon as its sketch appears.
-fn Session.obey_aloud(edit self, command: Command) -> Reply {
-  (_, reply) = parallel.both_complete(() => @file.prepare(), () => @game.obey(command))
-  @file.save(@game.sound().bytes, @game.sound().size) catch cause { fail SaveError { cause } }
-  @speaker.play()
-  reply
+// Says whether a game that has failed still prints its score. After a failed save it does, since
+// that line has the seed to try again with. With --play it always does, since README.md promises
+// the score before the wait for the last sound, however such a game ends.
+fn shows_score_after(is_failed_save: Bool, options: Options) -> Bool {
+  is_failed_save or options.play is not none
 }
 
 fn welcome(sound_path: Str, is_by_ear: Bool) -> Text {
