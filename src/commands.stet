@@ -1,17 +1,17 @@
 // Reads a line of the player's commands.
 
-pub table Command | letter: Str | meaning: Str {
-  click           | "c"         | "click your tongue, and hear what comes back"
-  left            | "l"         | "turn left by 45 degrees"
-  right           | "r"         | "turn right by 45 degrees"
-  forward         | "f"         | "step forward"
-  back            | "b"         | "step back"
-  replay          | "p"         | "hear your last click again"
-  mark            | "m"         | "keep your last click, to compare with others"
-  versus          | "v"         | "hear the marked click, and then the last one"
-  light           | ""          | "give up on this room, and see it"
-  help            | "?"         | "show this list"
-  quit            | "q"         | "end the game"
+pub table Command | letter: Str | has_sound: Bool | meaning: Str {
+  click           | "c"         | true            | "click your tongue, and hear what comes back"
+  left            | "l"         | false           | "turn left by 45 degrees"
+  right           | "r"         | false           | "turn right by 45 degrees"
+  forward         | "f"         | false           | "step forward"
+  back            | "b"         | false           | "step back"
+  replay          | "p"         | true            | "hear your last click again"
+  mark            | "m"         | false           | "keep your last click, to compare with others"
+  versus          | "v"         | true            | "hear the marked click, and then the last one"
+  light           | ""          | false           | "give up on this room, and see it"
+  help            | "?"         | false           | "show this list"
+  quit            | "q"         | false           | "end the game"
 }
 
 pub data UnknownWord { word: Text }

@@ -16,8 +16,6 @@ import ./sonar { Click, Sonar }
 import ./stages { Stage }
 import ./visit { Visit }
 
-const no_click = "You haven't clicked in this room.\n"
-
 pub type Game {
   seed: u64,
   stage: Stage,
@@ -74,14 +72,20 @@ pub fn Game.introduce_room(self) -> Text {
 
 pub fn Game.heading(self) -> Heading { @visit.position.heading }
 
+// Returns why this command can't be obeyed now, if it can't.
+fn Game.refusal(self, command: Command) -> Str? {
+  if command is :replay | :mark | :versus and @sonar.last is none {
+    "You haven't clicked in this room.\n"
+  } else if command == :versus and @marked is none {
+    "You haven't marked a click.\n"
+  } else {
+    none
+  }
+}
+
 // Says whether obeying this command now would leave a new `sound` to be heard.
 pub fn Game.would_sound(self, command: Command) -> Bool {
-  match command {
-    :click => true
-    :replay => @sonar.last is not none
-    :versus => @sonar.last is not none and @marked is not none
-    :left | :right | :forward | :back | :mark | :light | :help | :quit => false
-  }
+  command.has_sound and @refusal(command) is none
 }
 
 // Returns the sound of the latest click, replay or comparison.
@@ -156,7 +160,7 @@ pub fn Game.obey(edit self, command: Command) -> Reply {
     identical(self, Game { ..old self, marked: @marked, compared: @compared })
   }
 
-  claim if command is :click | :replay and (old self).would_sound(command) {
+  claim if command == :click or (command == :replay and old @sonar.last is not none) {
     identical(@sound(), @sonar.wav)
   }
 
@@ -179,6 +183,8 @@ pub fn Game.obey(edit self, command: Command) -> Reply {
   claim if command == :back {
     @has_stepped(old self, (old self).heading().opposite(), result)
   }
+
+  if @refusal(command) is some(reason) { return say(reason, :surprise) }
 
   match command {
     :click => @click()
@@ -203,20 +209,26 @@ fn Game.click(edit self) -> Reply {
 }
 
 fn Game.replay(edit self) -> Reply {
-  last = @sonar.last else return say(no_click, :surprise)
+  proved require @sonar.last is not none
+
+  last = @sonar.last_click()
   @compared = none
   show("Your last click again, facing {last.position.heading.name}.\n", last.draw())
 }
 
 fn Game.mark(edit self) -> Reply {
-  last = @sonar.last else return say(no_click, :surprise)
+  proved require @sonar.last is not none
+
+  last = @sonar.last_click()
   @marked = Mark { stage: @stage, click: last, half: @sonar.last_half() }
   say("You mark your last click, facing {last.position.heading.name}.\n")
 }
 
 fn Game.versus(edit self) -> Reply {
-  last = @sonar.last else return say(no_click, :surprise)
-  mark = @marked else return say("You haven't marked a click.\n", :surprise)
+  proved require @sonar.last is not none, @marked is not none
+
+  last = @sonar.last_click()
+  mark = @marked else panic("a comparison is refused without a mark")
   @compared = comparison.record(mark.half, @sonar.last_half())
   first = "The mark (room {Int(mark.stage) + 1}, facing {mark.click.position.heading.name})"
   charts = mark.click.draw_echoes("mark") + last.draw_echoes("last") + sketch.ruler

@@ -125,12 +125,16 @@ pub fn Sonar.click(edit self, position: Position) -> Text {
   drawing
 }
 
+pub fn Sonar.last_click(self) -> read Click {
+  @last else panic("there has been a click in this room")
+}
+
 // Returns the last click's half of a comparison. Only a click changes the filter, so it still has
 // the echoes of where that was made.
 pub fn Sonar.last_half(self) -> Half {
   claim @is_last_half(result)
 
-  last = @last else panic("there has been a click in this room")
+  last = @last_click()
   Half.new(last.first, @filter, usual_scale(last.direct_level, @volume))
 }
 
