@@ -23,7 +23,6 @@ pub type Game {
   sonar: Sonar,
   score: Int,
   marked: Mark? = none,
-  compared: Wav? = none,  // The latest sound, if it was a comparison.
 }
   // The player hears the room that they're in.
   claim @sonar.is_in(@visit.room)
@@ -34,8 +33,9 @@ type Mark { stage: Stage, click: Click, half: Half }
 // After a surprise, such as a wall or a new room, the rest of the player's line no longer applies.
 pub type Outcome = as_expected | surprise | game_over
 
-// The drawing is a sketch or some charts, which may be shown after the text.
-pub data Reply { text: Text, outcome: Outcome, drawing: Text = "" }
+// The drawing is a sketch or some charts, which may be shown after the text. A comparison's sound
+// is here too, since it's never needed again, but the sonar keeps a click's for replays.
+pub data Reply { text: Text, outcome: Outcome, drawing: Text = "", comparison: Wav? = none }
 
 fn say(take text: Text, outcome: Outcome = :as_expected) -> Reply { Reply { text, outcome } }
 
@@ -83,14 +83,14 @@ fn Game.refusal(self, command: Command) -> Str? {
   }
 }
 
-// Says whether obeying this command now would leave a new `sound` to be heard.
+// Says whether obeying this command now would leave a new sound to be heard.
 pub fn Game.would_sound(self, command: Command) -> Bool {
   command.has_sound and @refusal(command) is none
 }
 
-// Returns the sound of the latest click, replay or comparison.
-pub fn Game.sound(self) -> read Wav {
-  if @compared is some(wav) { wav } else { @sonar.wav }
+// Returns the sound that goes with the reply that was just given, to a command that `would_sound`.
+pub fn Game.sound_of(self, reply: Reply) -> read Wav {
+  if reply.comparison is some(wav) { wav } else { @sonar.wav }
 }
 
 spec fn Game.is_in_same_room(self, before: Game) -> Bool {
@@ -157,11 +157,11 @@ pub fn Game.obey(edit self, command: Command) -> Reply {
 
   // Replaying, marking and comparing change nothing that a later click, step or score depends on.
   claim if command is :replay | :mark | :versus {
-    identical(self, Game { ..old self, marked: @marked, compared: @compared })
+    identical(self, Game { ..old self, marked: @marked })
   }
 
   claim if command == :click or (command == :replay and old @sonar.last is not none) {
-    identical(@sound(), @sonar.wav)
+    identical(@sound_of(result), @sonar.wav)
   }
 
   claim if command == :mark and @sonar.last is some(last) {
@@ -173,7 +173,7 @@ pub fn Game.obey(edit self, command: Command) -> Reply {
 
   claim if command == :versus and @sonar.last is not none and @marked is some(mark) {
     any half: Half {
-      @sonar.is_last_half(half) and comparison.compares(@sound(), mark.half, half)
+      @sonar.is_last_half(half) and comparison.compares(@sound_of(result), mark.half, half)
     }
   }
 
@@ -203,16 +203,14 @@ pub fn Game.obey(edit self, command: Command) -> Reply {
 
 fn Game.click(edit self) -> Reply {
   @visit.count_click()
-  @compared = none
   drawing = @sonar.click(@visit.position)
   show("You click, facing {@heading().name}.\n", drawing)
 }
 
-fn Game.replay(edit self) -> Reply {
+fn Game.replay(self) -> Reply {
   proved require @sonar.last is not none
 
   last = @sonar.last_click()
-  @compared = none
   show("Your last click again, facing {last.position.heading.name}.\n", last.draw())
 }
 
@@ -224,15 +222,16 @@ fn Game.mark(edit self) -> Reply {
   say("You mark your last click, facing {last.position.heading.name}.\n")
 }
 
-fn Game.versus(edit self) -> Reply {
+fn Game.versus(self) -> Reply {
   proved require @sonar.last is not none, @marked is not none
 
   last = @sonar.last_click()
   mark = @marked else panic("a comparison is refused without a mark")
-  @compared = comparison.record(mark.half, @sonar.last_half())
+  sound = comparison.record(mark.half, @sonar.last_half())
   first = "The mark (room {Int(mark.stage) + 1}, facing {mark.click.position.heading.name})"
   charts = mark.click.draw_echoes("mark") + last.draw_echoes("last") + sketch.ruler
-  show("{first}, then your last click (facing {last.position.heading.name}).\n", charts)
+  text = "{first}, then your last click (facing {last.position.heading.name}).\n"
+  Reply { text, outcome: :as_expected, drawing: charts, comparison: sound }
 }
 
 fn Game.turn(edit self, eighths: Int) -> Reply {
