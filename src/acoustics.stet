@@ -5,7 +5,7 @@
 // goes through the doorway is lost. Energies are fractions of the click as it's heard directly.
 import math { tau }
 import random
-import ./flight { Crossings, Ray, Scene }
+import ./flight { CrossingTable, Ray, Scene }
 import ./grid { Heading, Position }
 import ./hearing { Listener, Spot, Spots, response_length, sample_rate, unit }
 import ./levels { Response }
@@ -109,7 +109,7 @@ fn random_numbers() -> List<F64> {
 // be followed in order, and can't be shared among cores or vector lanes.
 simd fn follow_rays(scene: Scene, position: Position, listener: Listener, edit shape: Shape) {
   sights = View.new(scene.walls, position.cell)
-  var crossings = Crossings.new(), spots = Spots.new(), drawn: Size = 0
+  var crossings = CrossingTable.new(), spots = Spots.new(), drawn: Size = 0
   for number, launch in launches {
     if spots.room() < longest_life { listener.hear_spots(edit spots, edit shape) }
 

@@ -6,7 +6,9 @@ import ./convolution { Burst, Signal }
 import ./levels { Sample }
 
 pub const train_length = 3 * sample_rate
-pub const loudest = 127
+
+// No sample of a click is larger than this.
+pub const amplitude = 127
 
 const click_count = 4
 const spacing = train_length / click_count
@@ -41,5 +43,5 @@ pub fn first_of(whole: Signal) -> Signal {
 fn click_sample(seconds: F64, pitch: F64) -> Sample {
   phase = tau * pitch * seconds
   wave = (0.75 * phase.sin() + 0.25 * (3.2 * phase).sin()) * (-seconds / decay_seconds).exp()
-  i8((wave * F64(loudest)).round().to_int() else panic("the wave is between -1 and 1"))
+  i8((wave * F64(amplitude)).round().to_int() else panic("the wave is between -1 and 1"))
 }

@@ -4,10 +4,10 @@ import ./plain
 type Ears = (List<Int>, List<Int>)
 
 // Returns a response of this shape that's as loud as one may be.
-fn loudest(shape: [i32]) -> Response { plain.response(shape, 1) }
+fn loudest_response(shape: [i32]) -> Response { plain.response(shape, 1) }
 
 fn noisy_response(edit rng: Rng, frames: Size) -> Response {
-  loudest(List.filled_by(2 * frames, _ => i32(rng.below(2001) - 1000)))
+  loudest_response(List.filled_by(2 * frames, _ => i32(rng.below(2001) - 1000)))
 }
 
 fn noise(edit rng: Rng, size: Size) -> List<Sample> {
@@ -60,7 +60,7 @@ test "the output equals direct convolution for any signal and response" (
   samples: List<Sample>,
   shape: List<(i32, i32)>,
 ) {
-  response = loudest(shape.flat_map(((left, right)) => [left, right]))
+  response = loudest_response(shape.flat_map(((left, right)) => [left, right]))
   expect convolved(unbroken(samples), response) == direct(unbroken(samples), response)
 }
 
@@ -129,13 +129,13 @@ test "silent blocks keep their place in time" {
   signal = Signal { length: 4240, bursts: [burst] }
   var shape = List.filled(2 * 3393, i32(0))
   shape[2 * each(0, 847, 848, 3391, 3392)] = 1
-  expect convolved(signal, loudest(shape)) == direct(signal, loudest(shape))
+  expect convolved(signal, loudest_response(shape)) == direct(signal, loudest_response(shape))
 }
 
 test "the loudest possible sum comes back with the right sign" {
   sign = each(1, -1)
   signal = unbroken(List.filled(50, i8(-128)))
-  response = loudest(List.filled(2 * 32, i32(sign)))
+  response = loudest_response(List.filled(2 * 32, i32(sign)))
   output = convolved(signal, response)
   expect output.0[40] == -sign * 128 * levels.max_weight
   expect output == direct(signal, response)
@@ -153,9 +153,9 @@ test "a filter and a source can each be used again, and a filter forgets its las
   sources = signals.map(signal => Source.new(signal))
   var filter = Filter.empty()
   for shape in [List.filled(3800, i32(-1)), [4, 0, 9, 1], List.filled(3800, i32(0)) + [1, 1]] {
-    filter.set(loudest(shape))
+    filter.set(loudest_response(shape))
     for i, source in sources {
-      expect whole(source, filter) == direct(signals[i], loudest(shape))
+      expect whole(source, filter) == direct(signals[i], loudest_response(shape))
     }
   }
 }

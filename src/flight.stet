@@ -63,12 +63,12 @@ inline fn flipped(x: Line, y: Line, axes: Quadrant) -> (Line, Line) {
 // The distances at which a ray crosses each grid line, where its next is at index 32. Those behind
 // it are negative and in reverse order, so a block that's behind it seems to be left before it's
 // entered.
-pub type Crossings { distances: [Pair; 64] }
+pub type CrossingTable { distances: [Pair; 64] }
 
-pub fn Crossings.new() -> Crossings {
+pub fn CrossingTable.new() -> CrossingTable {
   var distances = [[0.0; 2]; 64]
   for i, edit pair in distances { pair = [-1e300 * F64(i + 1); 2] }
-  Crossings { distances }
+  CrossingTable { distances }
 }
 
 pub type Ray {
@@ -119,7 +119,7 @@ pub inline fn Ray.fly(
   scene: Scene,
   sights: View,
   viewpoint: Cell,
-  edit crossings: Crossings,
+  edit crossings: CrossingTable,
 ) -> Landing {
   distance = @distance_to_wall(scene, edit crossings)
   var fixed = [0.0; 2], lines = [0.0; 2]
@@ -179,7 +179,7 @@ inline fn Ray.land_at(edit self, hit: Hit, walls: Walls, viewpoint: Cell) -> Lan
 }
 
 // The plain walk finds each crossing by adding the spacing to the last, so this has to as well.
-inline fn Ray.distance_to_wall(self, scene: Scene, edit crossings: Crossings) -> F64 {
+inline fn Ray.distance_to_wall(self, scene: Scene, edit crossings: CrossingTable) -> F64 {
   var next = @first
   for i in 0..max_size {
     crossings.distances[32 + i] = next

@@ -7,7 +7,7 @@ import ./stages
 fn compare(room: Room, viewpoint: Cell, launch: Vector, alongs: [F64?]) {
   scene = Scene.new(Walls.new(room))
   sights = View.new(scene.walls, viewpoint)
-  var ray = Ray.new(viewpoint, launch), crossings = Crossings.new()
+  var ray = Ray.new(viewpoint, launch), crossings = CrossingTable.new()
   var point = rays.center(viewpoint), cell = viewpoint, direction = launch
   for choice in alongs {
     landing = ray.fly(scene, sights, viewpoint, edit crossings)

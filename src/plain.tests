@@ -54,7 +54,7 @@ pub fn file(sound: Wav) -> List<u8> {
   sound.bytes + List.filled(sound.size - sound.bytes.size, u8(0))
 }
 
-// Returns the file for these sums, where `usual` is full volume unless that would clip.
+// Returns the file for these sums, where `usual` plays at full scale unless that would clip.
 pub fn wav(left: [Int], right: [Int], usual: Int) -> List<u8> {
   var full_scale = usual, bytes = playback.header(left.size, 44_100)
   for i in 0..left.size {
@@ -79,7 +79,7 @@ pub fn fast_sums(source: Source, filter: Filter, from: Size, to: Size) -> List<i
   sums
 }
 
-// One side of a comparison: each ear's sums, and the sum that usually plays at full volume.
+// One side of a comparison: each ear's sums, and the sum that usually plays at full scale.
 pub data Side { left: List<Int>, right: List<Int>, usual: Int }
 
 // Returns the side with every sum at this percentage of its size, and nothing rounded.

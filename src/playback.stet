@@ -1,11 +1,12 @@
 // Scales finished sums down to 16 bits, and writes them as a WAV file.
 import ./ratio { Ratio }
 
-pub const loudest = 32_767
+// The largest sample that a sound can have. A sum that becomes it "plays at full scale".
+pub const full_scale_sample = 32_767
 pub const bytes_per_frame = 4
 pub const header_bytes = 44
 
-// The click's level in a saved sound, against its level by default.
+// The volume, as --volume sets it: the click's level in a saved sound, against its default level.
 pub type Percent = Int where 10 <= it <= 150
 
 // Returns the sum that plays at full scale at this volume, unless the sound would then clip.
@@ -27,8 +28,8 @@ pub simd fn peak(sums: [i32]) -> u32 {
   largest
 }
 
-// Writes the sums as samples, where `full_scale` plays at full volume, and returns their peak. If
-// that would clip, it writes nothing.
+// Writes the sums as samples, and returns their peak. `full_scale` is the sum that plays at full
+// scale. If any is larger, and so would clip, it writes nothing.
 pub fn write(edit sums: [i32], full_scale: Int, edit samples: [u8]) -> u32 {
   require full_scale > 0, samples.size == 2 * sums.size
   claim every sum in old sums { Int(sum).abs() <= result }
@@ -37,13 +38,13 @@ pub fn write(edit sums: [i32], full_scale: Int, edit samples: [u8]) -> u32 {
   // Every sample of both ears is scaled by the same factor, so none is clipped.
   claim if result <= full_scale {
     every i, sum in old sums {
-      i16.wrap(samples.load_le16(2 * i)) == sum * loudest / full_scale
+      i16.wrap(samples.load_le16(2 * i)) == sum * full_scale_sample / full_scale
     }
   }
 
   largest = peak(sums)
   if largest <= full_scale {
-    Ratio { numerator: loudest, divisor: full_scale }.scale(edit sums)
+    Ratio { numerator: full_scale_sample, divisor: full_scale }.scale(edit sums)
     narrow(sums, edit samples)
   }
 

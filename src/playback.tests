@@ -10,7 +10,7 @@ test "a quiet sound is scaled by the usual factor" {
   expect written([500, 0, -250, 100], 1000) == (500, [16_383, 0, -8191, 3276])
 }
 
-test "a sound that would clip isn't written, and just reaches full volume at its own peak" {
+test "a sound that would clip isn't written, and just reaches full scale at its own peak" {
   expect written([500, 0, -250, -2000], 1000) == (2000, [0, 0, 0, 0])
   expect written([500, 0, -250, -2000], 2000) == (2000, [8191, 0, -4095, -32_767])
 }

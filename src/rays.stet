@@ -117,24 +117,24 @@ pub fn Walls.corners(self) -> List<Vector> {
 // Returns none if the ray leaves by the doorway. The direction has length 1, and `start` is the
 // cell that `from` is in, which rounding would leave in doubt for a point on a wall.
 pub fn Walls.cast(self, from: Vector, start: Cell, direction: Vector) -> Hit? {
-  var across = Crossings.new(from.x - F64(start.x), direction.x)
-  var down = Crossings.new(from.y - F64(start.y), direction.y)
+  var along_x = AxisWalk.new(from.x - F64(start.x), direction.x)
+  var along_y = AxisWalk.new(from.y - F64(start.y), direction.y)
   var cell = start
   loop {
-    is_across = across.next < down.next
-    (dx, dy) = if is_across { (across.step, 0) } else { (0, down.step) }
+    is_x_next = along_x.next < along_y.next
+    (dx, dy) = if is_x_next { (along_x.step, 0) } else { (0, along_y.step) }
     ahead = Cell { x: cell.x + dx, y: cell.y + dy }
     match @tile(ahead) {
       :floor => cell = ahead
       :doorway => return none
       :wall => {
-        distance = if is_across { across.next } else { down.next }
+        distance = if is_x_next { along_x.next } else { along_y.next }
         normal = Vector { x: F64(-dx), y: F64(-dy) }
         return Hit { point: from.plus(direction.times(distance)), cell, normal, distance }
       }
     }
 
-    if is_across { across.next += across.spacing } else { down.next += down.spacing }
+    if is_x_next { along_x.next += along_x.spacing } else { along_y.next += along_y.spacing }
   }
 }
 
@@ -150,18 +150,18 @@ pub fn Walls.can_see(self, from: Cell, point: Vector, normal: Vector) -> Bool {
 }
 
 // The distances along a ray at which it crosses one set of grid lines.
-data Crossings { next: F64, spacing: F64, step: Int }
+data AxisWalk { next: F64, spacing: F64, step: Int }
 
 // `offset` is how far into its cell the ray starts, and `rate` how fast it moves along this axis.
-fn Crossings.new(offset: F64, rate: F64) -> Crossings {
+fn AxisWalk.new(offset: F64, rate: F64) -> AxisWalk {
   if rate == 0.0 {
-    return Crossings { next: F64.infinity(), spacing: 0.0, step: 0 }
+    return AxisWalk { next: F64.infinity(), spacing: 0.0, step: 0 }
   }
 
   spacing = 1.0 / rate.abs()
   if rate > 0.0 {
-    Crossings { next: (1.0 - offset) * spacing, spacing, step: 1 }
+    AxisWalk { next: (1.0 - offset) * spacing, spacing, step: 1 }
   } else {
-    Crossings { next: offset * spacing, spacing, step: -1 }
+    AxisWalk { next: offset * spacing, spacing, step: -1 }
   }
 }

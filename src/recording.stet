@@ -32,7 +32,7 @@ spec fn peak_before(source: Source, filter: Filter, slots: Int) -> Int {
 
 spec fn scaled(source: Source, filter: Filter, slot: Int, full_scale: Int) -> Int {
   opaque
-  exact_sum(source, filter, slot) * playback.loudest / max(full_scale, 1)
+  exact_sum(source, filter, slot) * playback.full_scale_sample / max(full_scale, 1)
 }
 
 // A 16-bit sample, or silence after the end of the bytes.
@@ -52,7 +52,7 @@ pub spec fn Wav.plays(self, source: Source, filter: Filter, usual_scale: Int) ->
     }
 }
 
-// No sample is past full volume, or has wrapped around to the other sign.
+// No sample is past full scale, or has wrapped around to the other sign.
 pub proof fn never_clips(source: Source, filter: Filter, usual_scale: Int, slot: Int) {
   require 0 <= slot < 2 * exact_length(source, filter)
 
@@ -77,7 +77,7 @@ pub proof fn quieter_is_never_louder(
   spec loud = max(playback.usual_scale(direct_level, higher), peak)
   claim scaled(source, filter, slot, quiet).abs() <= scaled(source, filter, slot, loud).abs()
 
-  larger_scale_is_quieter(exact_sum(source, filter, slot) * playback.loudest, loud, quiet)
+  larger_scale_is_quieter(exact_sum(source, filter, slot) * playback.full_scale_sample, loud, quiet)
 }
 
 // Records the convolution in place of the last one, and returns its sketch.

@@ -23,7 +23,7 @@ test "a quiet sound is scaled by the usual factor, with the left ear first" {
   expect wav.frame(0) == (16_383, 16_383) and wav.frame(9000) == (0, -8191)
 }
 
-test "one loud ear turns both down from the very start, and just reaches full volume" {
+test "one loud ear turns both down from the very start, and just reaches full scale" {
   var wav = Wav { bytes: [], size: 0 }
   wav.record_echo(8000, -4, each(1, 2, 5))
   expect wav.frame(0) == (8191, 8191) and wav.frame(8000) == (0, -32_767)

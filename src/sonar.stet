@@ -31,7 +31,7 @@ pub type Sonar {
     @source is some(train)
       and @tuned is some(used)
       and used.position == click.position
-      and click.direct_level == used.direct_gain * clicks.loudest
+      and click.direct_level == used.direct_gain * clicks.amplitude
       and clicks.is_first_of(click.first.signal, train.signal)
       and @wav.plays(train, @filter, usual_scale(click.direct_level, @volume))
   }
@@ -63,7 +63,7 @@ pub spec fn Sonar.has_clicked_at(self, position: Position) -> Bool {
     and @tuned is some(used)
     and used.position == position
     and used.is_right(@filter, @echoes.scene, @echoes.slowdown)
-    and @wav.plays(source, @filter, usual_scale(used.direct_gain * clicks.loudest, @volume))
+    and @wav.plays(source, @filter, usual_scale(used.direct_gain * clicks.amplitude, @volume))
 }
 
 // Says that this is the first click of the latest train, convolved with the response of where it
@@ -108,7 +108,7 @@ pub fn Sonar.click(edit self, position: Position) -> Text {
   if @tuned?.position != position { @tune(position) }
   tuning = @tuned else panic("it was just tuned")
 
-  direct_level = tuning.direct_gain * clicks.loudest
+  direct_level = tuning.direct_gain * clicks.amplitude
   settings = Settings {
     usual_scale: usual_scale(direct_level, @volume),
     slowdown: @echoes.slowdown,

@@ -11,8 +11,8 @@ fn convolved(a: [i32], b: [i32]) -> List<i32> {
   sums
 }
 
-fn noise(edit rng: random.Rng, loudest: Int) -> List<i32> {
-  List.filled_by(2 * frames, _ => i32(rng.between(-loudest, loudest)))
+fn noise(edit rng: random.Rng, limit: Int) -> List<i32> {
+  List.filled_by(2 * frames, _ => i32(rng.between(-limit, limit)))
 }
 
 test "inverting a transform gives back the samples" (seed: u32) {

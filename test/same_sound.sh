@@ -9,7 +9,7 @@ transcript() { grep -v -e '^  p  replay ' -e '^  m  mark ' -e '^  v  versus ' ou
 
 # Prints a checksum of a game's text and its last sound. The lines lead up to walls, and back
 # to earlier positions.
-play() {
+game_checksum() {
   {
     for _ in $(seq "$3"); do echo light; done
     printf '%s\n' c c rc lc lc fc bc rrc ffffffffffff c rc llllc fc rrrc ffffffffffff c
@@ -19,7 +19,7 @@ play() {
 
 for volume in '' '--volume 100'; do
   for room in 0 1 2 3 4; do
-    for slow in 1 2 3 4; do play "$((room * 4 + slow))" "$slow" "$room"; done
+    for slow in 1 2 3 4; do game_checksum "$((room * 4 + slow))" "$slow" "$room"; done
   done | cksum > sum
   [ "$(cat sum)" = "2837143241 351" ]
 
