@@ -3,7 +3,7 @@
 
     python3 bench/games.py PROGRAM [--digest]
 
-Like a player, it sends a line only once it has seen the prompt. --digest also hashes all that the
+Like a listener, it sends a line only once it has seen the prompt. --digest also hashes all that the
 program prints and every sound that it saves, so that two builds can be compared.
 """
 import hashlib, os, random, subprocess, sys, tempfile, time
@@ -43,7 +43,7 @@ def plan_room(seed, room, rng):
     for _ in range(room):
         game.send(b"light")
     for _ in range(40):
-        # After a bump, the player steps the other way.
+        # After a bump, the listener steps the other way.
         for move in rng.choice([[b"l"], [b"r"], rng.choice([[b"f", b"b"]] * 3 + [[b"b", b"f"]]), []]):
             lines.append(move)
             reply = game.send(move)

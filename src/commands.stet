@@ -1,4 +1,4 @@
-// Reads a line of the player's commands.
+// Reads a line of the listener's commands.
 
 pub table Command | letter: Str | has_sound: Bool | meaning: Str {
   click           | "c"         | true            | "click your tongue, and hear what comes back"
@@ -17,7 +17,7 @@ pub table Command | letter: Str | has_sound: Bool | meaning: Str {
 pub data UnknownWord { word: Text }
 
 // Each word is a command's name, or a run of letters such as "rrc". One bad word refuses the whole
-// line, so that a slip of the finger doesn't walk the player into a wall.
+// line, so that a slip of the finger doesn't walk the listener into a wall.
 pub fn parse(line: Str) -> List<Command> {
   var commands = List<Command>()
   for word in line.lower_ascii().words() {

@@ -1,4 +1,4 @@
-// Keeps the responses of the last few positions, and of some that the player may go to next.
+// Keeps the responses of the last few positions, and of some that the listener may go to next.
 //
 // One position's rays can't be shared among cores. So while one core works out the position that's
 // needed, the others work out its neighbors, and most moves then find their response ready.

@@ -9,7 +9,7 @@ fn traced(room: Room, position: Position) -> Response {
   response
 }
 
-test "wherever the player wanders, the response is that of where they are" {
+test "wherever the listener wanders, the response is that of where they are" {
   set_time_limit(120s)
   var rng = random.new(8)
   rooms = List.filled_by(2, _ => stages.invent_room(edit rng, :cellar))

@@ -1,4 +1,4 @@
-// Draws a room from above, once the player has left it or given up.
+// Draws a room from above, once the listener has left it or given up.
 import ./grid { Cell }
 import ./visit { Visit }
 
@@ -25,7 +25,7 @@ fn picture(visit: Visit, way_out: [Cell], cell: Cell) -> Text {
   proved require every passed in way_out { visit.room.is_open(passed) }
   claim result.char_count() == 2
 
-  // Only the player's arrow hides a mark, and no cell has one that it shouldn't.
+  // Only the listener's arrow hides a mark, and no cell has one that it shouldn't.
   claim if cell != visit.position.cell {
     result.has('S') == (cell == visit.start)
       and result.has('o') == (visit.trail.has(cell) and cell != visit.start)

@@ -10,7 +10,7 @@ const corridor = """
   #######
   """
 
-test "the map shows where the player went, and the way out from there" {
+test "the map shows where the listener went, and the way out from there" {
   var walker =
     Visit.new(drawn.room(corridor), Position { cell: Cell { x: 5, y: 2 }, heading: :north })
   _ = walker.step(:west)
@@ -43,7 +43,7 @@ test "after any walk, the start, every step and the whole way out can be read fr
   start = stages.choose_start(edit rng, room)
   var walker = Visit.new(room, Position { cell: start, heading }), steps = List<Cell>()
 
-  // Like a player who turns back, it may go part of the way out first, or even all of it.
+  // Like a listener who turns back, it may go part of the way out first, or even all of it.
   toward = room.way_out(start)
   ways = List.filled_by(rng.below(toward.size), i => {
     Heading.all.first_where(way => toward[i].next(way) == toward[i + 1]) else panic("it's a step")

@@ -24,13 +24,13 @@ pub type Game {
   score: Int,
   marked: Mark? = none,
 }
-  // The player hears the room that they're in.
+  // The listener hears the room that they're in.
   claim @sonar.is_in(@visit.room)
 
 // A mark has its own sums, so that it can outlast its room.
 type Mark { stage: Stage, click: Click, half: Half }
 
-// After a surprise, such as a wall or a new room, the rest of the player's line no longer applies.
+// After a surprise, such as a wall or a new room, the rest of the typed line no longer applies.
 pub type Outcome = as_expected | surprise | game_over
 
 // The drawing is a sketch or some charts, which may be shown after the text. A comparison's sound
@@ -97,7 +97,7 @@ spec fn Game.is_in_same_room(self, before: Game) -> Bool {
   identical(@visit.room, before.visit.room) and @stage == before.stage and @score == before.score
 }
 
-// The player has earned points, and is in the next room or has finished the last.
+// The listener has earned points, and is in the next room or has finished the last.
 spec fn Game.has_won(self, before: Game, reply: Reply) -> Bool {
   @score >= before.score + visit.least_marks
     and if Int(before.stage) == Stage.all.size - 1 {
@@ -109,7 +109,7 @@ spec fn Game.has_won(self, before: Game, reply: Reply) -> Bool {
     }
 }
 
-// A step onto the floor moves the player there, and a step into the doorway wins the room.
+// A step onto the floor moves the listener there, and a step into the doorway wins the room.
 spec fn Game.has_stepped(self, before: Game, way: Heading, reply: Reply) -> Bool {
   every cell: Cell {
     if grid.is_step(before.visit.position.cell, way, cell) and before.visit.room.is_open(cell) {
@@ -132,7 +132,7 @@ spec fn Game.has_turned(self, before: Game, eighths: Int, reply: Reply) -> Bool 
 }
 
 pub fn Game.obey(edit self, command: Command) -> Reply {
-  // Until the game is over, the player is in a room that they haven't yet left.
+  // Until the game is over, the listener is in a room that they haven't yet left.
   claim if not (old @visit).has_escaped() and result.outcome != :game_over {
     not @visit.has_escaped()
   }
@@ -140,7 +140,7 @@ pub fn Game.obey(edit self, command: Command) -> Reply {
   // The volume is the same for the whole game.
   claim @sonar.volume == old @sonar.volume
 
-  // A click leaves the sound of where the player stands, and doesn't move them.
+  // A click leaves the sound of where the listener stands, and doesn't move them.
   claim if command == :click {
     @sonar.has_clicked_at(@visit.position)
       and @sonar.last?.position == @visit.position

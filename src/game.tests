@@ -39,7 +39,7 @@ fn Game.hear(edit self, line: Str) -> List<u8> {
   plain.file(@sound_of(reply))
 }
 
-test "a replay has the click's own heading and sketch, wherever the player has gone" {
+test "a replay has the click's own heading and sketch, wherever the listener has gone" {
   var game = Game.new(3, 4)
   clicked = game.obey(:click)
   game.obey_all("rrf")
@@ -68,7 +68,7 @@ test "a replay or a click after a comparison has the click's sound" {
 }
 
 // Returns the first `length` samples of a room's train number `count`, as they're heard where the
-// player stands. By default that's its first click.
+// listener stands. By default that's its first click.
 fn Game.plain_side(self, count: Int, slowdown: Slowdown, length: Size = 176) -> plain.Side {
   var tongue = start_visit(@seed, @stage).1
   for _ in 1..count { _ = clicks.train(edit tongue) }

@@ -3,7 +3,7 @@ import ./plain
 import ./plain_acoustics
 import ./stages
 
-test "each click is the direct convolution for where the player is now, at full size" {
+test "each click is the direct convolution for where the listener is now, at full size" {
   set_time_limit(120s)
   var rng = random.new(4)
   room = stages.invent_room(edit rng, :vault)

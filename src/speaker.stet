@@ -1,4 +1,4 @@
-// Plays the sound file aloud with the program that --play names, one sound at a time.
+// Plays the sound file aloud, one sound at a time. The *player* is the program that --play names.
 //
 // Each sound waits its turn, except for the first of a line that's finished only after its prompt.
 // That one cuts in.

@@ -1,4 +1,4 @@
-// The player's time in one room: where they are, where they've been, and what it has cost them.
+// The listener's time in one room: where they are, where they've been, and what it has cost them.
 import ./grid { Cell, Heading, Position }
 import ./room { Room }
 
@@ -17,7 +17,7 @@ pub type Visit {
   pub readonly clicks: Size = 0,
   pub readonly bumps: Size = 0,
 }
-  // The player is never inside a wall, and never has been.
+  // The listener is never inside a wall, and never has been.
   claim @room.is_open(@position.cell)
   claim @room.is_open(@start) and every cell in @trail { @room.is_open(cell) }
 
@@ -56,7 +56,7 @@ pub fn Visit.step(edit self, way: Heading) -> Step {
 
 pub fn Visit.has_escaped(self) -> Bool { @room.is_doorway(@position.cell) }
 
-// Wherever the player has wandered, this is a walk from there to the doorway.
+// Wherever the listener has wandered, this is a walk from there to the doorway.
 pub fn Visit.way_out(self) -> List<Cell> {
   claim never panics
   claim result.size > 0

@@ -1,4 +1,4 @@
-// A player who follows the way out, with the game's own commands, always escapes.
+// A listener who follows the way out, with the game's own commands, always escapes.
 part of game
 
 // From any state of a game, turning right and stepping forward is enough to leave the room with
