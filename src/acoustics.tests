@@ -1,8 +1,7 @@
 import ./drawn
 import ./grid { Cell }
-import ./plain
 import ./plain_acoustics { Echoes }
-import ./rays { Walls }
+import ./real
 import ./room { Room }
 import ./stages
 
@@ -18,15 +17,9 @@ const hall = """
   ###########
   """
 
-fn echoes(room: Room, position: Position, slowdown: Slowdown) -> Response {
-  var response = Response.silent()
-  listen(Scene.new(Walls.new(room)), position, slowdown, edit response)
-  response
-}
-
 fn ears(room: Room, position: Position, slowdown: Slowdown) -> Echoes {
-  response = echoes(room, position, slowdown)
-  (left, right) = plain.taps(response)
+  response = real.echoes(room, position, slowdown)
+  (left, right) = real.taps(response)
   Echoes { left, right, direct_gain: direct_gain(response) }
 }
 
@@ -86,7 +79,7 @@ test "every position in a room can be heard from" {
   room = stages.invent_room(edit rng, :vault)
   for i, cell in room.open_cells() {
     if room.is_doorway(cell) { continue }
-    sound = echoes(room, Position { cell, heading: Heading.north.turned(i) }, 1 + i % 4)
+    sound = real.echoes(room, Position { cell, heading: Heading.north.turned(i) }, 1 + i % 4)
     expect direct_gain(sound) > 1000
   }
 }

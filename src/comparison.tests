@@ -2,9 +2,10 @@ import random
 import ./convolution { Burst, Signal }
 import ./levels
 import ./plain
+import ./real
 
 fn samples(first: Half, second: Half) -> List<Int> {
-  plain.file(record(first, second))[header_bytes..].load_le16s(sample => Int(i16.wrap(sample)))
+  real.file(record(first, second))[header_bytes..].load_le16s(sample => Int(i16.wrap(sample)))
 }
 
 fn half(usual_scale: Int, take sums: List<i32>) -> Half { Half { sums, usual_scale } }
@@ -12,11 +13,11 @@ fn half(usual_scale: Int, take sums: List<i32>) -> Half { Half { sums, usual_sca
 test "a half has the direct convolution's sums, to the end of the tail" {
   var rng = random.new(1), filter = Filter.empty()
   slots = List.filled_by(2 * each(1, block_size - 2, 3000), _ => i32(rng.between(-999, 999)))
-  response = plain.response(slots, levels.max_weight)
+  response = real.response(slots, levels.max_weight)
   filter.set(response)
   signal = Signal { length: 3, bursts: [Burst { start: 0, samples: [100, -50, 7] }] }
   sums = Half.new(Source.new(signal), filter, 1).sums
-  (left, right) = plain.taps(response)
+  (left, right) = real.taps(response)
   expect plain.ear(sums, 0).map(sum => Int(sum)) == plain.convolve([100, -50, 7], left)
   expect plain.ear(sums, 1).map(sum => Int(sum)) == plain.convolve([100, -50, 7], right)
 }
@@ -45,6 +46,6 @@ test "two halves that differ only in their scales sound the same, however loud" 
 }
 
 test "the header counts the frames of both halves" {
-  file = plain.file(record(half(1, [0, 0]), half(1, [0, 0, 0, 0])))
+  file = real.file(record(half(1, [0, 0]), half(1, [0, 0, 0, 0])))
   expect file == playback.header(3, 44_100) + List.filled(12, u8(0))
 }

@@ -1,10 +1,11 @@
 import random { Rng }
 import ./plain
+import ./real
 
 type Ears = (List<Int>, List<Int>)
 
 // Returns a response of this shape that's as loud as one may be.
-fn loudest_response(shape: [i32]) -> Response { plain.response(shape, 1) }
+fn loudest_response(shape: [i32]) -> Response { real.response(shape, 1) }
 
 fn noisy_response(edit rng: Rng, frames: Size) -> Response {
   loudest_response(List.filled_by(2 * frames, _ => i32(rng.below(2001) - 1000)))
@@ -25,7 +26,7 @@ fn filter_for(response: Response) -> Filter {
 }
 
 fn frames_between(source: Source, filter: Filter, from: Size, to: Size) -> Ears {
-  frames = plain.fast_sums(source, filter, from, to)
+  frames = real.fast_sums(source, filter, from, to)
   (plain.ear(frames, 0).map(n => Int(n)), plain.ear(frames, 1).map(n => Int(n)))
 }
 
@@ -49,11 +50,11 @@ fn convolved(signal: Signal, response: Response) -> Ears {
 }
 
 fn direct(signal: Signal, response: Response) -> Ears {
-  (left, right) = plain.taps(response)
+  (left, right) = real.taps(response)
   (plain.convolve(plain.samples(signal), left), plain.convolve(plain.samples(signal), right))
 }
 
-expect convolved(unbroken([1, 2, 3]), plain.response([1, 0, 0, 1, -1, 0], levels.max_weight))
+expect convolved(unbroken([1, 2, 3]), real.response([1, 0, 0, 1, -1, 0], levels.max_weight))
   == ([1, 2, 2, -2, -3], [0, 1, 2, 3, 0])
 
 test "the output equals direct convolution for any signal and response" (
@@ -144,7 +145,7 @@ test "the loudest possible sum comes back with the right sign" {
 test "the loudest sum that one layer can have is exact, and so is one that just needs two" {
   tap = i32(levels.max_layer_weight + each(0, 1))
   signal = unbroken([-128, 127])
-  response = plain.response([tap, -tap], levels.max_weight)
+  response = real.response([tap, -tap], levels.max_weight)
   expect convolved(signal, response) == direct(signal, response)
 }
 
@@ -169,7 +170,7 @@ test "at the game's size and with no silence, the output is exact around block b
   (left, right) = convolved(unbroken(signal), response)
   expect left.size == 220_499
 
-  (left_taps, right_taps) = plain.taps(response)
+  (left_taps, right_taps) = real.taps(response)
   var places: List<Int> = [0, left.size - 1]
   for boundary in block_size..left.size by 9 * block_size {
     places.extend([boundary - 1, boundary])

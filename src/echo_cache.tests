@@ -1,13 +1,7 @@
 import random
 import ./grid { Cell, Heading }
-import ./plain
+import ./real
 import ./stages
-
-fn traced(room: Room, position: Position) -> Response {
-  var response = Response.silent()
-  acoustics.listen(Scene.new(Walls.new(room)), position, 1, edit response)
-  response
-}
 
 test "wherever the listener wanders, the response is that of where they are" {
   set_time_limit(120s)
@@ -28,7 +22,7 @@ test "wherever the listener wanders, the response is that of where they are" {
       }
 
       cache.move_to(position)
-      expect plain.taps(cache.latest()) == plain.taps(traced(room, position))
+      expect real.taps(cache.latest()) == real.taps(real.echoes(room, position, 1))
     }
 
     cache.move_to(Position { cell: Cell { x: 1, y: 1 }, heading: :north })

@@ -1,6 +1,7 @@
 import ./clicks
 import ./plain
 import ./plain_acoustics
+import ./real
 
 test "every room of any game can be left by turning and stepping, for full marks" (seed: u64) {
   var game = Game.new(seed, 4)
@@ -36,7 +37,7 @@ fn Game.obey_all(edit self, line: Str) {
 fn Game.hear(edit self, line: Str) -> List<u8> {
   var reply = say("")
   for command in commands.parse(line) { reply = @obey(command) }
-  plain.file(@sound_of(reply))
+  real.file(@sound_of(reply))
 }
 
 test "a replay has the click's own heading and sketch, wherever the listener has gone" {

@@ -1,8 +1,7 @@
-// The slow and obvious convolution that the tests compare with. It has no modulus and no blocks.
-import ./convolution { Convolver, Filter, Signal, Source, block_size }
-import ./levels { Response }
-import ./playback
-import ./recording { Wav }
+// The slow model that the tests compare with: the obvious convolution, with no modulus and no
+// blocks, and the files that it should give. It calls none of the game's code. The helpers that do
+// are in real.tests.
+import ./convolution { Signal }
 
 pub fn convolve(signal: [i8], taps: [i32]) -> List<Int> {
   if signal.is_empty() or taps.is_empty() { return [] }
@@ -26,37 +25,23 @@ pub fn samples(signal: Signal) -> List<i8> {
   all
 }
 
-// Returns the response with these levels in its slots.
-pub fn response(slots: [i32], least_weight: Int) -> Response {
-  var made = Response.silent()
-  made.set(slots.size / 2, least_weight, (edit shape) => {
-    shape.add(List.filled_by(slots.size, slot => u32(slot)), slots)
-  })
-
-  made
-}
-
-// Returns the left ear's taps and the right ear's.
-pub fn taps(heard: Response) -> (List<i32>, List<i32>) {
-  var frames = List.filled(2 * heard.frames(), i32(0))
-  heard.read(0, edit frames)
-  (ear(frames, 0), ear(frames, 1))
-}
-
 pub fn ear(frames: [i32], side: Size) -> List<i32> {
   List.filled_by(frames.size / 2, frame => frames[2 * frame + side])
 }
 
 pub fn weight(levels: [i32]) -> Int { levels.sum(level => Int(level).abs()) }
 
-// Returns the whole file, with its silent end.
-pub fn file(sound: Wav) -> List<u8> {
-  sound.bytes + List.filled(sound.size - sound.bytes.size, u8(0))
+// Returns the header of a WAV file of 16-bit stereo at 44.1 kHz.
+fn header(frames: Int) -> List<u8> {
+  format = concat([[u8(1), 0, 2, 0], le32(44_100), le32(4 * 44_100), [u8(4), 0, 16, 0]])
+  concat(["RIFF", le32(36 + 4 * frames), "WAVEfmt ", le32(16), format, "data", le32(4 * frames)])
 }
+
+fn le32(number: Int) -> [u8; 4] { u32(number).le_bytes() }
 
 // Returns the file for these sums, where `usual` plays at full scale unless that would clip.
 pub fn wav(left: [Int], right: [Int], usual: Int) -> List<u8> {
-  var full_scale = usual, bytes = playback.header(left.size, 44_100)
+  var full_scale = usual, bytes = header(left.size)
   for i in 0..left.size {
     full_scale = max(full_scale, max(left[i].abs(), right[i].abs()))
   }
@@ -66,17 +51,6 @@ pub fn wav(left: [Int], right: [Int], usual: Int) -> List<u8> {
   }
 
   bytes
-}
-
-// Collects the game's own sums for the frames from `from` up to `to`, to compare with these.
-pub fn fast_sums(source: Source, filter: Filter, from: Size, to: Size) -> List<i32> {
-  var convolver = Convolver.new(source, filter, from), sums = List.filled(2 * (to - from), i32(0))
-  for start in from..to by block_size {
-    end = min(start + block_size, to)
-    convolver.convolve(source, filter, start, edit sums[2 * (start - from)..2 * (end - from)])
-  }
-
-  sums
 }
 
 // One side of a comparison: each ear's sums, and the sum that usually plays at full scale.
@@ -101,7 +75,7 @@ pub fn versus(sides: [Side]) -> List<u8> {
     }
   }
 
-  var bytes = playback.header(sides.sum(side => side.left.size), 44_100)
+  var bytes = header(sides.sum(side => side.left.size))
   for side in sides {
     for i in 0..side.left.size {
       for sum in [side.left[i], side.right[i]] {

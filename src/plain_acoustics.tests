@@ -1,5 +1,6 @@
 // The acoustics as they were first written, one ray and one echo at a time. The tests compare every
-// tap with these.
+// tap with these. Of the game's code they use only the room and the plain walk in rays.stet, which
+// rays.tests checks by itself.
 import math { tau }
 import random { Rng }
 import ./grid { Cell, Heading, Position }

@@ -1,18 +1,18 @@
 import ./convolution { Burst, Signal }
 import ./levels { Response }
-import ./plain
+import ./real
 
 // A click and one echo, which is in the right ear and `echo` times as loud.
 fn Wav.record_echo(edit self, delay: Size, echo: i32, cores: Size) {
   var shape = List.filled(2 * 9000, i32(0)), filter = Filter.empty()
   (shape[0], shape[1], shape[2 * delay + 1]) = (1000, 1000, 1000 * echo)
-  filter.set(plain.response(shape, levels.max_weight))
+  filter.set(real.response(shape, levels.max_weight))
   source = Source.new(Signal { length: 2, bursts: [Burst { start: 0, samples: [100, -50] }] })
   _ = @record(source, filter, Settings { usual_scale: 200_000, slowdown: 1, cores })
 }
 
 fn Wav.frame(self, at: Size) -> (i16, i16) {
-  file = plain.file(self)[header_bytes + at * bytes_per_frame..]
+  file = real.file(self)[header_bytes + at * bytes_per_frame..]
   (i16.wrap(file.load_le16(0)), i16.wrap(file.load_le16(2)))
 }
 
@@ -35,5 +35,5 @@ test "nothing is left of the last sound" {
   used.record_echo(before, 1, 3)
   used.record_echo(after, 1, 3)
   fresh.record_echo(after, 1, 1)
-  expect plain.file(used) == plain.file(fresh)
+  expect real.file(used) == real.file(fresh)
 }

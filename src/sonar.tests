@@ -1,6 +1,7 @@
 import ./grid { Cell }
 import ./plain
 import ./plain_acoustics
+import ./real
 import ./stages
 
 test "each click is the direct convolution for where the listener is now, at full size" {
@@ -20,10 +21,10 @@ test "each click is the direct convolution for where the listener is now, at ful
     left = plain.convolve(plain.samples(signal), echoes.left)
     right = plain.convolve(plain.samples(signal), echoes.right)
     expect left.size == 132_300 + 88_200 - 1
-    expect plain.file(sonar.wav) == plain.wav(left, right, echoes.direct_gain * 127)
+    expect real.file(sonar.wav) == plain.wav(left, right, echoes.direct_gain * 127)
 
     // Scaling hides small errors, so the sums are compared too.
-    sums = plain.fast_sums(Source.new(signal), sonar.filter, 0, left.size)
+    sums = real.fast_sums(Source.new(signal), sonar.filter, 0, left.size)
     expect plain.ear(sums, 0).map(sum => Int(sum)) == left
     expect plain.ear(sums, 1).map(sum => Int(sum)) == right
   }
@@ -37,9 +38,9 @@ test "a second click from the same position doesn't transform the responses agai
 
   // This mark would be lost if the filter were made again.
   _ = sonar.click(position)
-  sonar.filter.set(plain.response(List.filled(2 * 88_200, i32(0)), 1))
+  sonar.filter.set(real.response(List.filled(2 * 88_200, i32(0)), 1))
   _ = sonar.click(position)
-  expect plain.file(sonar.wav)[44..].all(byte => byte == 0)
+  expect real.file(sonar.wav)[44..].all(byte => byte == 0)
 }
 
 test "the same position in the next room has that room's sound" {
@@ -50,7 +51,7 @@ test "the same position in the next room has that room's sound" {
   _ = used.click(position)
   used.enter(rooms[1], rng)
   expect used.click(position) == fresh.click(position)
-  expect plain.file(used.wav) == plain.file(fresh.wav)
+  expect real.file(used.wav) == real.file(fresh.wav)
 }
 
 // Returns how many cells of floor are straight ahead, and whether the doorway comes after them.
