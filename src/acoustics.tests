@@ -4,6 +4,7 @@ import ./plain_acoustics { Echoes }
 import ./real
 import ./room { Room }
 import ./stages
+import ./survey { look_ahead }
 
 const hall = """
   ###DD######
@@ -129,11 +130,8 @@ test "no ray ever runs along a grid line" {
 
 // Measures the echo from where the floor ends straight ahead. A plain wall there would give 1.
 fn sharpness_ahead(room: Room, position: Position) -> F64 {
-  var metres = 0.5, cell = position.cell.next(position.heading)
-  while room.is_open(cell) and not room.is_doorway(cell) {
-    (metres, cell) = (metres + 1.0, cell.next(position.heading))
-  }
-
+  (cells, _) = look_ahead(room, position)
+  metres = F64(cells) + 0.5
   at = (metres * samples_per_metre(4)).round().to_int() else panic("the room is finite")
   energy(ears(room, position, 4).left, at - 10, at + 10) / (mirrored / metres)
 }

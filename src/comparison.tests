@@ -5,7 +5,7 @@ import ./plain
 import ./real
 
 fn samples(first: Half, second: Half) -> List<Int> {
-  real.file(record(first, second))[header_bytes..].load_le16s(sample => Int(i16.wrap(sample)))
+  plain.samples_in(real.file(record(first, second)))
 }
 
 fn half(usual_scale: Int, take sums: List<i32>) -> Half { Half { sums, usual_scale } }

@@ -132,13 +132,11 @@ test "replaying, marking and comparing change nothing about the rest of any game
   expect busy.walk_out() == idle.walk_out()
 }
 
-fn samples_of(file: [u8]) -> List<Int> { file[44..].load_le16s(sample => Int(i16.wrap(sample))) }
-
 // The plain model doesn't round its scale to a whole number, so a sample may differ by one.
 fn expect_within_one(file: [u8], exact: [u8]) {
   expect file.size == exact.size and file[..44] == exact[..44]
-  wanted = samples_of(exact)
-  for slot, sample in samples_of(file) { expect (sample - wanted[slot]).abs() <= 1 }
+  wanted = plain.samples_in(exact)
+  for slot, sample in plain.samples_in(file) { expect (sample - wanted[slot]).abs() <= 1 }
 }
 
 // Facing north, the corner's echo would clip from a volume of 90. Facing east, it would from 121.

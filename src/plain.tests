@@ -31,6 +31,12 @@ pub fn ear(frames: [i32], side: Size) -> List<i32> {
 
 pub fn weight(levels: [i32]) -> Int { levels.sum(level => Int(level).abs()) }
 
+// Reads 16-bit samples, with no header before them.
+pub fn decode(bytes: [u8]) -> List<Int> { bytes.load_le16s(sample => Int(i16.wrap(sample))) }
+
+// Returns a WAV file's samples, with each frame's left ear first.
+pub fn samples_in(file: [u8]) -> List<Int> { decode(file[44..]) }
+
 // Returns the header of a WAV file of 16-bit stereo at 44.1 kHz.
 fn header(frames: Int) -> List<u8> {
   format = concat([[u8(1), 0, 2, 0], le32(44_100), le32(4 * 44_100), [u8(4), 0, 16, 0]])

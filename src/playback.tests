@@ -1,9 +1,10 @@
 import codec
+import ./plain
 
 fn written(take sums: List<i32>, full_scale: Int) -> (Int, List<Int>) {
   var samples = List.filled(2 * sums.size, u8(0))
   largest = write(edit sums, full_scale, edit samples)
-  (largest, samples.load_le16s(sample => Int(i16.wrap(sample))))
+  (largest, plain.decode(samples))
 }
 
 test "a quiet sound is scaled by the usual factor" {

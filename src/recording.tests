@@ -1,5 +1,6 @@
 import ./convolution { Burst, Signal }
 import ./levels { Response }
+import ./plain
 import ./real
 
 // A click and one echo, which is in the right ear and `echo` times as loud.
@@ -11,9 +12,9 @@ fn Wav.record_echo(edit self, delay: Size, echo: i32, cores: Size) {
   _ = @record(source, filter, Settings { usual_scale: 200_000, slowdown: 1, cores })
 }
 
-fn Wav.frame(self, at: Size) -> (i16, i16) {
-  file = real.file(self)[header_bytes + at * bytes_per_frame..]
-  (i16.wrap(file.load_le16(0)), i16.wrap(file.load_le16(2)))
+fn Wav.frame(self, at: Size) -> (Int, Int) {
+  samples = plain.samples_in(real.file(self))
+  (samples[2 * at], samples[2 * at + 1])
 }
 
 test "a quiet sound is scaled by the usual factor, with the left ear first" {

@@ -3,6 +3,7 @@ import ./plain
 import ./plain_acoustics
 import ./real
 import ./stages
+import ./survey { look_ahead }
 
 test "each click is the direct convolution for where the listener is now, at full size" {
   set_time_limit(120s)
@@ -52,13 +53,6 @@ test "the same position in the next room has that room's sound" {
   used.enter(rooms[1], rng)
   expect used.click(position) == fresh.click(position)
   expect real.file(used.wav) == real.file(fresh.wav)
-}
-
-// Returns how many cells of floor are straight ahead, and whether the doorway comes after them.
-fn look_ahead(room: Room, position: Position) -> (Int, Bool) {
-  var cells = 0, cell = position.cell.next(position.heading)
-  while room.is_floor(cell) { (cells, cell) = (cells + 1, cell.next(position.heading)) }
-  (cells, room.is_doorway(cell))
 }
 
 // Returns the height of a chart's bar, in eighths of a line.

@@ -1,5 +1,6 @@
 // The command line. The tests of --out are in saving.tests, and those of --play in aloud.tests.
 import server/scenarios { read_file_bytes, run_command }
+import ../plain
 import ./tool { expect_game, transcript, with_tool }
 
 test "--help lists every option, with its range and its default" with scenarios {
@@ -79,7 +80,7 @@ test "--ears changes neither the sound nor the score" with scenarios {
 
 fn largest_sample() -> Int {
   file = read_file_bytes("echo.wav") else panic("a sound was saved")
-  file[44..].load_le16s(sample => Int(i16.wrap(sample)).abs()).max() else panic("it has samples")
+  plain.samples_in(file).map(sample => sample.abs()).max() else panic("it has samples")
 }
 
 test "--volume sets the level of a click, a replay or a comparison, and changes nothing printed"
