@@ -208,7 +208,7 @@ inline fn greater(a: F64, b: F64) -> F64 {
   if a > b { a } else { b }
 }
 
-fn look(walls: Walls, viewpoint: Cell, point: Vector, across: Int, quadrant: Quadrant) -> Sight {
+fn look(walls: Walls, viewpoint: Cell, point: Vector, across: Axis, quadrant: Quadrant) -> Sight {
   normal = unmirrored([F64(-across), F64(across - 1)], quadrant)
   if walls.can_see(viewpoint, point, normal) { :seen } else { :hidden }
 }

@@ -1,6 +1,7 @@
 // Turns each echo's path into the time and level at which it reaches each ear.
 import ./rays { Vector }
 import ./shape { Shape }
+import ./view { Axis }
 
 pub const sample_rate = 44_100
 pub const response_length = 2 * sample_rate
@@ -16,16 +17,16 @@ const head_shadow = 0.8   // How much louder it is there, and how much quieter a
 
 pub data Listener { head: Vector, facing: Vector, samples_per_metre: F64 }
 
-// A spot on a wall that a ray has reached, and that the listener can see. `across` is 1 if the wall
-// faces east or west, and otherwise 0. The last two are random numbers from 0 to 1.
-pub data Spot { point: Vector, across: Int, energy: F64, travelled: F64, phase: F64, depth: F64 }
+// A spot on a wall that a ray has reached, and that the listener can see. The last two fields are
+// random numbers from 0 to 1.
+pub data Spot { point: Vector, across: Axis, energy: F64, travelled: F64, phase: F64, depth: F64 }
 
 // Spots wait here, with a list for each field, until there are enough to hear in vector lanes.
 pub type Spots {
   count: Count = 0,
   x: [F64; batch] = [0.0; batch],
   y: [F64; batch] = [0.0; batch],
-  across: [Int; batch] = [0; batch],
+  across: [Axis; batch] = [0; batch],
   energy: [F64; batch] = [0.0; batch],
   travelled: [F64; batch] = [0.0; batch],
   phase: [F64; batch] = [0.0; batch],

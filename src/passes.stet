@@ -133,6 +133,8 @@ pub spec fn is_butterfly(
   }
 }
 
+// Nothing cites this lemma, but its `about` clause has the prover apply it by itself. The proofs of
+// both transforms need it, for each pass in transform.stet that ends with `transposed`.
 pub proof fn transposing_keeps_butterfly(
   prime: Prime,
   pass: Pass,

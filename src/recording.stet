@@ -223,7 +223,5 @@ fn write_block(
     holds(bytes, first, first, first + sums.size, source, filter, full_scale)
   }
 
-  peak = playback.write(edit sums, full_scale, edit bytes)
-
-  peak
+  playback.write(edit sums, full_scale, edit bytes)
 }

@@ -15,7 +15,8 @@ const per_line = lines * per_metre
 // This is far more than the error in any point, so a point can't be in a sure patch by mistake.
 const margin = 1e-4
 
-// This is 1 for a wall that faces east or west, and 0 for one that faces north or south.
+// The axis that runs across a wall. It's 1 for a wall that faces east or west, and 0 for one that
+// faces north or south. It's a number so that a ray can compute with it, and never branch on it.
 pub type Axis = Int where 0 <= it <= 1
 pub type Patch = Int where 0 <= it < 2 * lines * per_line
 
@@ -89,6 +90,7 @@ fn View.add_face(
   }
 }
 
-fn turned(point: Vector, across: Int) -> Vector {
+// Swaps x and y if need be, so that x is the way to the wall.
+fn turned(point: Vector, across: Axis) -> Vector {
   if across == 1 { point } else { Vector { x: point.y, y: point.x } }
 }

@@ -198,7 +198,7 @@ proof fn pieces_add_up(pieces: [Piece], count: Int, length: Size, taps: [i32], s
   require 0 <= count <= pieces.size, every piece in pieces { piece.is_within(length) }
   claim echoes(pieces, count, taps, slot) == dot(mix(pieces, count, length), taps, slot, length)
 
-  if count == 0 {} else {
+  if count > 0 {
     spec piece = pieces[count - 1]
     pieces_add_up(pieces, count - 1, length, taps, slot)
     one_more_piece(
