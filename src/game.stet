@@ -23,6 +23,10 @@ pub type Game {
   sonar: Sonar,
   score: Int,
   marked: Mark? = none,
+
+  // The latest sound, if it was a comparison. Handing it over in the reply instead would raise the
+  // game's peak memory by about 2 MB.
+  compared: Wav? = none,
 }
   // The listener hears the room that they're in.
   claim @sonar.is_in(@visit.room)
@@ -33,9 +37,8 @@ type Mark { stage: Stage, click: Click, half: Half }
 // After a surprise, such as a wall or a new room, the rest of the typed line no longer applies.
 pub type Outcome = as_expected | surprise | game_over
 
-// The drawing is a sketch or some charts, which may be shown after the text. A comparison's sound
-// is here too, since it's never needed again, but the sonar keeps a click's for replays.
-pub data Reply { text: Text, outcome: Outcome, drawing: Text = "", comparison: Wav? = none }
+// The drawing is a sketch or some charts, which may be shown after the text.
+pub data Reply { text: Text, outcome: Outcome, drawing: Text = "" }
 
 fn say(take text: Text, outcome: Outcome = :as_expected) -> Reply { Reply { text, outcome } }
 
@@ -83,14 +86,14 @@ fn Game.refusal(self, command: Command) -> Str? {
   }
 }
 
-// Says whether obeying this command now would leave a new sound to be heard.
+// Says whether obeying this command now would leave a new `sound` to be heard.
 pub fn Game.would_sound(self, command: Command) -> Bool {
   command.has_sound and @refusal(command) is none
 }
 
-// Returns the sound that goes with the reply that was just given, to a command that `would_sound`.
-pub fn Game.sound_of(self, reply: Reply) -> read Wav {
-  if reply.comparison is some(wav) { wav } else { @sonar.wav }
+// Returns the sound of the latest click, replay or comparison.
+pub fn Game.sound(self) -> read Wav {
+  if @compared is some(wav) { wav } else { @sonar.wav }
 }
 
 spec fn Game.is_in_same_room(self, before: Game) -> Bool {
@@ -157,11 +160,11 @@ pub fn Game.obey(edit self, command: Command) -> Reply {
 
   // Replaying, marking and comparing change nothing that a later click, step or score depends on.
   claim if command is :replay | :mark | :versus {
-    identical(self, Game { ..old self, marked: @marked })
+    identical(self, Game { ..old self, marked: @marked, compared: @compared })
   }
 
   claim if command == :click or (command == :replay and old @sonar.last is not none) {
-    identical(@sound_of(result), @sonar.wav)
+    identical(@sound(), @sonar.wav)
   }
 
   claim if command == :mark and @sonar.last is some(last) {
@@ -173,7 +176,7 @@ pub fn Game.obey(edit self, command: Command) -> Reply {
 
   claim if command == :versus and @sonar.last is not none and @marked is some(mark) {
     any half: Half {
-      @sonar.is_last_half(half) and comparison.compares(@sound_of(result), mark.half, half)
+      @sonar.is_last_half(half) and comparison.compares(@sound(), mark.half, half)
     }
   }
 
@@ -185,6 +188,9 @@ pub fn Game.obey(edit self, command: Command) -> Reply {
   }
 
   if @refusal(command) is some(reason) { return say(reason, :surprise) }
+
+  // Any new sound takes a comparison's place as the latest.
+  if command.has_sound { @compared = none }
 
   match command {
     :click => @click()
@@ -222,16 +228,15 @@ fn Game.mark(edit self) -> Reply {
   say("You mark your last click, facing {last.position.heading.name}.\n")
 }
 
-fn Game.versus(self) -> Reply {
+fn Game.versus(edit self) -> Reply {
   proved require @sonar.last is not none, @marked is not none
 
   last = @sonar.last_click()
   mark = @marked else panic("a comparison is refused without a mark")
-  sound = comparison.record(mark.half, @sonar.last_half())
+  @compared = comparison.record(mark.half, @sonar.last_half())
   first = "The mark (room {Int(mark.stage) + 1}, facing {mark.click.position.heading.name})"
   charts = mark.click.draw_echoes("mark") + last.draw_echoes("last") + sketch.ruler
-  text = "{first}, then your last click (facing {last.position.heading.name}).\n"
-  Reply { text, outcome: :as_expected, drawing: charts, comparison: sound }
+  show("{first}, then your last click (facing {last.position.heading.name}).\n", charts)
 }
 
 fn Game.turn(edit self, eighths: Int) -> Reply {

@@ -33,13 +33,6 @@ fn Game.obey_all(edit self, line: Str) {
   for command in commands.parse(line) { _ = @obey(command) }
 }
 
-// Obeys a line that ends in a command with a sound, and returns that sound's file.
-fn Game.hear(edit self, line: Str) -> List<u8> {
-  var reply = say("")
-  for command in commands.parse(line) { reply = @obey(command) }
-  real.file(@sound_of(reply))
-}
-
 test "a replay has the click's own heading and sketch, wherever the listener has gone" {
   var game = Game.new(3, 4)
   clicked = game.obey(:click)
@@ -65,7 +58,9 @@ test "a comparison needs a mark" {
 test "a replay or a click after a comparison has the click's sound" {
   var game = Game.new(3, 4), idle = Game.new(3, 4)
   (busy_line, idle_line) = each(("cmrcvp", "crc"), ("cmrcvc", "crcc"))
-  expect game.hear(busy_line) == idle.hear(idle_line)
+  game.obey_all(busy_line)
+  idle.obey_all(idle_line)
+  expect real.file(game.sound()) == real.file(idle.sound())
 }
 
 // Returns the first `length` samples of a room's train number `count`, as they're heard where the
@@ -93,8 +88,9 @@ test "each half is that click with the echoes of where it was made, even in an e
   mark = game.plain_side(2, 4)
   game.obey_all("rfm light ccc")
   last = game.plain_side(3, 4)
+  game.obey_all("lbv")
   expect mark.left.size == 88_375 and not would_clip(mark) and not would_clip(last)
-  expect game.hear("lbv") == plain.versus([mark, last])
+  expect real.file(game.sound()) == plain.versus([mark, last])
 }
 
 test "an echo that would clip turns down the whole comparison, whichever half it's in" {
@@ -102,13 +98,13 @@ test "an echo that would clip turns down the whole comparison, whichever half it
   var game = Game.new(73, 1)
   game.obey_all("cm")
   quiet = game.plain_side(1, 1)
-  quiet_first = game.hear("rrfllcv")
+  game.obey_all("rrfllcv")
   loud = game.plain_side(2, 1)
   expect would_clip(loud) and not would_clip(quiet)
-  expect quiet_first == plain.versus([quiet, loud])
+  expect real.file(game.sound()) == plain.versus([quiet, loud])
 
-  loud_first = game.hear("mrrbllcv")
-  expect loud_first == plain.versus([loud, game.plain_side(3, 1)])
+  game.obey_all("mrrbllcv")
+  expect real.file(game.sound()) == plain.versus([loud, game.plain_side(3, 1)])
 }
 
 test "replaying, marking and comparing change nothing about the rest of any game" (seed: u64) {
@@ -123,17 +119,17 @@ test "replaying, marking and comparing change nothing about the rest of any game
     }
 
     move = moves[rng.below(moves.size)]
-    reply = busy.obey(move)
-    expect reply == idle.obey(move)
+    expect busy.obey(move) == idle.obey(move)
     expect busy.visit.position == idle.visit.position and busy.score == idle.score
-    if move == :click { expect busy.sound_of(reply) == idle.sound_of(reply) }
+    if move == :click { expect busy.sound() == idle.sound() }
   }
 
   expect busy.walk_out() == idle.walk_out()
 }
 
 // The plain model doesn't round its scale to a whole number, so a sample may differ by one.
-fn expect_within_one(file: [u8], exact: [u8]) {
+fn expect_within_one(sound: Wav, exact: [u8]) {
+  file = real.file(sound)
   expect file.size == exact.size and file[..44] == exact[..44]
   wanted = plain.samples_in(exact)
   for slot, sample in plain.samples_in(file) { expect (sample - wanted[slot]).abs() <= 1 }
@@ -151,27 +147,25 @@ test "the volume scales a click, a comparison and a replay, which are turned dow
 
   for number, volume in volumes {
     var game = Game.new(73, 1, 3, volume)
-    clicked = game.hear("cm" + line)
+    game.obey_all("cm" + line)
     whole = train.at_volume(volume)
     expect would_clip(whole) == (number >= 2)
-    expect_within_one(clicked, plain.wav(whole.left, whole.right, whole.usual))
+    expect_within_one(game.sound(), plain.wav(whole.left, whole.right, whole.usual))
 
+    clicked = real.file(game.sound())
+    game.obey_all("v")
     halves = [start.at_volume(volume), corner.at_volume(volume)]
-    expect_within_one(game.hear("v"), plain.versus(halves))
-    expect game.hear("p") == clicked
+    expect_within_one(game.sound(), plain.versus(halves))
+    game.obey_all("p")
+    expect real.file(game.sound()) == clicked
   }
 }
-
-fn Reply.without_sound(self) -> Reply { Reply { ..self, comparison: none } }
 
 test "the volume changes no reply or score in any game" (seed: u64, volume: Percent) {
   set_time_limit(120s)
   var rng = random.new(seed), usual = Game.new(seed, 1), other = Game.new(seed, 1, 1, volume)
   moves = ["l", "r", "ffffffff", "b", "light"]
   line = "cm {moves[rng.below(moves.size)]} {moves[rng.below(moves.size)]} cvp"
-  for command in commands.parse(line) {
-    expect other.obey(command).without_sound() == usual.obey(command).without_sound()
-  }
-
+  for command in commands.parse(line) { expect other.obey(command) == usual.obey(command) }
   expect other.walk_out() == usual.walk_out()
 }

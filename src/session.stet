@@ -87,8 +87,7 @@ fn Session.obey_line(edit self, line: Str) -> Outcome {
 // The sound is saved first, so that it's there to be played as soon as its sketch appears.
 fn Session.obey_with_sound(edit self, command: Command) -> Reply {
   (_, reply) = parallel.both_complete(() => @file.prepare(), () => @game.obey(command))
-  sound = @game.sound_of(reply)
-  @file.save(sound.bytes, sound.size) catch cause { fail SaveError { cause } }
+  @file.save(@game.sound().bytes, @game.sound().size) catch cause { fail SaveError { cause } }
   @speaker.play()
   reply
 }

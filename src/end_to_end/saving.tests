@@ -17,8 +17,8 @@ test "a click saves five seconds of stereo sound, and sketches it" with scenario
 test "the file holds the sound of the latest click" with scenarios {
   var same_game = Game.new(7, 2)
   for command in [commands.Command.click, :right, :back] { _ = same_game.obey(command) }
-  latest = same_game.obey(:click)
-  expected = real.file(same_game.sound_of(latest))
+  _ = same_game.obey(:click)
+  expected = real.file(same_game.sound())
   with_tool(() => {
     expect run_command("--seed 7 --slow 2 --out mine.wav", input: "crbc\n").exit_code == 0
     expect read_file_bytes("mine.wav") == expected
