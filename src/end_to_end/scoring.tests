@@ -1,6 +1,42 @@
-// The lowest score that a way out can earn, and the highest for a whole game.
+// What a way out earns, from the lowest score for a room to the highest for a whole game.
 import server/scenarios
+import ./seed_3
 import ./tool { expect_game }
+
+test "README.md's first way out takes two clicks, and earns 98 points" with scenarios {
+  expect_game(
+    "c\nllc\nfffff\nq\n",
+    """
+      facing east>
+      You click, facing east.
+      {seed_3.east}
+      facing east>
+      You click, facing north.
+      {seed_3.north}
+      facing north>
+      You step north.
+      You step north.
+      You step north.
+      You step north.
+      Fresh air! You've found the way out.
+        ████████↑     ████
+        ██· · · o · · · ██
+        ██· · · o · · · ██
+        ██· · · o · · · ██
+        ██· · · o · · · ██
+        ██· · · S · · · ██
+        ██· · · · · · · ██
+        ██████████████████
+        S start   o your steps   ↑ you
+      2 clicks, 0 bumps and 5 steps where 5 would do: 98 points.
+
+      Room 2 of 5 is a bare hall. It's pitch dark.
+      facing south>
+      You scored 98 of 500. For the same rooms again, use --seed 3.
+
+      """,
+  )
+}
 
 test "getting out earns 10 points, even after ten bumps" with scenarios {
   expect_game(
